@@ -1,0 +1,3 @@
+# When to Ask Users
+
+Decides from local usage history whether an extension may show a tip, a survey or a rating request.

@@ -1,0 +1,80 @@
+// What a user has done, in any number of browsers. A history only ever grows.
+import json { Json }
+
+// Names a prompt, a feature, a version or a browser. Names are compared exactly.
+pub type Name = Text where not it.is_empty(), "can't be empty"
+
+// An amount of annoyance.
+pub type Points = u32
+
+pub type Kind = tip | survey | rating
+
+// What a choice never to be asked again covers.
+pub type Scope = everything | kind(Kind) | prompt(Name)
+
+// The cost is kept with the showing, so that an update that removes a prompt or makes it cheaper
+// doesn't refund the annoyance that it has caused.
+pub data Showing { prompt: Name, cost: Points }
+
+pub type Activity =
+  | session
+  | used(feature: Name)
+  | error
+  | updated(version: Name)
+  | shown(Showing)
+  | accepted(prompt: Name)
+  | snoozed(prompt: Name)
+  | dismissed(prompt: Name)
+  | opted_out(Scope)
+
+// An event has no id besides its fields, so two histories can't disagree about one.
+pub data Event { at: Moment, browser: Name, what: Activity }
+
+pub type History { pub readonly events: Set<Event> = Set() }
+
+pub fn History.new() -> History { History {} }
+
+pub fn History.of(events: [Event]) -> History {
+  claim every event: Event { result.events.has(event) == events.has(event) }
+
+  History { events: Set.of(events) }
+}
+
+// Adds an event, unless the history already has it.
+pub fn History.record(edit self, event: Event) {
+  claim every other: Event {
+    @events.has(other) == (other == event or (old @events).has(other))
+  }
+
+  @events.add(event)
+}
+
+// Adds the events of another history that this one lacks.
+pub fn History.merge(edit self, other: History) {
+  claim every event: Event {
+    @events.has(event) == ((old @events).has(event) or other.events.has(event))
+  }
+
+  claim if (old @events).has_all(other.events) { identical(self, old self) }
+
+  for event in other.events {
+    if not @events.has(event) { @events.add(event) }
+  }
+}
+
+// A list and not a Set, so that an event that's written twice is read, and counts once.
+data SavedHistory { events: List<Event> }
+
+SavedHistory is Json { is_saved = true }
+
+pub fn History.to_json(self) -> Text { json.encode(SavedHistory { events: @events.keys() }) }
+
+// Refuses anything that it doesn't know. A newer version may have written it, and skipping it could
+// lose a choice not to be asked.
+pub fn History.from_json(source: [u8]) -> History {
+  History.of(json.decode_saved<SavedHistory>(source).events)
+}
+
+pub proof fn saving_loses_nothing(history: History, event: Event) {
+  claim History.from_json(history.to_json()).events.has(event) == history.events.has(event)
+}

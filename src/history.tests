@@ -1,0 +1,76 @@
+import json
+
+fn event(browser: Name, second: u8, what: Activity) -> Event {
+  Event { at: Moment.from_seconds(second), browser, what }
+}
+
+fn merged(take first: History, second: History) -> History {
+  first.merge(second)
+  first
+}
+
+test "the same activity counts again in another browser or at another time" {
+  var history = History.new()
+  history.record(event("laptop", 1, :session))
+  history.record(event("laptop", 1, :session))
+  expect history.events.size == 1
+
+  history.record(event("phone", 1, :session))
+  history.record(event("laptop", 2, :session))
+  expect history.events.size == 3
+}
+
+test "merges can be repeated, and made in any order" (
+  common: List<Event>,
+  a: List<Event>,
+  b: List<Event>,
+) {
+  laptop = History.of(common + a)
+  phone = History.of(b + common)
+  both = merged(laptop, phone)
+  expect both.events == Set.of(common + a + b)
+  expect merged(phone, laptop) == both
+  expect merged(both, phone).to_json() == both.to_json()
+  expect merged(both, both).to_json() == both.to_json()
+}
+
+test "a history reads back as it was written" (events: List<Event>) {
+  history = History.of(events)
+  expect History.from_json(history.to_json()) == history
+}
+
+fn with_activity(what: Str) -> Text {
+  `{"events":[{"at":"1970-01-01T00:00:01Z","browser":"laptop","what":` + what + "}]}"
+}
+
+test "each activity is read from JSON" {
+  (written, what): (Str, Activity) = each(
+    (`"session"`, :session),
+    (`{"used":"search"}`, :used("search")),
+    (`"error"`, :error),
+    (`{"updated":"2.0"}`, :updated("2.0")),
+    (`{"shown":{"prompt":"rate","cost":5}}`, :shown(Showing { prompt: "rate", cost: 5 })),
+    (`{"accepted":"rate"}`, :accepted("rate")),
+    (`{"snoozed":"rate"}`, :snoozed("rate")),
+    (`{"dismissed":"rate"}`, :dismissed("rate")),
+    (`{"opted_out":"everything"}`, :opted_out(:everything)),
+    (`{"opted_out":{"kind":"survey"}}`, :opted_out(:kind(:survey))),
+    (`{"opted_out":{"prompt":"rate"}}`, :opted_out(:prompt("rate"))),
+  )
+
+  expect History.from_json(with_activity(written)) == History.of([event("laptop", 1, what)])
+}
+
+test "what isn't understood is refused, and not skipped" {
+  source = each(
+    with_activity(`"muted"`),
+    with_activity(`{"opted_out":{"kind":"poll"}}`),
+    with_activity(`{"used":""}`),
+    with_activity(`{"shown":{"prompt":"rate","cost":-1}}`),
+    `{"events":[],"muted":true}`,
+    `{}`,
+    "",
+  )
+
+  expect History.from_json(source) fails json.Error { .. }
+}
