@@ -1,0 +1,28 @@
+// What the developers describe: their prompts, and the limits that all of the prompts share.
+import json { Json }
+import ./history { Kind, Name }
+import ./span { Span }
+
+pub data Prompt {
+  id: Name,
+  // Ids that it had in earlier versions. Whatever the user said to those applies to this prompt.
+  formerly: List<Name> = [],
+  kind: Kind,
+}
+
+pub fn Prompt.is_named(self, name: Name) -> Bool { name == @id or @formerly.has(name) }
+
+pub data Catalog {
+  quiet_after_error: Span,
+  // The most important first.
+  prompts: List<Prompt>,
+} where has_distinct_ids(prompts), "two prompts have the same id"
+
+pub Catalog is Json
+
+fn has_distinct_ids(prompts: [Prompt]) -> Bool {
+  Set.of(prompts.map(prompt => prompt.id)).size == prompts.size
+}
+
+// Refuses a name that it doesn't know, since a misspelled limit would otherwise be no limit.
+pub fn Catalog.from_json(source: [u8]) -> Catalog { json.decode_strict<Catalog>(source) }

@@ -1,0 +1,32 @@
+const valid = `
+  {
+    "quiet_after_error": "2d",
+    "prompts": [
+      { "id": "poll", "kind": "survey" },
+      { "id": "rate", "formerly": ["stars"], "kind": "rating" }
+    ]
+  }
+  `
+
+// Returns why the valid catalog is refused after one edit.
+fn refusal(from: Str, to: Str) -> Text {
+  _ = Catalog.from_json(valid.replace(from, to)) catch e { return "{e}" }
+  "accepted"
+}
+
+test "a catalog is read from JSON" {
+  catalog = Catalog.from_json(valid)
+  expect catalog.quiet_after_error.length == 48h
+  expect catalog.prompts.map(prompt => prompt.id) == ["poll", "rate"]
+  expect catalog.prompts[1].is_named(each("rate", "stars"))
+  expect not catalog.prompts[1].is_named("poll")
+}
+
+test "a mistake in a catalog is refused, with its place" {
+  expect refusal(`"2d"`, `"-2d"`)
+    == `"quiet_after_error": must be a length of time, such as 90m, 36h or 14d`
+  expect refusal(`"poll"`, `"rate"`) == "two prompts have the same id"
+  expect refusal(`"poll"`, `""`) == `"prompts[0].id": can't be empty`
+  expect refusal(`"formerly"`, `"formely"`)
+    .ends_with("formely isn't allowed here. Did you mean formerly?")
+}

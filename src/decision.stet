@@ -1,0 +1,32 @@
+// The library's front door: names one prompt to show, or says why each has to wait.
+import ./catalog { Catalog, Prompt }
+import ./history { History, Name }
+import ./profile { Profile }
+import ./promises
+import ./reason { Reason }
+import ./rules
+
+pub data Waiting { prompt: Name, reasons: List<Reason> }
+pub type Decision = show(Prompt) | wait(List<Waiting>)
+
+// Chooses the first prompt in the catalog that nothing holds back.
+pub fn decide(catalog: Catalog, history: History, now: Moment) -> Decision {
+  claim if result is :show(prompt) { catalog.prompts.has(prompt) }
+  claim if result is :show(prompt) { not promises.is_refused(prompt, history) }
+  claim if result is :show(_) { not promises.is_quiet_period(catalog, history, now) }
+  claim if result is :wait(all) {
+    all.size == catalog.prompts.size and every i, waiting in all {
+      waiting.prompt == catalog.prompts[i].id and not waiting.reasons.is_empty()
+    }
+  }
+
+  profile = Profile.of(history, now)
+  var all = List<Waiting>()
+  for prompt in catalog.prompts {
+    reasons = rules.obstacles(catalog, prompt, profile)
+    if reasons.is_empty() { return :show(prompt) }
+    all.push(Waiting { prompt: prompt.id, reasons })
+  }
+
+  :wait(all)
+}

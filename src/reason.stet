@@ -1,0 +1,15 @@
+// Why a prompt can't be shown.
+import ./history { Scope }
+
+pub type Reason = opted_out(Scope) | quiet_after_error(until: Moment)
+
+pub Reason is Shown {
+  fn text(self) -> Text {
+    match self {
+      :opted_out(:everything) => "the user chose never to be asked anything"
+      :opted_out(:kind(kind)) => "the user chose never to see a {kind.name} prompt"
+      :opted_out(:prompt(id)) => "the user chose never to see {id} again"
+      :quiet_after_error(until) => "quiet after an error until {until}"
+    }
+  }
+}

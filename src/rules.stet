@@ -1,0 +1,29 @@
+// The rules that can hold a prompt back. Each returns its reason, or none if it has no objection.
+import ./catalog { Catalog, Prompt }
+import ./history { Scope }
+import ./profile { Profile }
+import ./promises
+import ./reason { Reason }
+
+// Returns all that stands in a prompt's way. If the prompt is retired, that's the only reason
+// given.
+pub fn obstacles(catalog: Catalog, prompt: Prompt, profile: Profile) -> List<Reason> {
+  if opt_out(prompt, profile) is some(reason) { return [reason] }
+
+  [quiet_after_error(catalog, profile)].filter_map(reason => reason)
+}
+
+// Returns the widest choice that covers the prompt. Its date doesn't matter.
+fn opt_out(prompt: Prompt, profile: Profile) -> Reason? {
+  claim (result is not none) == any scope in profile.opt_outs { promises.covers(scope, prompt) }
+
+  for scope in [Scope.everything, :kind(prompt.kind), :prompt(prompt.id)] {
+    if profile.opt_outs.has(scope) { return :opted_out(scope) }
+  }
+
+  :opted_out(:prompt(try prompt.formerly.first_where(id => profile.opt_outs.has(:prompt(id)))))
+}
+
+fn quiet_after_error(catalog: Catalog, profile: Profile) -> Reason? {
+  :quiet_after_error(try catalog.quiet_after_error.pending_end(profile.last_error, profile.now))
+}
