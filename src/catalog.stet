@@ -1,6 +1,7 @@
 // What the developers describe: their prompts, and the limits that all of the prompts share.
 import json { Json }
-import ./history { Kind, Name }
+import ./budget { Budget }
+import ./history { Kind, Name, Points }
 import ./span { Span }
 
 pub data Prompt {
@@ -8,15 +9,20 @@ pub data Prompt {
   // Ids that it had in earlier versions. Whatever the user said to those applies to this prompt.
   formerly: List<Name> = [],
   kind: Kind,
+  cost: Points,
 }
 
 pub fn Prompt.is_named(self, name: Name) -> Bool { name == @id or @formerly.has(name) }
 
 pub data Catalog {
+  budget: Budget,
   quiet_after_error: Span,
   // The most important first.
   prompts: List<Prompt>,
-} where has_distinct_ids(prompts), "two prompts have the same id"
+}
+  where has_distinct_ids(prompts), "two prompts have the same id",
+    every prompt in prompts { prompt.cost <= budget.points },
+    "a prompt costs more than the whole budget"
 
 pub Catalog is Json
 

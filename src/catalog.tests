@@ -1,9 +1,10 @@
 const valid = `
   {
+    "budget": { "points": 10, "window": "30d" },
     "quiet_after_error": "2d",
     "prompts": [
-      { "id": "poll", "kind": "survey" },
-      { "id": "rate", "formerly": ["stars"], "kind": "rating" }
+      { "id": "poll", "kind": "survey", "cost": 4 },
+      { "id": "rate", "formerly": ["stars"], "kind": "rating", "cost": 6 }
     ]
   }
   `
@@ -26,6 +27,8 @@ test "a mistake in a catalog is refused, with its place" {
   expect refusal(`"2d"`, `"-2d"`)
     == `"quiet_after_error": must be a length of time, such as 90m, 36h or 14d`
   expect refusal(`"poll"`, `"rate"`) == "two prompts have the same id"
+  expect refusal(`"cost": 6`, `"cost": 11`) == "a prompt costs more than the whole budget"
+  expect refusal(`"30d"`, `"0s"`) == `"budget": the window can't be 0s`
   expect refusal(`"poll"`, `""`) == `"prompts[0].id": can't be empty`
   expect refusal(`"formerly"`, `"formely"`)
     .ends_with("formely isn't allowed here. Did you mean formerly?")

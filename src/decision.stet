@@ -14,13 +14,17 @@ pub fn decide(catalog: Catalog, history: History, now: Moment) -> Decision {
   claim if result is :show(prompt) { catalog.prompts.has(prompt) }
   claim if result is :show(prompt) { not promises.is_refused(prompt, history) }
   claim if result is :show(_) { not promises.is_quiet_period(catalog, history, now) }
+  claim if result is :show(prompt) {
+    promises.spent(catalog.budget, history, now) + prompt.cost <= catalog.budget.points
+  }
+
   claim if result is :wait(all) {
     all.size == catalog.prompts.size and every i, waiting in all {
       waiting.prompt == catalog.prompts[i].id and not waiting.reasons.is_empty()
     }
   }
 
-  profile = Profile.of(history, now)
+  profile = Profile.of(catalog, history, now)
   var all = List<Waiting>()
   for prompt in catalog.prompts {
     reasons = rules.obstacles(catalog, prompt, profile)
@@ -29,4 +33,11 @@ pub fn decide(catalog: Catalog, history: History, now: Moment) -> Decision {
   }
 
   :wait(all)
+}
+
+// Returns the points that are left of the annoyance budget, which are negative if it's overdrawn.
+pub fn tolerance(catalog: Catalog, history: History, now: Moment) -> Int {
+  claim result == catalog.budget.points - promises.spent(catalog.budget, history, now)
+
+  Profile.of(catalog, history, now).tolerance
 }

@@ -1,4 +1,4 @@
-import ./examples { catalog_of, day, history_of, prompt_of }
+import ./examples { catalog_of, day, history_of, prompt_of, shown }
 import ./history { Scope }
 
 const poll = prompt_of("poll", :survey)
@@ -43,4 +43,27 @@ test "the quiet period runs from the latest error, in any order" {
 
 test "an error from a clock that's ahead is already in force" {
   expect reasons(rate, history_of([(30, :error)]), day(0)) == [:quiet_after_error(day(32))]
+}
+
+test "showings and dismissals spend tolerance, even for a prompt that has left the catalog" {
+  history = history_of([(0, shown("gone", 5)), (1, :dismissed("gone")), (2, :snoozed("gone"))])
+  expect tolerance(catalog_of([]), history, day(30) - 1us) == 4
+  expect tolerance(catalog_of([]), history, day(30)) == 9
+  expect tolerance(catalog_of([]), history, day(31)) == 10
+}
+
+test "a prompt may spend the last point, and a cheaper one is chosen if it can't" {
+  expect reasons(rate, history_of([(0, shown("gone", 6))]), day(9)) == []
+
+  cheap = Prompt { ..poll, cost: 3 }
+  history = history_of([(0, shown("gone", 7))])
+  expect decide(catalog_of([rate, cheap]), history, day(9)) == :show(cheap)
+}
+
+test "an overdrawn budget says when enough will have come back" {
+  var history = history_of([(5, shown("gone", 5)), (0, shown("gone", 2))])
+  history.merge(history_of([(3, shown("gone", 5))], "phone"))
+  expect reasons(rate, history, day(9)) == [:over_budget(4, -2, day(33))]
+  expect reasons(rate, history, day(32)) == [:over_budget(4, 0, day(33))]
+  expect reasons(rate, history, day(33)) == []
 }

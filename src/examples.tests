@@ -1,19 +1,26 @@
 // Small builders for the tests.
+import ./budget { Budget }
 import ./catalog { Catalog, Prompt }
-import ./history { Activity, Event, History, Kind, Name }
+import ./history { Activity, Event, History, Kind, Name, Points, Showing }
 import ./span { Span }
 
 pub fn day(number: Int) -> Moment { Moment.epoch() + 24h * number }
 
 pub fn days(count: Size) -> Span { Span { length: 24h * count } }
 
-pub fn prompt_of(id: Name, kind: Kind) -> Prompt { Prompt { id, kind } }
+pub fn prompt_of(id: Name, kind: Kind) -> Prompt { Prompt { id, kind, cost: 4 } }
 
 pub fn catalog_of(prompts: List<Prompt>) -> Catalog {
-  Catalog { quiet_after_error: days(2), prompts }
+  Catalog {
+    budget: Budget { points: 10, window: days(30), dismissal_cost: 1 },
+    quiet_after_error: days(2),
+    prompts,
+  }
 }
 
 // Takes the day of each event, and what happened.
 pub fn history_of(events: [(Int, Activity)], browser: Name = "laptop") -> History {
   History.of(events.map(((number, what)) => Event { at: day(number), browser, what }))
 }
+
+pub fn shown(prompt: Name, cost: Points = 0) -> Activity { :shown(Showing { prompt, cost }) }

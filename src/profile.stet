@@ -1,11 +1,20 @@
 // What a history says about the user at one moment. It's rebuilt for each decision and never saved,
 // and nothing in it depends on the order in which events were recorded or merged.
+import ./budget { Charge }
+import ./catalog { Catalog }
 import ./history { Activity, Event, History, Scope }
 
-pub data Profile { now: Moment, opt_outs: List<Scope>, last_error: Moment? }
+pub data Profile {
+  now: Moment,
+  opt_outs: List<Scope>,
+  last_error: Moment?,
+  charges: List<Charge>,
+  tolerance: Int,
+}
 
-pub fn Profile.of(history: History, now: Moment) -> Profile {
+pub fn Profile.of(catalog: Catalog, history: History, now: Moment) -> Profile {
   events = history.events.keys()
+  charges = catalog.budget.charges(events, now)
   Profile {
     now,
     opt_outs: events.filter_map(event => if event.what is :opted_out(scope) {
@@ -14,6 +23,8 @@ pub fn Profile.of(history: History, now: Moment) -> Profile {
       none
     }),
     last_error: latest(events, what => what is :error),
+    tolerance: catalog.budget.tolerance(charges),
+    charges,
   }
 }
 

@@ -1,7 +1,8 @@
 // The terms in which the claims are written. They speak of the raw events, and call none of the
 // code that they judge, so that a slip there can't change both.
+import ./budget { Budget }
 import ./catalog { Catalog, Prompt }
-import ./history { History, Name, Scope }
+import ./history { Event, History, Name, Scope }
 
 spec fn goes_by(prompt: Prompt, name: Name) -> Bool {
   prompt.id == name or prompt.formerly.has(name)
@@ -24,4 +25,17 @@ pub spec fn is_quiet_period(catalog: Catalog, history: History, now: Moment) -> 
     event.what is :error
       and now.micros() < event.at.micros() + catalog.quiet_after_error.length.micros()
   }
+}
+
+pub spec fn owed(budget: Budget, event: Event, now: Moment) -> Int {
+  if event.at.micros() + budget.window.length.micros() <= now.micros() { return 0 }
+  match event.what {
+    :shown(showing) => showing.cost
+    :dismissed(_) => budget.dismissal_cost
+    else => 0
+  }
+}
+
+pub spec fn spent(budget: Budget, history: History, now: Moment) -> Int {
+  history.events.keys().sum(event => owed(budget, event, now))
 }

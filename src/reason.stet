@@ -1,7 +1,10 @@
 // Why a prompt can't be shown.
-import ./history { Scope }
+import ./history { Points, Scope }
 
-pub type Reason = opted_out(Scope) | quiet_after_error(until: Moment)
+pub type Reason =
+  | opted_out(Scope)
+  | quiet_after_error(until: Moment)
+  | over_budget(cost: Points, tolerance: Int, until: Moment)
 
 pub Reason is Shown {
   fn text(self) -> Text {
@@ -10,6 +13,8 @@ pub Reason is Shown {
       :opted_out(:kind(kind)) => "the user chose never to see a {kind.name} prompt"
       :opted_out(:prompt(id)) => "the user chose never to see {id} again"
       :quiet_after_error(until) => "quiet after an error until {until}"
+      :over_budget(cost, tolerance, until) =>
+        "over budget until {until}: it costs {cost}, and the tolerance is {tolerance}"
     }
   }
 }

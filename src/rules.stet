@@ -10,7 +10,9 @@ import ./reason { Reason }
 pub fn obstacles(catalog: Catalog, prompt: Prompt, profile: Profile) -> List<Reason> {
   if opt_out(prompt, profile) is some(reason) { return [reason] }
 
-  [quiet_after_error(catalog, profile)].filter_map(reason => reason)
+  [quiet_after_error(catalog, profile), over_budget(catalog, prompt, profile)].filter_map(
+    reason => reason
+  )
 }
 
 // Returns the widest choice that covers the prompt. Its date doesn't matter.
@@ -26,4 +28,9 @@ fn opt_out(prompt: Prompt, profile: Profile) -> Reason? {
 
 fn quiet_after_error(catalog: Catalog, profile: Profile) -> Reason? {
   :quiet_after_error(try catalog.quiet_after_error.pending_end(profile.last_error, profile.now))
+}
+
+fn over_budget(catalog: Catalog, prompt: Prompt, profile: Profile) -> Reason? {
+  until = try catalog.budget.recovery(profile.charges, prompt.cost)
+  :over_budget(prompt.cost, profile.tolerance, until)
 }
