@@ -2,7 +2,7 @@
 import json { Json }
 import ./budget { Budget }
 import ./history { Kind, Name, Points }
-import ./span { Span }
+import ./span { Span, no_time }
 
 pub data Prompt {
   id: Name,
@@ -10,13 +10,19 @@ pub data Prompt {
   formerly: List<Name> = [],
   kind: Kind,
   cost: Points,
-}
+  // How long it stays away after it's shown, and after the user puts it off.
+  snooze: Span = Span.of_days(7),
+  // How long it stays away after the first dismissal. Each further one doubles that.
+  backoff: Span = Span.of_days(14),
+} where snooze.length > 0s, "snooze can't be 0s", backoff.length > 0s, "backoff can't be 0s"
 
 pub fn Prompt.is_named(self, name: Name) -> Bool { name == @id or @formerly.has(name) }
 
 pub data Catalog {
   budget: Budget,
   quiet_after_error: Span,
+  // The least time between any two prompts.
+  gap: Span = no_time,
   // The most important first.
   prompts: List<Prompt>,
 }

@@ -29,6 +29,8 @@ test "a mistake in a catalog is refused, with its place" {
   expect refusal(`"poll"`, `"rate"`) == "two prompts have the same id"
   expect refusal(`"cost": 6`, `"cost": 11`) == "a prompt costs more than the whole budget"
   expect refusal(`"30d"`, `"0s"`) == `"budget": the window can't be 0s`
+  expect refusal(`"cost": 6`, `"cost": 6, "snooze": "0s"`) == `"prompts[1]": snooze can't be 0s`
+  expect refusal(`"cost": 6`, `"cost": 6, "backoff": "0s"`) == `"prompts[1]": backoff can't be 0s`
   expect refusal(`"poll"`, `""`) == `"prompts[0].id": can't be empty`
   expect refusal(`"formerly"`, `"formely"`)
     .ends_with("formely isn't allowed here. Did you mean formerly?")

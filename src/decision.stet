@@ -18,6 +18,7 @@ pub fn decide(catalog: Catalog, history: History, now: Moment) -> Decision {
     promises.spent(catalog.budget, history, now) + prompt.cost <= catalog.budget.points
   }
 
+  claim if result is :show(prompt) { not promises.is_resting(prompt, history, now) }
   claim if result is :wait(all) {
     all.size == catalog.prompts.size and every i, waiting in all {
       waiting.prompt == catalog.prompts[i].id and not waiting.reasons.is_empty()

@@ -1,5 +1,6 @@
 import ./examples { catalog_of, day, history_of, prompt_of, shown }
 import ./history { Scope }
+import ./span { Span }
 
 const poll = prompt_of("poll", :survey)
 const rate = prompt_of("rate", :rating)
@@ -66,4 +67,37 @@ test "an overdrawn budget says when enough will have come back" {
   expect reasons(rate, history, day(9)) == [:over_budget(4, -2, day(33))]
   expect reasons(rate, history, day(32)) == [:over_budget(4, 0, day(33))]
   expect reasons(rate, history, day(33)) == []
+}
+
+test "a snooze runs from the showing, or from the answer if that's later" {
+  expect reasons(rate, history_of([(0, shown("rate"))]), day(6)) == [:snoozed(day(7))]
+
+  history = history_of([(0, shown("rate")), (1, :snoozed("rate"))])
+  expect reasons(rate, history, day(8) - 1us) == [:snoozed(day(8))]
+  expect reasons(rate, history, day(8)) == []
+  expect reasons(poll, history, day(2)) == []
+}
+
+test "each dismissal doubles the wait, across browsers and renames" {
+  var history = history_of([(0, :dismissed("rate"))])
+  expect reasons(rate, history, day(13)) == [:backing_off(1, day(14))]
+  expect reasons(rate, history, day(14)) == []
+
+  history.merge(history_of([(100, :dismissed("stars")), (20, :dismissed("rate"))], "phone"))
+  renamed = Prompt { ..rate, id: "stars", formerly: ["rate"] }
+  expect reasons(renamed, history, day(156) - 1us) == [:backing_off(3, day(156))]
+  expect reasons(renamed, history, day(156)) == []
+}
+
+test "a hundred dismissals don't wrap around to a short wait" {
+  history = history_of(List.filled_by(100, i => (i, :dismissed("rate"))))
+  expect reasons(rate, history, day(3_000_000)) is [:backing_off(100, _)]
+}
+
+test "no prompt follows another within the gap" {
+  catalog = Catalog { ..catalog_of([rate]), gap: Span.of_days(3) }
+  history = history_of([(0, shown("poll"))])
+  expect decide(catalog, history, day(2))
+    == :wait([Waiting { prompt: "rate", reasons: [:too_soon(day(3))] }])
+  expect decide(catalog, history, day(3)) == :show(rate)
 }

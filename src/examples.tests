@@ -6,14 +6,12 @@ import ./span { Span }
 
 pub fn day(number: Int) -> Moment { Moment.epoch() + 24h * number }
 
-pub fn days(count: Size) -> Span { Span { length: 24h * count } }
-
 pub fn prompt_of(id: Name, kind: Kind) -> Prompt { Prompt { id, kind, cost: 4 } }
 
 pub fn catalog_of(prompts: List<Prompt>) -> Catalog {
   Catalog {
-    budget: Budget { points: 10, window: days(30), dismissal_cost: 1 },
-    quiet_after_error: days(2),
+    budget: Budget { points: 10, window: Span.of_days(30), dismissal_cost: 1 },
+    quiet_after_error: Span.of_days(2),
     prompts,
   }
 }

@@ -27,6 +27,19 @@ pub type Activity =
   | dismissed(prompt: Name)
   | opted_out(Scope)
 
+// Returns the id of the prompt that was shown, accepted, snoozed or dismissed.
+pub fn Activity.prompt(self) -> read Name? {
+  match self {
+    :shown(showing) => showing.prompt
+    :accepted(id) | :snoozed(id) | :dismissed(id) => id
+    :session | :used(_) | :error | :updated(_) | :opted_out(_) => none
+  }
+}
+
+pub fn Activity.opt_out(self) -> Scope? {
+  if self is :opted_out(scope) { scope } else { none }
+}
+
 // An event has no id besides its fields, so two histories can't disagree about one.
 pub data Event { at: Moment, browser: Name, what: Activity }
 

@@ -3,6 +3,12 @@
 import ./budget { Budget }
 import ./catalog { Catalog, Prompt }
 import ./history { Event, History, Name, Scope }
+import ./span { Span }
+
+// Now is before the end of a span that begins with the event.
+spec fn is_within(span: Span, event: Event, now: Moment) -> Bool {
+  now.micros() < event.at.micros() + span.length.micros()
+}
 
 spec fn goes_by(prompt: Prompt, name: Name) -> Bool {
   prompt.id == name or prompt.formerly.has(name)
@@ -22,13 +28,12 @@ pub spec fn is_refused(prompt: Prompt, history: History) -> Bool {
 
 pub spec fn is_quiet_period(catalog: Catalog, history: History, now: Moment) -> Bool {
   any event in history.events {
-    event.what is :error
-      and now.micros() < event.at.micros() + catalog.quiet_after_error.length.micros()
+    event.what is :error and is_within(catalog.quiet_after_error, event, now)
   }
 }
 
 pub spec fn owed(budget: Budget, event: Event, now: Moment) -> Int {
-  if event.at.micros() + budget.window.length.micros() <= now.micros() { return 0 }
+  if not is_within(budget.window, event, now) { return 0 }
   match event.what {
     :shown(showing) => showing.cost
     :dismissed(_) => budget.dismissal_cost
@@ -38,4 +43,16 @@ pub spec fn owed(budget: Budget, event: Event, now: Moment) -> Int {
 
 pub spec fn spent(budget: Budget, history: History, now: Moment) -> Int {
   history.events.keys().sum(event => owed(budget, event, now))
+}
+
+// The prompt was shown or put off less than a snooze ago, or dismissed less than a backoff ago.
+pub spec fn is_resting(prompt: Prompt, history: History, now: Moment) -> Bool {
+  any event in history.events {
+    match event.what {
+      :shown(showing) => goes_by(prompt, showing.prompt) and is_within(prompt.snooze, event, now)
+      :snoozed(name) => goes_by(prompt, name) and is_within(prompt.snooze, event, now)
+      :dismissed(name) => goes_by(prompt, name) and is_within(prompt.backoff, event, now)
+      else => false
+    }
+  }
 }

@@ -3,6 +3,9 @@ import ./history { Points, Scope }
 
 pub type Reason =
   | opted_out(Scope)
+  | snoozed(until: Moment)
+  | backing_off(dismissals: Size, until: Moment)
+  | too_soon(until: Moment)
   | quiet_after_error(until: Moment)
   | over_budget(cost: Points, tolerance: Int, until: Moment)
 
@@ -12,6 +15,10 @@ pub Reason is Shown {
       :opted_out(:everything) => "the user chose never to be asked anything"
       :opted_out(:kind(kind)) => "the user chose never to see a {kind.name} prompt"
       :opted_out(:prompt(id)) => "the user chose never to see {id} again"
+      :snoozed(until) => "snoozed until {until}"
+      :backing_off(dismissals, until) =>
+        "backing off until {until}, after {dismissals.with_noun("dismissal", "dismissals")}"
+      :too_soon(until) => "too soon after the last prompt until {until}"
       :quiet_after_error(until) => "quiet after an error until {until}"
       :over_budget(cost, tolerance, until) =>
         "over budget until {until}: it costs {cost}, and the tolerance is {tolerance}"

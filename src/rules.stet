@@ -1,7 +1,7 @@
 // The rules that can hold a prompt back. Each returns its reason, or none if it has no objection.
 import ./catalog { Catalog, Prompt }
-import ./history { Scope }
-import ./profile { Profile }
+import ./history { Event, Scope }
+import ./profile { Profile, latest }
 import ./promises
 import ./reason { Reason }
 
@@ -10,9 +10,15 @@ import ./reason { Reason }
 pub fn obstacles(catalog: Catalog, prompt: Prompt, profile: Profile) -> List<Reason> {
   if opt_out(prompt, profile) is some(reason) { return [reason] }
 
-  [quiet_after_error(catalog, profile), over_budget(catalog, prompt, profile)].filter_map(
-    reason => reason
-  )
+  encounters = profile.encounters_with(prompt)
+  waits = [
+    snooze(prompt, encounters, profile.now),
+    backoff(prompt, encounters, profile.now),
+    too_soon(catalog, profile),
+    quiet_after_error(catalog, profile),
+    over_budget(catalog, prompt, profile),
+  ]
+  waits.filter_map(reason => reason)
 }
 
 // Returns the widest choice that covers the prompt. Its date doesn't matter.
@@ -24,6 +30,23 @@ fn opt_out(prompt: Prompt, profile: Profile) -> Reason? {
   }
 
   :opted_out(:prompt(try prompt.formerly.first_where(id => profile.opt_outs.has(:prompt(id)))))
+}
+
+// A showing that gets no answer counts as being put off.
+fn snooze(prompt: Prompt, encounters: [Event], now: Moment) -> Reason? {
+  start = latest(encounters, what => what is :shown(_) | :snoozed(_))
+  :snoozed(try prompt.snooze.pending_end(start, now))
+}
+
+fn backoff(prompt: Prompt, encounters: [Event], now: Moment) -> Reason? {
+  dismissals = encounters.filter(event => event.what is :dismissed(_))
+  last = try dismissals.map(event => event.at).max()
+  wait = prompt.backoff.doubled(dismissals.size - 1)
+  :backing_off(dismissals.size, try wait.pending_end(last, now))
+}
+
+fn too_soon(catalog: Catalog, profile: Profile) -> Reason? {
+  :too_soon(try catalog.gap.pending_end(profile.last_showing, profile.now))
 }
 
 fn quiet_after_error(catalog: Catalog, profile: Profile) -> Reason? {

@@ -14,6 +14,19 @@ pub Span is Shown, FromText {
   }
 }
 
+pub const no_time = Span { length: 0s }
+
+pub fn Span.of_days(days: Size) -> Span { Span { length: 24h * days } }
+
+// Stops growing at the longest Duration, which is tens of thousands of years.
+pub fn Span.doubled(self, times: Size) -> Span {
+  claim result.length >= @length
+
+  var length = @length
+  for _ in 0..times { length += length }
+  Span { length }
+}
+
 // Returns true until this long after the start. That includes any time before the start, so a wait
 // that was begun by a browser whose clock is ahead is already in force.
 pub fn Span.is_running(self, start: Moment, now: Moment) -> Bool { now - start < @length }
@@ -27,6 +40,8 @@ pub fn Span.pending_end(self, start: Moment?, now: Moment) -> Moment? {
 expect Span.read("1w2d") == Span { length: 216h }
 expect Span.read("-1h") is none
 expect Span.read("soon") is none
+expect Span.of_days(3).doubled(2) == Span.of_days(12)
+expect Span.of_days(3).doubled(1000).length > Span.of_days(10_000_000).length
 
 test "a wait is in force before its start, and is over at its end" {
   start = Moment.epoch()
