@@ -1,5 +1,6 @@
 // The annoyance budget. Showings and dismissals spend points, which come back one window later.
 import ./history { Activity, Event, Points }
+import ./promises
 import ./span { Span }
 
 pub data Budget {
@@ -13,6 +14,9 @@ pub data Charge { at: Moment, cost: Points }
 
 // Returns the points that haven't come back yet, newest first.
 pub fn Budget.charges(self, events: [Event], now: Moment) -> List<Charge> {
+  claim result.sum(charge => Int(charge.cost))
+    == events.sum(event => promises.owed(self, event, now))
+
   var charges = List<Charge>()
   for event in events {
     cost = @cost_of(event.what)

@@ -4,17 +4,34 @@ import ./budget { Budget }
 import ./history { Kind, Name, Points }
 import ./span { Span, no_time }
 
+// What a user has to have done, in all browsers together, before a prompt is earned.
+pub data Needs {
+  sessions: Size = 0,
+  // The time since the first session.
+  age: Span? = none,
+  // How many times each of these features was used.
+  uses: Map<Name, Size> = Map(),
+  // A version that the extension was updated to, as for a tip on what's new.
+  update: Name? = none,
+}
+
 pub data Prompt {
   id: Name,
   // Ids that it had in earlier versions. Whatever the user said to those applies to this prompt.
   formerly: List<Name> = [],
   kind: Kind,
+  // The feature that a tip is about. Using it retires the tip.
+  teaches: Name? = none,
   cost: Points,
+  needs: Needs = Needs {},
   // How long it stays away after it's shown, and after the user puts it off.
   snooze: Span = Span.of_days(7),
   // How long it stays away after the first dismissal. Each further one doubles that.
   backoff: Span = Span.of_days(14),
-} where snooze.length > 0s, "snooze can't be 0s", backoff.length > 0s, "backoff can't be 0s"
+}
+  where snooze.length > 0s, "snooze can't be 0s",
+    backoff.length > 0s, "backoff can't be 0s",
+    (kind is :tip) == (teaches is not none), "a tip has to say what it teaches, and only a tip can"
 
 pub fn Prompt.is_named(self, name: Name) -> Bool { name == @id or @formerly.has(name) }
 

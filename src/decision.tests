@@ -1,7 +1,9 @@
+import ./catalog { Needs }
 import ./examples { catalog_of, day, history_of, prompt_of, shown }
 import ./history { Scope }
 import ./span { Span }
 
+const tags = prompt_of("tags", :tip)
 const poll = prompt_of("poll", :survey)
 const rate = prompt_of("rate", :rating)
 
@@ -100,4 +102,37 @@ test "no prompt follows another within the gap" {
   expect decide(catalog, history, day(2))
     == :wait([Waiting { prompt: "rate", reasons: [:too_soon(day(3))] }])
   expect decide(catalog, history, day(3)) == :show(rate)
+}
+
+test "a tip is retired once its feature is used, in any browser and at any date" {
+  var history = history_of([(0, :used("search"))])
+  expect reasons(tags, history, day(5)) == []
+
+  history.merge(history_of([(each(1, 99), :used("tags"))], "phone"))
+  expect reasons(tags, history, day(5)) == [:discovered("tags")]
+}
+
+test "a prompt is earned by what has happened so far, in all browsers" {
+  needs = Needs {
+    sessions: 2,
+    age: Span.of_days(10),
+    uses: Map.of_pairs([("search", 2)]),
+    update: "2.0",
+  }
+
+  prompt = Prompt { ..rate, needs }
+  var history =
+    history_of([(3, :session), (3, :used("search")), (4, :used("tags")), (4, :updated("1.9"))])
+  history.merge(history_of([(1, :session), (9, :used("search")), (9, :updated("2.0"))], "phone"))
+
+  expect reasons(prompt, history, day(0)) == [
+    :needs_sessions(0, 2),
+    :needs_first_session,
+    :needs_uses("search", 0, 2),
+    :needs_update("2.0"),
+  ]
+  expect reasons(prompt, history, day(8))
+    == [:needs_age(day(11)), :needs_uses("search", 1, 2), :needs_update("2.0")]
+  expect reasons(prompt, history, day(11) - 1us) == [:needs_age(day(11))]
+  expect reasons(prompt, history, day(11)) == []
 }

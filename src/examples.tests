@@ -6,7 +6,10 @@ import ./span { Span }
 
 pub fn day(number: Int) -> Moment { Moment.epoch() + 24h * number }
 
-pub fn prompt_of(id: Name, kind: Kind) -> Prompt { Prompt { id, kind, cost: 4 } }
+// A tip teaches the feature that has its id.
+pub fn prompt_of(id: Name, kind: Kind) -> Prompt {
+  Prompt { id, kind, teaches: if kind is :tip { id } else { none }, cost: 4 }
+}
 
 pub fn catalog_of(prompts: List<Prompt>) -> Catalog {
   Catalog {

@@ -2,10 +2,39 @@
 // and nothing in it depends on the order in which events were recorded or merged.
 import ./budget { Charge }
 import ./catalog { Catalog, Prompt }
-import ./history { Activity, Event, History, Scope }
+import ./history { Activity, Event, History, Name, Scope }
+
+// What counts toward earning a prompt. Unlike the rest of a Profile, it leaves out events that are
+// dated after now, so that a wrong clock can't bring a prompt forward.
+pub data Usage {
+  sessions: Size = 0,
+  first_session: Moment? = none,
+  uses: Map<Name, Size> = Map(),
+  versions: Set<Name> = Set(),
+}
+
+fn Usage.of(events: [Event], now: Moment) -> Usage {
+  var usage = Usage {}
+  for event in events {
+    if event.at > now { continue }
+    match event.what {
+      :session => {
+        usage.sessions += 1
+        usage.first_session = min(event.at, usage.first_session else event.at)
+      }
+      :used(feature) => usage.uses.get_or_insert(feature, 0) += 1
+      :updated(version) => usage.versions.add(version)
+      :error | :shown(_) | :accepted(_) | :snoozed(_) | :dismissed(_) | :opted_out(_) => {}
+    }
+  }
+
+  usage
+}
 
 pub data Profile {
   now: Moment,
+  usage: Usage,
+  discovered: Set<Name>,
   opt_outs: List<Scope>,
   last_error: Moment?,
   last_showing: Moment?,
@@ -20,6 +49,8 @@ pub fn Profile.of(catalog: Catalog, history: History, now: Moment) -> Profile {
   charges = catalog.budget.charges(events, now)
   Profile {
     now,
+    usage: Usage.of(events, now),
+    discovered: features_used(events),
     opt_outs: events.filter_map(event => event.what.opt_out()),
     last_error: latest(events, what => what is :error),
     last_showing: latest(events, what => what is :shown(_)),
@@ -32,6 +63,19 @@ pub fn Profile.of(catalog: Catalog, history: History, now: Moment) -> Profile {
 // Returns the showings of one prompt and the answers to it, under any of its ids.
 pub fn Profile.encounters_with(self, prompt: Prompt) -> List<Event> {
   @encounters.filter(event => event.what.prompt() is some(id) and prompt.is_named(id))
+}
+
+fn features_used(events: [Event]) -> Set<Name> {
+  claim every event in events {
+    if event.what is :used(feature) { result.has(feature) }
+  }
+
+  var features = Set<Name>()
+  for event in events {
+    if event.what is :used(feature) { features.add(feature) }
+  }
+
+  features
 }
 
 pub fn latest(events: [Event], is_wanted: pure fn(Activity) -> Bool) -> Moment? {

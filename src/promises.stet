@@ -26,6 +26,10 @@ pub spec fn is_refused(prompt: Prompt, history: History) -> Bool {
   any event in history.events { event.what is :opted_out(scope) and covers(scope, prompt) }
 }
 
+pub spec fn is_discovered(prompt: Prompt, history: History) -> Bool {
+  any event in history.events { event.what is :used(feature) and prompt.teaches == feature }
+}
+
 pub spec fn is_quiet_period(catalog: Catalog, history: History, now: Moment) -> Bool {
   any event in history.events {
     event.what is :error and is_within(catalog.quiet_after_error, event, now)

@@ -1,8 +1,14 @@
 // Why a prompt can't be shown.
-import ./history { Points, Scope }
+import ./history { Name, Points, Scope }
 
 pub type Reason =
   | opted_out(Scope)
+  | discovered(feature: Name)
+  | needs_sessions(count: Size, needed: Size)
+  | needs_first_session
+  | needs_age(until: Moment)
+  | needs_uses(feature: Name, count: Size, needed: Size)
+  | needs_update(version: Name)
   | snoozed(until: Moment)
   | backing_off(dismissals: Size, until: Moment)
   | too_soon(until: Moment)
@@ -15,6 +21,12 @@ pub Reason is Shown {
       :opted_out(:everything) => "the user chose never to be asked anything"
       :opted_out(:kind(kind)) => "the user chose never to see a {kind.name} prompt"
       :opted_out(:prompt(id)) => "the user chose never to see {id} again"
+      :discovered(feature) => "the user has already discovered {feature}"
+      :needs_sessions(count, needed) => "not earned: {count} of {needed} sessions"
+      :needs_first_session => "not earned: there has been no session yet"
+      :needs_age(until) => "not earned: the user is too new until {until}"
+      :needs_uses(feature, count, needed) => "not earned: {count} of {needed} uses of {feature}"
+      :needs_update(version) => "not earned: there has been no update to {version}"
       :snoozed(until) => "snoozed until {until}"
       :backing_off(dismissals, until) =>
         "backing off until {until}, after {dismissals.with_noun("dismissal", "dismissals")}"

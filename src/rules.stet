@@ -1,14 +1,14 @@
 // The rules that can hold a prompt back. Each returns its reason, or none if it has no objection.
-import ./catalog { Catalog, Prompt }
+import ./catalog { Catalog, Needs, Prompt }
 import ./history { Event, Scope }
-import ./profile { Profile, latest }
+import ./profile { Profile, Usage, latest }
 import ./promises
 import ./reason { Reason }
 
 // Returns all that stands in a prompt's way. If the prompt is retired, that's the only reason
 // given.
 pub fn obstacles(catalog: Catalog, prompt: Prompt, profile: Profile) -> List<Reason> {
-  if opt_out(prompt, profile) is some(reason) { return [reason] }
+  if (opt_out(prompt, profile) else discovery(prompt, profile)) is some(reason) { return [reason] }
 
   encounters = profile.encounters_with(prompt)
   waits = [
@@ -18,7 +18,7 @@ pub fn obstacles(catalog: Catalog, prompt: Prompt, profile: Profile) -> List<Rea
     quiet_after_error(catalog, profile),
     over_budget(catalog, prompt, profile),
   ]
-  waits.filter_map(reason => reason)
+  unmet_needs(prompt.needs, profile.usage, profile.now) + waits.filter_map(reason => reason)
 }
 
 // Returns the widest choice that covers the prompt. Its date doesn't matter.
@@ -30,6 +30,32 @@ fn opt_out(prompt: Prompt, profile: Profile) -> Reason? {
   }
 
   :opted_out(:prompt(try prompt.formerly.first_where(id => profile.opt_outs.has(:prompt(id)))))
+}
+
+fn discovery(prompt: Prompt, profile: Profile) -> Reason? {
+  feature = try prompt.teaches
+  if profile.discovered.has(feature) { :discovered(feature) } else { none }
+}
+
+fn unmet_needs(needs: Needs, usage: Usage, now: Moment) -> List<Reason> {
+  var unmet = List<Reason>()
+  if usage.sessions < needs.sessions { unmet.push(:needs_sessions(usage.sessions, needs.sessions)) }
+
+  if needs.age is some(age) {
+    if usage.first_session is none { unmet.push(:needs_first_session) }
+    if age.pending_end(usage.first_session, now) is some(until) { unmet.push(:needs_age(until)) }
+  }
+
+  for feature, needed in needs.uses {
+    count = usage.uses.get(feature) else 0
+    if count < needed { unmet.push(:needs_uses(feature, count, needed)) }
+  }
+
+  if needs.update is some(version) and not usage.versions.has(version) {
+    unmet.push(:needs_update(version))
+  }
+
+  unmet
 }
 
 // A showing that gets no answer counts as being put off.
