@@ -28,6 +28,10 @@ pub data Prompt {
   snooze: Span = Span.of_days(7),
   // How long it stays away after the first dismissal. Each further one doubles that.
   backoff: Span = Span.of_days(14),
+  max_showings: Size = 3,
+  // Whether a new version forgets its showings and that it was accepted, as for a survey on each
+  // release. No update forgets a snooze, a dismissal or a choice never to be asked.
+  again_after_update: Bool = false,
 }
   where snooze.length > 0s, "snooze can't be 0s",
     backoff.length > 0s, "backoff can't be 0s",
@@ -38,6 +42,7 @@ pub fn Prompt.is_named(self, name: Name) -> Bool { name == @id or @formerly.has(
 pub data Catalog {
   budget: Budget,
   quiet_after_error: Span,
+  quiet_after_update: Span = no_time,
   // The least time between any two prompts.
   gap: Span = no_time,
   // The most important first.

@@ -1,6 +1,6 @@
 import ./catalog { Needs }
 import ./examples { catalog_of, day, history_of, prompt_of, shown }
-import ./history { Scope }
+import ./history { Activity, Scope }
 import ./span { Span }
 
 const tags = prompt_of("tags", :tip)
@@ -135,4 +135,43 @@ test "a prompt is earned by what has happened so far, in all browsers" {
     == [:needs_age(day(11)), :needs_uses("search", 1, 2), :needs_update("2.0")]
   expect reasons(prompt, history, day(11) - 1us) == [:needs_age(day(11))]
   expect reasons(prompt, history, day(11)) == []
+}
+
+test "a prompt is done once it's accepted or shown enough, even after an update" {
+  expect reasons(rate, history_of([(0, :accepted("rate")), (9, :updated("2.0"))]), day(99))
+    == [:accepted]
+
+  var history = history_of([(0, shown("rate")), (10, shown("rate")), (30, :updated("2.0"))])
+  expect reasons(rate, history, day(99)) == []
+  history.merge(history_of([(20, shown("rate"))], "phone"))
+  expect reasons(rate, history, day(99)) == [:shown_enough(3)]
+}
+
+const release_poll = Prompt { ..poll, again_after_update: true }
+
+test "a prompt for each release comes back once for a version, and not once for each browser" {
+  var history = history_of([(0, :accepted("poll")), (10, :updated("2.0"))])
+  expect reasons(release_poll, history, day(9)) == [:accepted]
+  expect reasons(release_poll, history, day(10)) == []
+
+  history.merge(history_of([(11, :accepted("poll")), (20, :updated("2.0"))], "phone"))
+  expect reasons(release_poll, history, day(21)) == [:accepted]
+}
+
+test "an update doesn't undo a dismissal, a snooze or never again" {
+  (answer, reason): (Activity, Reason) = each(
+    (:dismissed("poll"), :backing_off(1, day(14))),
+    (:snoozed("poll"), :snoozed(day(7))),
+    (:opted_out(:prompt("poll")), :opted_out(:prompt("poll"))),
+  )
+
+  expect reasons(release_poll, history_of([(0, answer), (1, :updated("2.0"))]), day(2)) == [reason]
+}
+
+test "there can be a quiet period after an update" {
+  catalog = Catalog { ..catalog_of([rate]), quiet_after_update: Span.of_days(1) }
+  history = history_of([(5, :updated("2.0"))])
+  expect decide(catalog, history, day(5))
+    == :wait([Waiting { prompt: "rate", reasons: [:quiet_after_update(day(6))] }])
+  expect decide(catalog, history, day(6)) == :show(rate)
 }

@@ -10,7 +10,8 @@ pub data Usage {
   sessions: Size = 0,
   first_session: Moment? = none,
   uses: Map<Name, Size> = Map(),
-  versions: Set<Name> = Set(),
+  // When each version first arrived in any browser.
+  versions: Map<Name, Moment> = Map(),
 }
 
 fn Usage.of(events: [Event], now: Moment) -> Usage {
@@ -23,7 +24,10 @@ fn Usage.of(events: [Event], now: Moment) -> Usage {
         usage.first_session = min(event.at, usage.first_session else event.at)
       }
       :used(feature) => usage.uses.get_or_insert(feature, 0) += 1
-      :updated(version) => usage.versions.add(version)
+      :updated(version) => {
+        edit arrival = usage.versions.get_or_insert(version, event.at)
+        arrival = min(arrival, event.at)
+      }
       :error | :shown(_) | :accepted(_) | :snoozed(_) | :dismissed(_) | :opted_out(_) => {}
     }
   }
@@ -31,12 +35,16 @@ fn Usage.of(events: [Event], now: Moment) -> Usage {
   usage
 }
 
+// A version that reaches a second browser isn't new again.
+pub fn Usage.last_new_version(self) -> Moment? { @versions.values().max() }
+
 pub data Profile {
   now: Moment,
   usage: Usage,
   discovered: Set<Name>,
   opt_outs: List<Scope>,
   last_error: Moment?,
+  last_update: Moment?,
   last_showing: Moment?,
   // Every showing of a prompt, and every answer to one.
   encounters: List<Event>,
@@ -53,6 +61,7 @@ pub fn Profile.of(catalog: Catalog, history: History, now: Moment) -> Profile {
     discovered: features_used(events),
     opt_outs: events.filter_map(event => event.what.opt_out()),
     last_error: latest(events, what => what is :error),
+    last_update: latest(events, what => what is :updated(_)),
     last_showing: latest(events, what => what is :shown(_)),
     encounters: events.filter(event => event.what.prompt() is not none),
     tolerance: catalog.budget.tolerance(charges),

@@ -5,9 +5,9 @@ import ./catalog { Catalog, Prompt }
 import ./history { Event, History, Name, Scope }
 import ./span { Span }
 
-// Now is before the end of a span that begins with the event.
+// Now is before the end of a span that begins with the event. A span of 0s is no wait at all.
 spec fn is_within(span: Span, event: Event, now: Moment) -> Bool {
-  now.micros() < event.at.micros() + span.length.micros()
+  span.length > 0s and now.micros() < event.at.micros() + span.length.micros()
 }
 
 spec fn goes_by(prompt: Prompt, name: Name) -> Bool {

@@ -4,6 +4,8 @@ import ./history { Name, Points, Scope }
 pub type Reason =
   | opted_out(Scope)
   | discovered(feature: Name)
+  | accepted
+  | shown_enough(times: Size)
   | needs_sessions(count: Size, needed: Size)
   | needs_first_session
   | needs_age(until: Moment)
@@ -13,6 +15,7 @@ pub type Reason =
   | backing_off(dismissals: Size, until: Moment)
   | too_soon(until: Moment)
   | quiet_after_error(until: Moment)
+  | quiet_after_update(until: Moment)
   | over_budget(cost: Points, tolerance: Int, until: Moment)
 
 pub Reason is Shown {
@@ -22,6 +25,8 @@ pub Reason is Shown {
       :opted_out(:kind(kind)) => "the user chose never to see a {kind.name} prompt"
       :opted_out(:prompt(id)) => "the user chose never to see {id} again"
       :discovered(feature) => "the user has already discovered {feature}"
+      :accepted => "the user has already accepted it"
+      :shown_enough(times) => "it has already been shown {times.with_noun("time", "times")}"
       :needs_sessions(count, needed) => "not earned: {count} of {needed} sessions"
       :needs_first_session => "not earned: there has been no session yet"
       :needs_age(until) => "not earned: the user is too new until {until}"
@@ -32,6 +37,7 @@ pub Reason is Shown {
         "backing off until {until}, after {dismissals.with_noun("dismissal", "dismissals")}"
       :too_soon(until) => "too soon after the last prompt until {until}"
       :quiet_after_error(until) => "quiet after an error until {until}"
+      :quiet_after_update(until) => "quiet after an update until {until}"
       :over_budget(cost, tolerance, until) =>
         "over budget until {until}: it costs {cost}, and the tolerance is {tolerance}"
     }

@@ -11,11 +11,14 @@ pub fn obstacles(catalog: Catalog, prompt: Prompt, profile: Profile) -> List<Rea
   if (opt_out(prompt, profile) else discovery(prompt, profile)) is some(reason) { return [reason] }
 
   encounters = profile.encounters_with(prompt)
+  if completion(prompt, encounters, profile.usage) is some(reason) { return [reason] }
+
   waits = [
     snooze(prompt, encounters, profile.now),
     backoff(prompt, encounters, profile.now),
     too_soon(catalog, profile),
     quiet_after_error(catalog, profile),
+    quiet_after_update(catalog, profile),
     over_budget(catalog, prompt, profile),
   ]
   unmet_needs(prompt.needs, profile.usage, profile.now) + waits.filter_map(reason => reason)
@@ -35,6 +38,15 @@ fn opt_out(prompt: Prompt, profile: Profile) -> Reason? {
 fn discovery(prompt: Prompt, profile: Profile) -> Reason? {
   feature = try prompt.teaches
   if profile.discovered.has(feature) { :discovered(feature) } else { none }
+}
+
+fn completion(prompt: Prompt, encounters: [Event], usage: Usage) -> Reason? {
+  fresh_start = if prompt.again_after_update { usage.last_new_version() } else { none }
+  counted = encounters.filter(event => fresh_start is not some(start) or event.at >= start)
+  if counted.any(event => event.what is :accepted(_)) { return :accepted }
+
+  showings = counted.count(event => event.what is :shown(_))
+  if showings >= prompt.max_showings { :shown_enough(showings) } else { none }
 }
 
 fn unmet_needs(needs: Needs, usage: Usage, now: Moment) -> List<Reason> {
@@ -77,6 +89,10 @@ fn too_soon(catalog: Catalog, profile: Profile) -> Reason? {
 
 fn quiet_after_error(catalog: Catalog, profile: Profile) -> Reason? {
   :quiet_after_error(try catalog.quiet_after_error.pending_end(profile.last_error, profile.now))
+}
+
+fn quiet_after_update(catalog: Catalog, profile: Profile) -> Reason? {
+  :quiet_after_update(try catalog.quiet_after_update.pending_end(profile.last_update, profile.now))
 }
 
 fn over_budget(catalog: Catalog, prompt: Prompt, profile: Profile) -> Reason? {

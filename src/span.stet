@@ -28,8 +28,11 @@ pub fn Span.doubled(self, times: Size) -> Span {
 }
 
 // Returns true until this long after the start. That includes any time before the start, so a wait
-// that was begun by a browser whose clock is ahead is already in force.
-pub fn Span.is_running(self, start: Moment, now: Moment) -> Bool { now - start < @length }
+// that was begun by a browser whose clock is ahead is already in force. A span of no time
+// means that there's no wait, so it never runs.
+pub fn Span.is_running(self, start: Moment, now: Moment) -> Bool {
+  @length > 0s and now - start < @length
+}
 
 // Returns when a wait ends, or none if it's over or never began.
 pub fn Span.pending_end(self, start: Moment?, now: Moment) -> Moment? {
@@ -49,4 +52,5 @@ test "a wait is in force before its start, and is over at its end" {
   expect hour.pending_end(start, start + each(-5h, 0s, 1h - 1us)) == start + 1h
   expect hour.pending_end(start, start + 1h) is none
   expect hour.pending_end(none, start) is none
+  expect no_time.pending_end(start, start - 5h) is none
 }
