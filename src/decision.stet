@@ -1,6 +1,6 @@
 // The library's front door: names one prompt to show, or says why each has to wait.
 import ./catalog { Catalog, Prompt }
-import ./history { History, Name }
+import ./history { Event, History, Name, Showing }
 import ./profile { Profile }
 import ./promises
 import ./reason { Reason }
@@ -35,6 +35,30 @@ pub fn decide(catalog: Catalog, history: History, now: Moment) -> Decision {
   }
 
   :wait(all)
+}
+
+// Decides, and records the showing of the prompt that it names. Use this to show a prompt, and
+// `decide` only to look, since a showing that isn't recorded costs nothing.
+pub fn ask(catalog: Catalog, edit history: History, browser: Name, now: Moment) -> Decision {
+  claim result == decide(catalog, old history, now)
+  claim match result {
+    :show(prompt) => history.events.keys()
+      == (old history).events.keys() + [
+        Event { at: now, browser, what: :shown(Showing { prompt: prompt.id, cost: prompt.cost }) },
+      ]
+    :wait(_) => identical(history, old history)
+  }
+
+  decision = decide(catalog, history, now)
+  if decision is :show(prompt) {
+    history.record(Event {
+      at: now,
+      browser,
+      what: :shown(Showing { prompt: prompt.id, cost: prompt.cost }),
+    })
+  }
+
+  decision
 }
 
 // Returns the points that are left of the annoyance budget, which are negative if it's overdrawn.

@@ -175,3 +175,12 @@ test "there can be a quiet period after an update" {
     == :wait([Waiting { prompt: "rate", reasons: [:quiet_after_update(day(6))] }])
   expect decide(catalog, history, day(6)) == :show(rate)
 }
+
+test "asking again and again at one moment shows each prompt once, until the budget is spent" {
+  catalog = catalog_of([tags, poll, rate])
+  var history = History.new()
+  expect ask(catalog, edit history, "laptop", day(0)) == :show(tags)
+  expect ask(catalog, edit history, "laptop", day(0)) == :show(poll)
+  expect ask(catalog, edit history, "laptop", day(0)) is :wait(_)
+  expect history == history_of([(0, shown("tags", 4)), (0, shown("poll", 4))])
+}

@@ -60,3 +60,17 @@ pub spec fn is_resting(prompt: Prompt, history: History, now: Moment) -> Bool {
     }
   }
 }
+
+pub spec fn cost_in_window(budget: Budget, event: Event, start: Moment) -> Int {
+  :shown(showing) = event.what else return 0
+  if 0 <= event.at.micros() - start.micros() < budget.window.length.micros() {
+    showing.cost
+  } else {
+    0
+  }
+}
+
+// The prompts that were shown in the window that begins at `start` cost no more than the budget.
+pub spec fn window_fits(budget: Budget, history: History, start: Moment) -> Bool {
+  history.events.keys().sum(event => cost_in_window(budget, event, start)) <= budget.points
+}
