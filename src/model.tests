@@ -1,0 +1,217 @@
+// Compares whole decisions with a slow model that counts in days, and shares no code with the
+// rules.
+import sim
+import ./budget { Budget }
+import ./catalog { Catalog, Needs, Prompt }
+import ./decision { Decision, Waiting, decide, tolerance }
+import ./examples { day, shown }
+import ./history { Activity, Event, History, Kind, Name, Scope }
+import ./reason { Reason }
+import ./span { Span }
+
+// Days are plain numbers here.
+data Entry { day: Int, browser: Name, what: Activity }
+
+fn days_in(span: Span) -> Int { span.length / 24h }
+
+fn days_of(log: [Entry], is_wanted: fn(Activity) -> Bool) -> List<Int> {
+  log.filter(entry => is_wanted(entry.what)).map(entry => entry.day)
+}
+
+// Walks forward to the first day that no wait covers. It's none if that's today.
+fn free_day(starts: [Int], length: Int, today: Int) -> Moment? {
+  var free = today
+  while length > 0 and starts.any(start => free < start + length) { free += 1 }
+  if free > today { day(free) } else { none }
+}
+
+fn points_left(budget: Budget, log: [Entry], today: Int) -> Int {
+  var left = Int(budget.points)
+  for entry in log.filter(entry => today - entry.day < days_in(budget.window)) {
+    if entry.what is :shown(showing) { left -= showing.cost }
+    if entry.what is :dismissed(_) { left -= budget.dismissal_cost }
+  }
+
+  left
+}
+
+fn retirement(prompt: Prompt, log: [Entry], today: Int) -> Reason? {
+  ids = [prompt.id] + prompt.formerly
+  scopes: List<Scope> = [:everything, :kind(prompt.kind)]
+  for scope in scopes + ids.map(id => Scope.prompt(id)) {
+    if log.any(entry => entry.what == :opted_out(scope)) { return :opted_out(scope) }
+  }
+
+  if prompt.teaches is some(feature) and log.any(entry => entry.what == :used(feature)) {
+    return :discovered(feature)
+  }
+
+  new_versions = log.filter(
+    entry => entry.what is :updated(_)
+      and entry.day <= today
+      and not log.any(other => other.what == entry.what and other.day < entry.day)
+  )
+  remembered = log.filter(
+    entry => not prompt.again_after_update or new_versions.all(update => update.day <= entry.day)
+  )
+  if remembered.any(entry => entry.what is :accepted(id) and ids.has(id)) { return :accepted }
+
+  times = remembered.count(entry => entry.what is :shown(showing) and ids.has(showing.prompt))
+  if times >= prompt.max_showings { :shown_enough(times) } else { none }
+}
+
+fn unearned(needs: Needs, log: [Entry], today: Int) -> List<Reason> {
+  var reasons = List<Reason>()
+  past = log.filter(entry => entry.day <= today)
+  sessions = days_of(past, what => what is :session).sorted()
+  if sessions.size < needs.sessions { reasons.push(:needs_sessions(sessions.size, needs.sessions)) }
+  if needs.age is some(age) {
+    if sessions.is_empty() {
+      reasons.push(:needs_first_session)
+    } else if today - sessions[0] < days_in(age) {
+      reasons.push(:needs_age(day(sessions[0] + days_in(age))))
+    }
+  }
+
+  for feature, needed in needs.uses {
+    count = past.count(entry => entry.what == :used(feature))
+    if count < needed { reasons.push(:needs_uses(feature, count, needed)) }
+  }
+
+  if needs.update is some(version) and not past.any(entry => entry.what == :updated(version)) {
+    reasons.push(:needs_update(version))
+  }
+
+  reasons
+}
+
+fn waits(catalog: Catalog, prompt: Prompt, log: [Entry], today: Int) -> List<Reason> {
+  var reasons = List<Reason>()
+  ids = [prompt.id] + prompt.formerly
+  put_off = days_of(log, what => what is :snoozed(id) and ids.has(id))
+    + days_of(log, what => what is :shown(showing) and ids.has(showing.prompt))
+  if free_day(put_off, days_in(prompt.snooze), today) is some(until) {
+    reasons.push(:snoozed(until))
+  }
+
+  dismissals = days_of(log, what => what is :dismissed(id) and ids.has(id))
+  backoff = days_in(prompt.backoff) * (1 << dismissals.size) / 2
+  if dismissals.max() is some(last) and today < last + backoff {
+    reasons.push(:backing_off(dismissals.size, day(last + backoff)))
+  }
+
+  showings = days_of(log, what => what is :shown(_))
+  if free_day(showings, days_in(catalog.gap), today) is some(until) {
+    reasons.push(:too_soon(until))
+  }
+
+  errors = days_of(log, what => what is :error)
+  if free_day(errors, days_in(catalog.quiet_after_error), today) is some(until) {
+    reasons.push(:quiet_after_error(until))
+  }
+
+  updates = days_of(log, what => what is :updated(_))
+  if free_day(updates, days_in(catalog.quiet_after_update), today) is some(until) {
+    reasons.push(:quiet_after_update(until))
+  }
+
+  var affordable = today
+  while points_left(catalog.budget, log, affordable) < prompt.cost { affordable += 1 }
+  if affordable > today {
+    reasons.push(
+      :over_budget(prompt.cost, points_left(catalog.budget, log, today), day(affordable))
+    )
+  }
+
+  reasons
+}
+
+fn expected(catalog: Catalog, log: [Entry], today: Int) -> Decision {
+  all = catalog.prompts.map(prompt => Waiting {
+    prompt: prompt.id,
+    reasons: if retirement(prompt, log, today) is some(reason) {
+      [reason]
+    } else {
+      unearned(prompt.needs, log, today) + waits(catalog, prompt, log, today)
+    },
+  })
+
+  if all.find_where(waiting => waiting.reasons.is_empty()) is some(i) {
+    :show(catalog.prompts[i])
+  } else {
+    :wait(all)
+  }
+}
+
+// Prompts, features and versions share a few names, so that events often concern each other.
+fn any_name() -> Name { ["a", "b", "c"][Sim.below(3)] }
+
+fn any_kind() -> Kind { Kind.all[Sim.below(3)] }
+
+fn any_activity() -> Activity {
+  match Sim.below(24) {
+    0..=3 => :session
+    4..=6 => :used(any_name())
+    7..=8 => :error
+    9..=12 => :updated(any_name())
+    13..=16 => shown(any_name(), u32(Sim.below(5)))
+    17 => :accepted(any_name())
+    18..=19 => :snoozed(any_name())
+    20..=22 => :dismissed(any_name())
+    else => :opted_out([Scope.everything, :kind(any_kind()), :prompt(any_name())][Sim.below(3)])
+  }
+}
+
+fn any_prompt(id: Name) -> Prompt {
+  kind = any_kind()
+  Prompt {
+    id,
+    formerly: if Sim.below(3) == 0 { ["c"] } else { [] },
+    kind,
+    teaches: if kind is :tip { any_name() } else { none },
+    cost: u32(Sim.below(5)),
+    needs: Needs {
+      sessions: Sim.below(3),
+      age: if Sim.below(3) == 0 { Span.of_days(Sim.below(5)) } else { none },
+      uses: Map.of_pairs([(any_name(), Sim.below(3))]),
+      update: if Sim.below(4) == 0 { any_name() } else { none },
+    },
+    snooze: Span.of_days(1 + Sim.below(4)),
+    backoff: Span.of_days(1 + Sim.below(3)),
+    max_showings: 1 + Sim.below(3),
+    again_after_update: Sim.below(2) == 0,
+  }
+}
+
+fn any_catalog() -> Catalog {
+  Catalog {
+    budget: Budget {
+      points: u32(4 + Sim.below(4)),
+      window: Span.of_days(1 + Sim.below(9)),
+      dismissal_cost: u32(Sim.below(3)),
+    },
+    quiet_after_error: Span.of_days(Sim.below(3)),
+    quiet_after_update: Span.of_days(Sim.below(2)),
+    gap: Span.of_days(Sim.below(3)),
+    prompts: [any_prompt("a"), any_prompt("b")],
+  }
+}
+
+type Length = Int where 0 <= it <= 30
+
+test "every day's decision is the model's, in whichever order the events came" (length: Length) {
+  catalog = any_catalog()
+  var log = List<Entry>()
+  for _ in 0..length {
+    log.push_unique(Entry { day: Sim.below(12), browser: any_name(), what: any_activity() })
+  }
+
+  events = log.map(entry => Event { at: day(entry.day), browser: entry.browser, what: entry.what })
+  history = History.of(events)
+  backward = History.of(events.reversed() + events)
+  for today in 0..24 {
+    expect decide(catalog, history, day(today)) == expected(catalog, log, today)
+    expect decide(catalog, backward, day(today)) == decide(catalog, history, day(today))
+    expect tolerance(catalog, history, day(today)) == points_left(catalog.budget, log, today)
+  }
+}
