@@ -10,7 +10,7 @@ pub type Points = u32
 pub type Kind = tip | survey | rating
 
 // What a choice never to be asked again covers.
-pub type Scope = everything | kind(Kind) | prompt(Name)
+pub type Scope = everything | kind(Kind) | prompt(id: Name)
 
 // The cost is kept with the showing, so that an update that removes a prompt or makes it cheaper
 // doesn't refund the annoyance that it has caused.

@@ -1,0 +1,95 @@
+// These tests run the real main on a simulated machine.
+import server/scenarios {
+  CommandResult, check_all_or_nothing, check_concurrent, read_file, run_command,
+}
+import ./examples { history_of, shown }
+
+const laptop = history_of([(0, :session), (1, :used("search"))])
+const phone = history_of([(2, :opted_out(:kind(:rating)))], "phone")
+
+fn with_tool(scene: fn()) {
+  laptop_json = laptop.to_json()
+  phone_json = phone.to_json()
+  scenarios.run(
+    main,
+    autostart: false,
+    files: [("laptop", laptop_json), ("phone", phone_json), ("torn", `{"events":[`)],
+    scene,
+  )
+}
+
+fn saved(name: Str) -> History {
+  History.from_json(read_file(name) else panic("no such file"))
+}
+
+fn failure(message: Str) -> CommandResult {
+  CommandResult { exit_code: 1, stderr: "when-to-ask: {message}\n" }
+}
+
+test "record starts a history, and a retry counts once" with scenarios {
+  (words, what): (Str, Activity) = each(
+    ("session", :session),
+    ("used search", :used("search")),
+    ("shown --prompt rate --cost 5", shown("rate", 5)),
+    ("opted-out kind survey", :opted_out(:kind(:survey))),
+    ("opted-out prompt rate", :opted_out(:prompt("rate"))),
+  )
+
+  with_tool(
+    () => for _ in 0..2 {
+      expect run_command("record new --browser laptop --at 1970-01-02T00:00:00Z {words}")
+        == CommandResult {}
+      expect saved("new") == history_of([(1, what)])
+    }
+  )
+}
+
+test "merge takes in the others, and a second merge changes nothing" with scenarios {
+  with_tool(() => {
+    expect run_command("merge laptop phone") == CommandResult {}
+    expect saved("laptop").events == laptop.events.union(phone.events)
+    expect saved("phone") == phone
+
+    once = read_file("laptop")
+    expect run_command("merge laptop phone laptop phone") == CommandResult {}
+    expect read_file("laptop") == once
+  })
+}
+
+test "a history that can't be read is reported, and nothing is saved" with scenarios {
+  with_tool(() => {
+    torn = failure("torn: must be JSON, but ends too soon")
+    expect run_command("record torn --browser laptop session") == torn
+    expect run_command("merge laptop phone torn") == torn
+    expect run_command("merge laptop phone gone") == failure(`"gone": no such file or folder`)
+    expect read_file("torn") == `{"events":[`
+    expect saved("laptop") == laptop
+  })
+}
+
+test "a wrong command line exits with 2" with scenarios {
+  arguments = each(
+    "",
+    "merge laptop",
+    "record laptop session",
+    "record laptop --browser= session",
+    "record laptop --browser a --at soon error",
+  )
+  with_tool(() => { expect run_command(arguments).exit_code == 2 })
+}
+
+table Change | arguments: Str {
+  error      | "record laptop --browser laptop --at 1970-01-05T00:00:00Z error"
+  opt_out    | "record laptop --browser laptop --at 1970-01-05T00:00:00Z opted-out everything"
+  merge      | "merge laptop phone"
+}
+
+test "two commands at once act as if one ran after the other" (first: Change, second: Change)
+    with scenarios {
+  with_tool(() => check_concurrent(first.arguments, second.arguments))
+}
+
+test "whatever fails, the history is the old one or the new one" with scenarios {
+  change = each(Change.all)
+  with_tool(() => check_all_or_nothing(change.arguments))
+}
