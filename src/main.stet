@@ -2,14 +2,24 @@
 import cli
 import io
 import json
+import ./catalog { Catalog }
+import ./decision { Decision }
 import ./history { Activity, Event, History, Name }
+import ./report
 
 // Decides whether an extension may show a tip, a survey or a rating request.
 type Command =
+  // name a prompt to show, or say why each must wait
+  | decide(catalog: cli.File, history: cli.File, When)
+  | ask(catalog: cli.File, history: cli.File, Source)  // decide, and record the showing
   | record(history: cli.File, Source, Activity)  // add an event to a history
-  | merge(history: cli.File, others: Files)      // add the events of other histories to the first
+  | merge(history: cli.File, others: Files)  // add the events of other histories to the first
 
 type Files = List<cli.File> where it.size > 0
+
+data When {
+  at: Moment?,  // the time, if it isn't now
+}
 
 data Source {
   browser: Name,  // the browser that this happens in
@@ -17,9 +27,15 @@ data Source {
 }
 
 Command is cli.Cli
+When is cli.Cli { at as "--at TIME" }
 Source is cli.Cli { browser as "--browser NAME", at as "--at TIME" }
 
 data Invalid { file: Text, problem: json.Error }
+
+fn read_catalog(file: cli.File) -> Catalog {
+  source = io.read(file.path())
+  Catalog.from_json(source) catch problem { fail Invalid { file: file.text(), problem } }
+}
 
 fn parse_history(file: cli.File, source: [u8]) -> History {
   History.from_json(source) catch problem { fail Invalid { file: file.text(), problem } }
@@ -36,8 +52,33 @@ fn change_history(file: cli.File, change: pure fn(edit History)) {
   })
 }
 
+// Prints only after the showing is saved, so that no prompt is shown without being paid for. A
+// missing history is an error, since a mistyped name would ignore all that the user has chosen.
+fn ask(catalog: Catalog, file: cli.File, source: Source) {
+  var answer = ""
+  io.update(file.path(), saved => {
+    var history = parse_history(file, saved else fail io.error(file.path(), :missing))
+    now = source.at else Clock.now()
+    outcome = decision.ask(catalog, edit history, source.browser, now)
+    answer = report.text(outcome, decision.tolerance(catalog, history, now), catalog.budget.points)
+    history.to_json().into_bytes()
+  })
+
+  io.write_stdout(answer)
+}
+
+fn decide(catalog: Catalog, history: History, now: Moment) {
+  outcome = decision.decide(catalog, history, now)
+  io.write_stdout(
+    report.text(outcome, decision.tolerance(catalog, history, now), catalog.budget.points)
+  )
+}
+
 fn run(command: Command) {
   match command {
+    :decide(catalog, file, when) =>
+      decide(read_catalog(catalog), read_history(file), when.at else Clock.now())
+    :ask(catalog, file, source) => ask(read_catalog(catalog), file, source)
     :record(file, source, what) => {
       event = Event { at: source.at else Clock.now(), browser: source.browser, what }
       change_history(file, (edit history) => history.record(event))

@@ -1,8 +1,17 @@
 // These tests run the real main on a simulated machine.
+import tasks
 import server/scenarios {
   CommandResult, check_all_or_nothing, check_concurrent, read_file, run_command,
 }
 import ./examples { history_of, shown }
+
+const prompts = `
+  {
+    "budget": { "points": 5, "window": "30d" },
+    "quiet_after_error": "2d",
+    "prompts": [{ "id": "rate", "kind": "rating", "cost": 3 }]
+  }
+  `
 
 const laptop = history_of([(0, :session), (1, :used("search"))])
 const phone = history_of([(2, :opted_out(:kind(:rating)))], "phone")
@@ -13,7 +22,12 @@ fn with_tool(scene: fn()) {
   scenarios.run(
     main,
     autostart: false,
-    files: [("laptop", laptop_json), ("phone", phone_json), ("torn", `{"events":[`)],
+    files: [
+      ("prompts", prompts),
+      ("laptop", laptop_json),
+      ("phone", phone_json),
+      ("torn", `{"events":[`),
+    ],
     scene,
   )
 }
@@ -67,6 +81,42 @@ test "a history that can't be read is reported, and nothing is saved" with scena
   })
 }
 
+test "decide only looks, and ask spends the budget" with scenarios {
+  at = "--at 1970-01-05T00:00:00Z"
+  with_tool(() => {
+    expect run_command("decide prompts laptop {at}")
+      == CommandResult { stdout: "show rate\ntolerance: 5 of 5\n" }
+    expect saved("laptop") == laptop
+    expect run_command("ask prompts laptop --browser laptop {at}")
+      == CommandResult { stdout: "show rate\ntolerance: 2 of 5\n" }
+    expect run_command("ask prompts laptop --browser laptop {at}").stdout.lines() == [
+      "wait",
+      "  rate: snoozed until 1970-01-12T00:00:00.000Z",
+      "  rate: over budget until 1970-02-04T00:00:00.000Z: it costs 3, and the tolerance is 2",
+      "tolerance: 2 of 5",
+    ]
+  })
+}
+
+test "without --at, the clock gives the time" with scenarios {
+  with_tool(() => {
+    expect run_command("record laptop --browser laptop error") == CommandResult {}
+    expect run_command("decide prompts laptop").stdout.contains("quiet after an error")
+    expect tasks.sleep(49h) is :woke
+    expect run_command("ask prompts laptop --browser laptop").stdout.starts_with("show rate\n")
+  })
+}
+
+test "nothing is offered from a missing or damaged file" with scenarios {
+  command = each("decide", "ask --browser laptop")
+  with_tool(() => {
+    expect run_command("{command} prompts gone") == failure(`"gone": no such file or folder`)
+    expect run_command("{command} prompts torn") == failure("torn: must be JSON, but ends too soon")
+    expect run_command("{command} torn laptop").exit_code == 1
+    expect read_file("gone") is none
+  })
+}
+
 test "a wrong command line exits with 2" with scenarios {
   arguments = each(
     "",
@@ -81,6 +131,7 @@ test "a wrong command line exits with 2" with scenarios {
 table Change | arguments: Str {
   error      | "record laptop --browser laptop --at 1970-01-05T00:00:00Z error"
   opt_out    | "record laptop --browser laptop --at 1970-01-05T00:00:00Z opted-out everything"
+  ask        | "ask prompts laptop --browser laptop --at 1970-01-05T00:00:00Z"
   merge      | "merge laptop phone"
 }
 

@@ -1,0 +1,33 @@
+import ./decision { Waiting }
+import ./examples { day, prompt_of }
+import ./reason { Reason }
+
+test "each reason is put in words" {
+  until = "until 1970-01-02T00:00:00.000Z"
+  (reason, words): (Reason, Text) = each(
+    (:opted_out(:everything), "the user chose never to be asked anything"),
+    (:opted_out(:kind(:survey)), "the user chose never to see a survey prompt"),
+    (:opted_out(:prompt("stars")), "the user chose never to see stars again"),
+    (:discovered("tags"), "the user has already discovered tags"),
+    (:accepted, "the user has already accepted it"),
+    (:shown_enough(3), "it has already been shown 3 times"),
+    (:needs_sessions(1, 5), "not earned: 1 of 5 sessions"),
+    (:needs_first_session, "not earned: there has been no session yet"),
+    (:needs_age(day(1)), "not earned: the user is too new {until}"),
+    (:needs_uses("tags", 1, 2), "not earned: 1 of 2 uses of tags"),
+    (:needs_update("2.0"), "not earned: there has been no update to 2.0"),
+    (:snoozed(day(1)), "snoozed {until}"),
+    (:backing_off(1, day(1)), "backing off {until}, after 1 dismissal"),
+    (:too_soon(day(1)), "too soon after the last prompt {until}"),
+    (:quiet_after_error(day(1)), "quiet after an error {until}"),
+    (:quiet_after_update(day(1)), "quiet after an update {until}"),
+    (:over_budget(4, -2, day(1)), "over budget {until}: it costs 4, and the tolerance is -2"),
+  )
+
+  expect text(:wait([Waiting { prompt: "rate", reasons: [reason] }]), -2, 10)
+    == "wait\n  rate: {words}\ntolerance: -2 of 10\n"
+}
+
+test "a name can't add a line" {
+  expect text(:show(prompt_of("a\nshow b", :survey)), 1, 1).lines().size == 2
+}
