@@ -1,0 +1,43 @@
+#!/bin/sh
+# Puts half a million events and 200 prompts through each command.
+set -eu
+
+# Writes a browser's 250,000 events of 2026. 1% are showings, and 1% are dismissals.
+write_history() {
+  awk -v browser="$1" 'BEGIN {
+    printf "{\"events\":["
+    for (i = 0; i < 250000; i++) {
+      prompt = "p" int(i / 100) % 200
+      if (i % 100 == 0) what = "{\"shown\":{\"prompt\":\"" prompt "\",\"cost\":1}}"
+      else if (i % 100 == 1) what = "{\"dismissed\":\"" prompt "\"}"
+      else if (i % 10 == 2) what = "\"session\""
+      else what = "{\"used\":\"feature" i % 1000 "\"}"
+      printf "%s{\"at\":\"2026-%02d-%02dT00:00:00.%06dZ\",\"browser\":\"%s\",\"what\":%s}",
+        i ? "," : "", i % 12 + 1, i % 28 + 1, i, browser, what
+    }
+    print "]}"
+  }' > "$1.json"
+}
+
+write_history laptop
+write_history phone
+awk 'BEGIN {
+  printf "{\"budget\":{\"points\":6000,\"window\":\"2y\"},\"quiet_after_error\":\"1d\",\"prompts\":["
+  for (i = 0; i < 200; i++) {
+    printf "%s{\"id\":\"p%d\",\"kind\":\"survey\",\"cost\":1,\"max_showings\":99}", i ? "," : "", i
+  }
+  print "]}"
+}' > prompts.json
+
+"$PROGRAM" merge laptop.json phone.json
+cp laptop.json once.json
+"$PROGRAM" merge laptop.json phone.json
+cmp laptop.json once.json
+
+"$PROGRAM" record laptop.json --browser laptop --at 2027-01-01T00:00:00Z opted-out prompt p7
+"$PROGRAM" decide prompts.json laptop.json --at 2027-01-02T00:00:00Z > decided
+"$PROGRAM" ask prompts.json laptop.json --browser laptop --at 2027-01-02T00:00:00Z > asked
+cmp decided asked
+test "$(grep -c 'backing off' decided)" = 199
+grep -qx '  p7: the user chose never to see p7 again' decided
+grep -qx 'tolerance: 1000 of 6000' decided
