@@ -17,3 +17,22 @@
 5. When I put a prompt off or dismiss it, it stays away, and for longer each time that I dismiss it.
 6. I'm never given a tip about a feature that I've already used.
 7. As a developer, I get one prompt to show, or a reason why each of them has to wait.
+
+## Other rules
+- Two events with the same time, browser and activity are one event. Names are compared exactly.
+- A wait is over at the very moment that its reason names.
+- A showing costs what the prompt cost when it was shown, even if it has since left the catalog.
+  An answer with no recorded showing isn't charged for one.
+- The tolerance is negative if a dismissal or a merge has overdrawn the budget. Even a prompt that
+  costs nothing then waits.
+- If the first prompt costs too much, a later and cheaper one can be chosen. Nothing is saved up.
+- A retired prompt is given only the reason why it's retired. Any other is given every reason.
+- A choice never to be asked can't be taken back, and dismissals are never forgotten.
+- For `again_after_update`, a version is new only the first time that it reaches any browser. The
+  quiet after an update follows every update, in every browser.
+- A catalog is refused if it has an unknown field, two prompts with one id, a prompt that costs more
+  than the whole budget, or a window, a snooze or a backoff of `0s`.
+- A history with anything unknown in it is refused, and is left as it is.
+- `record` and `merge` create the history that they write to. For `decide` and `ask`, a missing one
+  is an error. Nothing is ever dropped from a history.
+- `record` doesn't check ids against a catalog, since a history outlives any one of them.

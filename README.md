@@ -1,3 +1,122 @@
 # When to Ask Users
 
-Decides from local usage history whether an extension may show a tip, a survey or a rating request.
+Decides from local usage history whether a browser extension may show a tip, a survey or a rating
+request. You describe your prompts in a *catalog*, and keep a *history* of what the user has done.
+The library names one prompt to show, or explains why each must wait. It's written in Stet, and a
+small command drives it.
+
+## Try it
+
+    stet build -o tmp/when-to-ask
+    PATH=$PWD/tmp:$PATH
+    cp examples/laptop.json tmp/history.json
+
+    $ when-to-ask decide examples/prompts.json tmp/history.json --at 2027-01-16T09:00:00Z
+    show tags-tip
+    tolerance: 8 of 10
+
+    $ when-to-ask merge tmp/history.json examples/phone.json
+    $ when-to-ask decide examples/prompts.json tmp/history.json --at 2027-01-16T09:00:00Z
+    wait
+      tags-tip: the user has already discovered tags
+      rate-us: quiet after an error until 2027-01-18T18:30:00.000Z
+      release-survey: the user chose never to see a survey prompt
+    tolerance: 8 of 10
+
+    $ when-to-ask ask examples/prompts.json tmp/history.json --browser laptop --at 2027-01-20T09:00:00Z
+    show rate-us
+    tolerance: 2 of 10
+
+    $ when-to-ask record tmp/history.json --browser laptop --at 2027-01-20T09:01:00Z dismissed rate-us
+
+**Use `ask` to show a prompt, and `decide` only to look.** `ask` records the showing, which is what
+spends the budget. Without `--at`, the time is now. The exit code is 0 for either answer, 1 for a
+file that can't be read or saved, and 2 for a wrong command line.
+
+## The library
+
+It reads no clock and no file. A program in src/ uses it like this:
+
+```stet
+import ./catalog { Catalog }
+import ./decision
+import ./history { Event, History }
+
+const prompts: [u8] = embed "../examples/prompts.json"
+
+fn main() {
+  now = Clock.now()
+  var history = History.new()  // Or History.from_json(saved). To save it, call history.to_json().
+  history.record(Event { at: now - 1h, browser: "laptop", what: :used("bookmark") })
+  history.record(Event { at: now, browser: "laptop", what: :used("bookmark") })
+
+  match decision.ask(Catalog.from_json(prompts), edit history, "laptop", now) {
+    :show(prompt) => Console.print("show {prompt.id}")
+    :wait(all) => for waiting in all { Console.print("{waiting.prompt}: {waiting.reasons[0]}") }
+  }
+}
+```
+
+There are also `decision.decide`, `decision.tolerance` and `History.merge`.
+
+## The catalog
+
+See [examples/prompts.json](examples/prompts.json). Write lengths of time as `90m`, `36h`, `14d` or `2w`.
+
+| Field | Meaning | Default |
+|-|-|-|
+| `budget.points`, `budget.window` | A showing spends points, which come back one window later. What's left is the user's *tolerance*. | required |
+| `budget.dismissal_cost` | What a dismissal spends on top of that | 0 |
+| `quiet_after_error` | How long nothing is shown after an error | required |
+| `quiet_after_update` | The same, after an update | `0s`, which is off |
+| `gap` | The least time between any two prompts | `0s` |
+| `prompts` | The most important first. The first one that's free is chosen. | required |
+
+| A prompt's field | Meaning | Default |
+|-|-|-|
+| `id`, `kind`, `cost` | Its name; `tip`, `survey` or `rating`; and the points that it spends | required |
+| `formerly` | Its ids in earlier versions, whose answers still apply | none |
+| `teaches` | A tip's feature. One use of that retires the tip. | required for a tip |
+| `needs` | What earns it: a number of `sessions`, an `age` since the first one, `uses` of each feature, and an `update` to a version | nothing |
+| `snooze` | How long it stays away after it's shown or put off | `7d` |
+| `backoff` | How long it stays away after a dismissal. Each further one doubles that. | `14d` |
+| `max_showings` | It's retired after this many showings, or once it's accepted. | 3 |
+| `again_after_update` | A new version forgets those showings and that it was accepted. | `false` |
+
+## The history
+
+See [examples/laptop.json](examples/laptop.json). Each event has a time, a browser and one of these:
+
+| For `record` | `what`, in JSON |
+|-|-|
+| `session`, `error` | `"session"`, `"error"` |
+| `used FEATURE`, `updated VERSION` | `{"used": "tags"}`, `{"updated": "2.0"}` |
+| `shown --prompt ID --cost N` | `{"shown": {"prompt": "rate-us", "cost": 6}}` |
+| `accepted ID`, `snoozed ID`, `dismissed ID` | `{"accepted": "rate-us"}`, and so on |
+| `opted-out everything` | `{"opted_out": "everything"}` |
+| `opted-out kind KIND`, `opted-out prompt ID` | `{"opted_out": {"kind": "survey"}}`, `{"opted_out": {"prompt": "rate-us"}}` |
+
+Give each browser its own name. [NOTES.md](NOTES.md) has the finer rules and the open questions.
+
+## What's proved, and what's tested
+
+These are proved of the library, for every catalog, history and time, in each call that returns:
+- After a choice never to be asked, no prompt that it covers is offered, whatever is later recorded,
+  merged or asked, and whatever the catalog becomes. A renamed prompt has to list its old id.
+- No prompt is offered during the quiet period after any error in the history.
+- The tolerance is exactly the budget less what was spent in the last window, and no prompt is
+  offered that costs more. `ask` records each showing, and never takes the showings of any window
+  over the budget. Browsers that haven't merged yet can each spend it.
+- A merge keeps exactly the events of both histories, and a second one changes nothing at all.
+  Writing a history as JSON and reading it back keeps exactly its events.
+- No prompt is offered within its snooze of being shown or put off, or within its first backoff of
+  any dismissal.
+- No tip is offered for a feature that has been used.
+- If no prompt is offered, each one is listed with at least one reason.
+
+These are only tested, by examples and against a slow model: that a prompt which is free does get
+offered, and in catalog order; that the reasons and their dates are right; the doubling of the
+backoff; earning; retiring after an acceptance or enough showings; the gap; what updates reopen and
+the quiet after them; and that the order of merges doesn't matter. Reading a catalog is tested by
+examples. So is the command, which is also tried with runs at the same time, kills, power cuts, a
+failing disk, and half a million events, which take about half a second.
