@@ -8,6 +8,9 @@
 - **What does "never ask again" cover?** The extension says so when it records the choice: one
   prompt, every prompt of a kind, or everything. The library can't tell that a prompt with a new id
   is an old one reworded, unless the catalog lists the old id under `formerly`.
+- **Should an answer alone spend the budget?** The spec's history has responses but no showings.
+  Here a showing is an event, which `ask` records, so that a prompt that's ignored is paid for too.
+  A history that's imported with only answers has to add their showings, or they cost nothing.
 
 ## What must always hold
 1. Once I've said "never ask again", I'm never asked again, whatever is updated or merged.
@@ -22,7 +25,6 @@
 - Two events with the same time, browser and activity are one event. Names are compared exactly.
 - A wait is over at the very moment that its reason names.
 - A showing costs what the prompt cost when it was shown, even if it has since left the catalog.
-  An answer with no recorded showing isn't charged for one.
 - The tolerance is negative if a dismissal or a merge has overdrawn the budget. Even a prompt that
   costs nothing then waits.
 - If the first prompt costs too much, a later and cheaper one can be chosen. Nothing is saved up.

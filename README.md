@@ -104,9 +104,9 @@ These are proved of the library, for every catalog, history and time, in each ca
 - After a choice never to be asked, no prompt that it covers is offered, whatever is later recorded,
   merged or asked, and whatever the catalog becomes. A renamed prompt has to list its old id.
 - No prompt is offered during the quiet period after any error in the history.
-- The tolerance is exactly the budget less what was spent in the last window, and no prompt is
-  offered that costs more. `ask` records each showing, and never takes the showings of any window
-  over the budget. Browsers that haven't merged yet can each spend it.
+- The tolerance is exactly the budget less what has been spent since one window ago, and no prompt
+  is offered that costs more. `ask` records each showing, and never takes the showings of any window
+  over the budget. That's of one history: browsers that haven't merged yet can each spend it.
 - A merge keeps exactly the events of both histories, and a second one changes nothing at all.
   Writing a history as JSON and reading it back keeps exactly its events.
 - No prompt is offered within its snooze of being shown or put off, or within its first backoff of
