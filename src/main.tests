@@ -15,10 +15,12 @@ const prompts = `
 
 const laptop = history_of([(0, :session), (1, :used("search"))])
 const phone = history_of([(2, :opted_out(:kind(:rating)))], "phone")
+const tablet = history_of([(1, shown("rate", 3)), (3, :error)], "tablet")
 
 fn with_tool(scene: fn()) {
   laptop_json = laptop.to_json()
   phone_json = phone.to_json()
+  tablet_json = tablet.to_json()
   scenarios.run(
     main,
     autostart: false,
@@ -26,6 +28,7 @@ fn with_tool(scene: fn()) {
       ("prompts", prompts),
       ("laptop", laptop_json),
       ("phone", phone_json),
+      ("tablet", tablet_json),
       ("torn", `{"events":[`),
     ],
     scene,
@@ -67,6 +70,24 @@ test "merge takes in the others, and a second merge changes nothing" with scenar
     once = read_file("laptop")
     expect run_command("merge laptop phone laptop phone") == CommandResult {}
     expect read_file("laptop") == once
+  })
+}
+
+test "merge keeps what each of several histories brings, wherever the opt-out is" with scenarios {
+  (target, others): (Str, Str) = each(
+    ("laptop", "phone tablet"),
+    ("laptop", "tablet phone"),
+    ("phone", "laptop tablet"),
+    ("new", "phone laptop tablet"),
+    ("new", "laptop phone tablet"),
+    ("new", "laptop tablet phone"),
+  )
+
+  with_tool(() => {
+    expect run_command("merge {target} {others}") == CommandResult {}
+    expect saved(target).events == laptop.events.union(phone.events).union(tablet.events)
+    expect run_command("ask prompts {target} --browser laptop").stdout
+      == "wait\n  rate: the user chose never to see a rating prompt\ntolerance: 5 of 5\n"
   })
 }
 
@@ -133,6 +154,7 @@ table Change | arguments: Str {
   opt_out    | "record laptop --browser laptop --at 1970-01-05T00:00:00Z opted-out everything"
   ask        | "ask prompts laptop --browser laptop --at 1970-01-05T00:00:00Z"
   merge      | "merge laptop phone"
+  merge_two  | "merge laptop tablet phone"
 }
 
 test "two commands at once act as if one ran after the other" (first: Change, second: Change)
