@@ -96,6 +96,10 @@ See [examples/laptop.json](examples/laptop.json). Each event has a time, a brows
 | `opted-out everything` | `{"opted_out": "everything"}` |
 | `opted-out kind KIND`, `opted-out prompt ID` | `{"opted_out": {"kind": "survey"}}`, `{"opted_out": {"prompt": "rate-us"}}` |
 
+A time is text with a zone, such as `"2027-01-01T00:00:00Z"`. In JSON it can also be a number of
+milliseconds since 1970, as `Date.now()` gives, which is saved back as text. A number of seconds is
+refused, since it would be read as a day in 1970.
+
 Give each browser its own name. [NOTES.md](NOTES.md) has the finer rules and the open questions.
 
 ## What's proved, and what's tested

@@ -82,10 +82,25 @@ SavedHistory is Json { is_saved = true }
 
 pub fn History.to_json(self) -> Text { json.encode(SavedHistory { events: @events.keys() }) }
 
+// A time that's written as a number counts milliseconds. One that was meant as seconds then falls
+// before this, in March 1973, for any year up to 5138.
+const earliest_number = Moment.from_ms(100_000_000_000)
+
+fn seconds_error(index: Size) -> json.Error {
+  reason: LogLine = "is before March 1973, so no time may be a number (those count milliseconds)"
+  json.Error { path: "events[{index}].at", reason }.with_logged_path("events[{index}].at")
+}
+
 // Refuses anything that it doesn't know. A newer version may have written it, and skipping it could
-// lose a choice not to be asked.
+// lose a choice not to be asked. It also refuses times in seconds, which would end waits early.
 pub fn History.from_json(source: [u8]) -> History {
-  History.of(json.decode_saved<SavedHistory>(source).events)
+  events = json.decode_saved<SavedHistory>(source).events
+  if events.find_where(event => event.at < earliest_number) is some(index) {
+    // The strict reader takes no number for a time.
+    _ = json.decode_strict<SavedHistory>(source) catch _ { fail seconds_error(index) }
+  }
+
+  History.of(events)
 }
 
 pub proof fn saving_loses_nothing(history: History, event: Event) {

@@ -74,3 +74,37 @@ test "what isn't understood is refused, and not skipped" {
 
   expect History.from_json(source) fails json.Error { .. }
 }
+
+// Returns a history in JSON, with an error at each of these times.
+fn errors_at(times: [Str]) -> Text {
+  events = times.map(time => `{"at":` + time + `,"browser":"laptop","what":"error"}`)
+  `{"events":[` + events.join(",") + "]}"
+}
+
+test "a time is text with a zone, or a number of milliseconds" {
+  (written, seconds): (Str, Int) = each(
+    (`"2027-01-01T00:00:00Z"`, 1_798_761_600),
+    (`"2027-01-01T02:00:00+02:00"`, 1_798_761_600),
+    (`"1970-01-01T00:00:00Z"`, 0),
+    ("1798761600000", 1_798_761_600),
+    ("100000000000", 100_000_000),
+  )
+
+  expect History.from_json(errors_at([written]))
+    == History.of([Event { at: Moment.from_seconds(seconds), browser: "laptop", what: :error }])
+}
+
+test "a time in seconds is refused, and not read as 1970" {
+  seconds = each("1798761600", "1798761600.5", "99999999999", "0", "-1")
+  other = each("1798761600000", `"2027-01-01T00:00:00Z"`)
+  expect History.from_json(errors_at([seconds])) fails json.Error { path: "events[0].at", .. }
+  expect History.from_json(errors_at([other, seconds])) fails json.Error {
+    path: "events[1].at",
+    ..,
+  }
+}
+
+test "a time in microseconds, in quoted digits or with no zone is refused" {
+  written = each("1798761600000000", `"1798761600"`, `"2027-01-01"`, `"2027-01-01T00:00:00"`)
+  expect History.from_json(errors_at([written])) fails json.Error { path: "events[0].at", .. }
+}

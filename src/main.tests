@@ -30,6 +30,7 @@ fn with_tool(scene: fn()) {
       ("phone", phone_json),
       ("tablet", tablet_json),
       ("torn", `{"events":[`),
+      ("seconds", `{"events":[{"at":1798761600,"browser":"laptop","what":"error"}]}`),
     ],
     scene,
   )
@@ -135,6 +136,20 @@ test "nothing is offered from a missing or damaged file" with scenarios {
     expect run_command("{command} prompts torn") == failure("torn: must be JSON, but ends too soon")
     expect run_command("{command} torn laptop").exit_code == 1
     expect read_file("gone") is none
+  })
+}
+
+test "an error that's dated in seconds is reported, and not taken as long past" with scenarios {
+  arguments = each(
+    "decide prompts seconds --at 2027-01-01T01:00:00Z",
+    "ask prompts seconds --browser laptop --at 2027-01-01T01:00:00Z",
+    "merge laptop seconds",
+  )
+
+  problem = "is before March 1973, so no time may be a number (those count milliseconds)"
+  with_tool(() => {
+    expect run_command(arguments) == failure(`seconds: "events[0].at": ` + problem)
+    expect saved("laptop") == laptop
   })
 }
 
