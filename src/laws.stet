@@ -39,6 +39,25 @@ pub fn never_means_never(
   decide(catalog, history, now)
 }
 
+// After one more dismissal, a prompt stays away twice as long as it had to after the one before.
+pub fn dismissing_again_lengthens_the_wait(
+  take history: History,
+  dismissal: Event,
+  catalog: Catalog,
+  now: Moment,
+) -> decision.Decision {
+  require not history.events.has(dismissal)
+  claim if result is :show(prompt)
+      and promises.is_dismissal(prompt, dismissal)
+      and promises.dismissals(prompt, old history) > 0 {
+    before = promises.backoff_micros(prompt, old history)
+    before > 0 and (now - dismissal.at).micros() >= min(2 * before, promises.longest_micros)
+  }
+
+  history.record(dismissal)
+  decide(catalog, history, now)
+}
+
 // The second merge leaves the history exactly as it was, so no count can change.
 pub fn merging_twice_changes_nothing(take history: History, other: History) -> ProofOnly<Bool> {
   claim result

@@ -3,6 +3,8 @@
 import ./budget { Charge }
 import ./catalog { Catalog, Prompt }
 import ./history { Activity, Event, History, Name, Scope }
+import ./lemmas
+import ./promises
 
 // What counts toward earning a prompt. Unlike the rest of a Profile, it leaves out events that are
 // dated after now, so that a wrong clock can't bring a prompt forward.
@@ -38,24 +40,31 @@ fn Usage.of(events: [Event], now: Moment) -> Usage {
 // A version that reaches a second browser isn't new again.
 pub fn Usage.last_new_version(self) -> Moment? { @versions.values().max() }
 
-pub data Profile {
-  now: Moment,
-  usage: Usage,
-  discovered: Set<Name>,
-  opt_outs: List<Scope>,
-  last_error: Moment?,
-  last_update: Moment?,
-  last_showing: Moment?,
+pub type Profile {
+  // What it was built from, so that the rules' claims can speak of the raw events.
+  pub readonly history: ProofOnly<History>,
+  pub readonly now: Moment,
+  pub readonly usage: Usage,
+  pub readonly discovered: Set<Name>,
+  pub readonly opt_outs: List<Scope>,
+  pub readonly last_error: Moment?,
+  pub readonly last_update: Moment?,
+  pub readonly last_showing: Moment?,
   // Every showing of a prompt, and every answer to one.
   encounters: List<Event>,
-  charges: List<Charge>,
-  tolerance: Int,
+  pub readonly charges: List<Charge>,
+  pub readonly tolerance: Int,
 }
+  claim identical(
+    @encounters,
+    @history.events.keys().filter(event => event.what.prompt() is not none),
+  )
 
 pub fn Profile.of(catalog: Catalog, history: History, now: Moment) -> Profile {
   events = history.events.keys()
   charges = catalog.budget.charges(events, now)
   Profile {
+    history: proof_only(history),
     now,
     usage: Usage.of(events, now),
     discovered: features_used(events),
@@ -71,7 +80,19 @@ pub fn Profile.of(catalog: Catalog, history: History, now: Moment) -> Profile {
 
 // Returns the showings of one prompt and the answers to it, under any of its ids.
 pub fn Profile.encounters_with(self, prompt: Prompt) -> List<Event> {
+  claim @are_encounters(prompt, result)
+
+  proof lemmas.filter_twice(
+    @history.events.keys(),
+    event => event.what.prompt() is not none,
+    event => event.what.prompt() is some(id) and prompt.is_named(id),
+    event => promises.concerns(prompt, event),
+  )
   @encounters.filter(event => event.what.prompt() is some(id) and prompt.is_named(id))
+}
+
+pub spec fn Profile.are_encounters(self, prompt: Prompt, events: [Event]) -> Bool {
+  identical(events, @history.events.keys().filter(event => promises.concerns(prompt, event)))
 }
 
 fn features_used(events: [Event]) -> Set<Name> {

@@ -61,6 +61,39 @@ pub spec fn is_resting(prompt: Prompt, history: History, now: Moment) -> Bool {
   }
 }
 
+// The event is a showing of the prompt, or an answer to it.
+pub spec fn concerns(prompt: Prompt, event: Event) -> Bool {
+  match event.what {
+    :shown(showing) => goes_by(prompt, showing.prompt)
+    :accepted(name) | :snoozed(name) | :dismissed(name) => goes_by(prompt, name)
+    else => false
+  }
+}
+
+pub spec fn is_dismissal(prompt: Prompt, event: Event) -> Bool {
+  event.what is :dismissed(name) and goes_by(prompt, name)
+}
+
+pub spec fn dismissals(prompt: Prompt, history: History) -> Int {
+  history.events.keys().count(event => is_dismissal(prompt, event))
+}
+
+// The longest Duration, which is some 36,000 years.
+pub const longest_micros = 1 << 60
+
+// The prompt's backoff, doubled for each dismissal after the first.
+pub spec fn backoff_micros(prompt: Prompt, history: History) -> Int {
+  doublings = dismissals(prompt, history) - 1
+  min(prompt.backoff.length.micros() * Int(2).power(doublings), longest_micros)
+}
+
+pub spec fn is_backing_off(prompt: Prompt, history: History, now: Moment) -> Bool {
+  any event in history.events {
+    is_dismissal(prompt, event)
+      and now.micros() < event.at.micros() + backoff_micros(prompt, history)
+  }
+}
+
 pub spec fn cost_in_window(budget: Budget, event: Event, start: Moment) -> Int {
   :shown(showing) = event.what else return 0
   if 0 <= event.at.micros() - start.micros() < budget.window.length.micros() {

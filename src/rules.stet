@@ -1,6 +1,7 @@
 // The rules that can hold a prompt back. Each returns its reason, or none if it has no objection.
 import ./catalog { Catalog, Needs, Prompt }
 import ./history { Event, Scope }
+import ./lemmas
 import ./profile { Profile, Usage, latest }
 import ./promises
 import ./reason { Reason }
@@ -8,6 +9,8 @@ import ./reason { Reason }
 // Returns all that stands in a prompt's way. If the prompt is retired, that's the only reason
 // given.
 pub fn obstacles(catalog: Catalog, prompt: Prompt, profile: Profile) -> List<Reason> {
+  claim if promises.is_backing_off(prompt, profile.history, profile.now) { not result.is_empty() }
+
   if (opt_out(prompt, profile) else discovery(prompt, profile)) is some(reason) { return [reason] }
 
   encounters = profile.encounters_with(prompt)
@@ -15,7 +18,7 @@ pub fn obstacles(catalog: Catalog, prompt: Prompt, profile: Profile) -> List<Rea
 
   waits = [
     snooze(prompt, encounters, profile.now),
-    backoff(prompt, encounters, profile.now),
+    backoff(prompt, encounters, profile),
     too_soon(catalog, profile),
     quiet_after_error(catalog, profile),
     quiet_after_update(catalog, profile),
@@ -76,11 +79,22 @@ fn snooze(prompt: Prompt, encounters: [Event], now: Moment) -> Reason? {
   :snoozed(try prompt.snooze.pending_end(start, now))
 }
 
-fn backoff(prompt: Prompt, encounters: [Event], now: Moment) -> Reason? {
+fn backoff(prompt: Prompt, encounters: [Event], profile: Profile) -> Reason? {
+  proved require profile.are_encounters(prompt, encounters)
+  claim (result is not none) == promises.is_backing_off(prompt, profile.history, profile.now)
+
   dismissals = encounters.filter(event => event.what is :dismissed(_))
+  proof lemmas.filter_twice(
+    profile.history.events.keys(),
+    event => promises.concerns(prompt, event),
+    event => event.what is :dismissed(_),
+    event => promises.is_dismissal(prompt, event),
+  )
+  prove dismissals.size == promises.dismissals(prompt, profile.history)
   last = try dismissals.map(event => event.at).max()
   wait = prompt.backoff.doubled(dismissals.size - 1)
-  :backing_off(dismissals.size, try wait.pending_end(last, now))
+  prove wait.length.micros() == promises.backoff_micros(prompt, profile.history)
+  :backing_off(dismissals.size, try wait.pending_end(last, profile.now))
 }
 
 fn too_soon(catalog: Catalog, profile: Profile) -> Reason? {

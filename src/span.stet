@@ -21,9 +21,15 @@ pub fn Span.of_days(days: Size) -> Span { Span { length: 24h * days } }
 // Stops growing at the longest Duration, which is tens of thousands of years.
 pub fn Span.doubled(self, times: Size) -> Span {
   claim result.length >= @length
+  claim result.length.micros() == min(@length.micros() * Int(2).power(times), 1 << 60)
 
   var length = @length
-  for _ in 0..times { length += length }
+  for done in 0..times {
+    invariant length.micros() == min(@length.micros() * Int(2).power(done), 1 << 60)
+
+    length += length
+  }
+
   Span { length }
 }
 

@@ -1,0 +1,11 @@
+// Facts about lists that the proofs use.
+
+pub proof fn filter_twice<T: Exact>(
+  xs: [T],
+  f: fn(T) -> Bool,
+  g: fn(T) -> Bool,
+  both: fn(T) -> Bool,
+) {
+  require every x in xs { both(x) == (f(x) and g(x)) }
+  claim identical(xs.filter(f).filter(g), xs.filter(both))
+}
