@@ -21,6 +21,8 @@ pub fn decide(catalog: Catalog, history: History, now: Moment) -> Decision {
   claim if result is :show(prompt) { not promises.is_resting(prompt, history, now) }
   claim if result is :show(prompt) { not promises.is_backing_off(prompt, history, now) }
   claim if result is :show(prompt) { not promises.is_discovered(prompt, history) }
+  claim if result is :show(prompt) { promises.is_earned(prompt.needs, history, now) }
+  claim if result is :show(prompt) { not promises.is_done(prompt, history, now) }
   claim if result is :wait(all) {
     all.size == catalog.prompts.size and every i, waiting in all {
       waiting.prompt == catalog.prompts[i].id and not waiting.reasons.is_empty()

@@ -9,3 +9,13 @@ pub proof fn filter_twice<T: Exact>(
   require every x in xs { both(x) == (f(x) and g(x)) }
   claim identical(xs.filter(f).filter(g), xs.filter(both))
 }
+
+pub proof fn count_filtered<T: Exact>(
+  xs: [T],
+  f: fn(T) -> Bool,
+  g: fn(T) -> Bool,
+  both: fn(T) -> Bool,
+) {
+  require every x in xs { both(x) == (f(x) and g(x)) }
+  claim xs.filter(f).count(g) == xs.count(both)
+}

@@ -16,9 +16,35 @@ pub data Usage {
   versions: Map<Name, Moment> = Map(),
 }
 
+// `first` is the earliest time at which something has happened so far, or none if it hasn't.
+spec fn is_first(first: Moment?, what: Activity, events: [Event], now: Moment) -> Bool {
+  (if first is some(at) {
+    at <= now and any event in events { event.what == what and event.at == at }
+  })
+    and every event in events {
+      if event.what == what and event.at <= now { first is some(at) and at <= event.at }
+    }
+}
+
+spec fn Usage.describes(self, events: [Event], now: Moment) -> Bool {
+  @sessions == events.count(event => event.what == :session and event.at <= now)
+    and is_first(@first_session, :session, events, now)
+    and (every feature: Name {
+      (@uses.get(feature) else 0)
+        == events.count(event => event.what == :used(feature) and event.at <= now)
+    })
+    and every version: Name {
+      is_first(@versions.get(version), :updated(version), events, now)
+    }
+}
+
 fn Usage.of(events: [Event], now: Moment) -> Usage {
+  claim result.describes(events, now)
+
   var usage = Usage {}
-  for event in events {
+  for done, event in events {
+    invariant usage.describes(events[..done], now)
+
     if event.at > now { continue }
     match event.what {
       :session => {
@@ -37,9 +63,6 @@ fn Usage.of(events: [Event], now: Moment) -> Usage {
   usage
 }
 
-// A version that reaches a second browser isn't new again.
-pub fn Usage.last_new_version(self) -> Moment? { @versions.values().max() }
-
 pub type Profile {
   // What it was built from, so that the rules' claims can speak of the raw events.
   pub readonly history: ProofOnly<History>,
@@ -55,6 +78,7 @@ pub type Profile {
   pub readonly charges: List<Charge>,
   pub readonly tolerance: Int,
 }
+  claim @usage.describes(@history.events.keys(), @now)
   claim identical(
     @encounters,
     @history.events.keys().filter(event => event.what.prompt() is not none),
@@ -76,6 +100,23 @@ pub fn Profile.of(catalog: Catalog, history: History, now: Moment) -> Profile {
     tolerance: catalog.budget.tolerance(charges),
     charges,
   }
+}
+
+// A version that reaches a second browser isn't new again.
+pub fn Profile.last_new_version(self) -> Moment? {
+  claim if result is some(at) {
+    at <= @now and any event in @history.events {
+      event.at == at and promises.is_new_version(event, @history)
+    }
+  }
+
+  claim every event in @history.events {
+    if event.at <= @now and promises.is_new_version(event, @history) {
+      result is some(at) and event.at <= at
+    }
+  }
+
+  @usage.versions.values().max()
 }
 
 // Returns the showings of one prompt and the answers to it, under any of its ids.

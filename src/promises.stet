@@ -1,8 +1,8 @@
 // The terms in which the claims are written. They speak of the raw events, and call none of the
 // code that they judge, so that a slip there can't change both.
 import ./budget { Budget }
-import ./catalog { Catalog, Prompt }
-import ./history { Event, History, Name, Scope }
+import ./catalog { Catalog, Needs, Prompt }
+import ./history { Event, Activity, History, Name, Scope }
 import ./span { Span }
 
 // Now is before the end of a span that begins with the event. A span of 0s is no wait at all.
@@ -92,6 +92,64 @@ pub spec fn is_backing_off(prompt: Prompt, history: History, now: Moment) -> Boo
     is_dismissal(prompt, event)
       and now.micros() < event.at.micros() + backoff_micros(prompt, history)
   }
+}
+
+// How often something has happened so far.
+pub spec fn times(what: Activity, history: History, now: Moment) -> Int {
+  history.events.keys().count(event => event.what == what and event.at <= now)
+}
+
+pub spec fn has_happened(what: Activity, history: History, now: Moment) -> Bool {
+  any event in history.events { event.what == what and event.at <= now }
+}
+
+// There has been a session that's at least this old.
+pub spec fn has_age(age: Span, history: History, now: Moment) -> Bool {
+  any event in history.events {
+    event.what is :session and event.at.micros() + age.length.micros() <= now.micros()
+  }
+}
+
+pub spec fn is_earned(needs: Needs, history: History, now: Moment) -> Bool {
+  times(:session, history, now) >= needs.sessions
+    and (if needs.age is some(age) { has_age(age, history, now) })
+    and (every feature, needed in needs.uses { times(:used(feature), history, now) >= needed })
+    and (if needs.update is some(version) { has_happened(:updated(version), history, now) })
+}
+
+// The event is the first time that a version reached any browser.
+pub spec fn is_new_version(event: Event, history: History) -> Bool {
+  event.what is :updated(_)
+    and every other in history.events { other.what != event.what or other.at >= event.at }
+}
+
+// The prompt starts afresh with each new version, and one has arrived since the event.
+pub spec fn is_forgotten(prompt: Prompt, event: Event, history: History, now: Moment) -> Bool {
+  prompt.again_after_update and any update in history.events {
+    event.at < update.at <= now and is_new_version(update, history)
+  }
+}
+
+pub spec fn is_accepted(prompt: Prompt, history: History, now: Moment) -> Bool {
+  any event in history.events {
+    event.what is :accepted(name)
+      and goes_by(prompt, name)
+      and not is_forgotten(prompt, event, history, now)
+  }
+}
+
+pub spec fn counts_as_showing(prompt: Prompt, event: Event, history: History, now: Moment) -> Bool {
+  event.what is :shown(showing)
+    and goes_by(prompt, showing.prompt)
+    and not is_forgotten(prompt, event, history, now)
+}
+
+pub spec fn showings(prompt: Prompt, history: History, now: Moment) -> Int {
+  history.events.keys().count(event => counts_as_showing(prompt, event, history, now))
+}
+
+pub spec fn is_done(prompt: Prompt, history: History, now: Moment) -> Bool {
+  is_accepted(prompt, history, now) or showings(prompt, history, now) >= prompt.max_showings
 }
 
 pub spec fn cost_in_window(budget: Budget, event: Event, start: Moment) -> Int {

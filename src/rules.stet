@@ -2,7 +2,7 @@
 import ./catalog { Catalog, Needs, Prompt }
 import ./history { Event, Scope }
 import ./lemmas
-import ./profile { Profile, Usage, latest }
+import ./profile { Profile, latest }
 import ./promises
 import ./reason { Reason }
 
@@ -10,11 +10,13 @@ import ./reason { Reason }
 // given.
 pub fn obstacles(catalog: Catalog, prompt: Prompt, profile: Profile) -> List<Reason> {
   claim if promises.is_backing_off(prompt, profile.history, profile.now) { not result.is_empty() }
+  claim if promises.is_done(prompt, profile.history, profile.now) { not result.is_empty() }
+  claim promises.is_earned(prompt.needs, profile.history, profile.now) or not result.is_empty()
 
   if (opt_out(prompt, profile) else discovery(prompt, profile)) is some(reason) { return [reason] }
 
   encounters = profile.encounters_with(prompt)
-  if completion(prompt, encounters, profile.usage) is some(reason) { return [reason] }
+  if completion(prompt, encounters, profile) is some(reason) { return [reason] }
 
   waits = [
     snooze(prompt, encounters, profile.now),
@@ -24,7 +26,7 @@ pub fn obstacles(catalog: Catalog, prompt: Prompt, profile: Profile) -> List<Rea
     quiet_after_update(catalog, profile),
     over_budget(catalog, prompt, profile),
   ]
-  unmet_needs(prompt.needs, profile.usage, profile.now) + waits.filter_map(reason => reason)
+  unmet_needs(prompt.needs, profile) + waits.filter_map(reason => reason)
 }
 
 // Returns the widest choice that covers the prompt. Its date doesn't matter.
@@ -43,22 +45,50 @@ fn discovery(prompt: Prompt, profile: Profile) -> Reason? {
   if profile.discovered.has(feature) { :discovered(feature) } else { none }
 }
 
-fn completion(prompt: Prompt, encounters: [Event], usage: Usage) -> Reason? {
-  fresh_start = if prompt.again_after_update { usage.last_new_version() } else { none }
+fn completion(prompt: Prompt, encounters: [Event], profile: Profile) -> Reason? {
+  proved require profile.are_encounters(prompt, encounters)
+  claim (result is not none) == promises.is_done(prompt, profile.history, profile.now)
+
+  fresh_start = if prompt.again_after_update { profile.last_new_version() } else { none }
+  prove every event: Event {
+    (fresh_start is some(start) and event.at < start)
+      == promises.is_forgotten(prompt, event, profile.history, profile.now)
+  }
+
   counted = encounters.filter(event => fresh_start is not some(start) or event.at >= start)
+  proof lemmas.filter_twice(
+    profile.history.events.keys(),
+    event => promises.concerns(prompt, event),
+    event => fresh_start is not some(start) or event.at >= start,
+    event => promises.concerns(prompt, event)
+      and not promises.is_forgotten(prompt, event, profile.history, profile.now),
+  )
   if counted.any(event => event.what is :accepted(_)) { return :accepted }
 
   showings = counted.count(event => event.what is :shown(_))
+  proof lemmas.count_filtered(
+    profile.history.events.keys(),
+    event => promises.concerns(prompt, event)
+      and not promises.is_forgotten(prompt, event, profile.history, profile.now),
+    event => event.what is :shown(_),
+    event => promises.counts_as_showing(prompt, event, profile.history, profile.now),
+  )
+  prove showings == promises.showings(prompt, profile.history, profile.now)
   if showings >= prompt.max_showings { :shown_enough(showings) } else { none }
 }
 
-fn unmet_needs(needs: Needs, usage: Usage, now: Moment) -> List<Reason> {
+fn unmet_needs(needs: Needs, profile: Profile) -> List<Reason> {
+  claim result.is_empty() == promises.is_earned(needs, profile.history, profile.now)
+
+  usage = profile.usage
   var unmet = List<Reason>()
   if usage.sessions < needs.sessions { unmet.push(:needs_sessions(usage.sessions, needs.sessions)) }
 
   if needs.age is some(age) {
     if usage.first_session is none { unmet.push(:needs_first_session) }
-    if age.pending_end(usage.first_session, now) is some(until) { unmet.push(:needs_age(until)) }
+    if age.pending_end(usage.first_session, profile.now) is some(until) {
+      unmet.push(:needs_age(until))
+    }
   }
 
   for feature, needed in needs.uses {
