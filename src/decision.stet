@@ -23,6 +23,16 @@ pub fn decide(catalog: Catalog, history: History, now: Moment) -> Decision {
   claim if result is :show(prompt) { not promises.is_discovered(prompt, history) }
   claim if result is :show(prompt) { promises.is_earned(prompt.needs, history, now) }
   claim if result is :show(prompt) { not promises.is_done(prompt, history, now) }
+
+  // The prompt that's named is the first free one, and the answer is to wait only if there's none.
+  claim match result {
+    :show(prompt) =>
+      catalog.prompts.first_where(each => promises.is_free(catalog, each, history, now)) == prompt
+    :wait(_) => every prompt in catalog.prompts {
+      not promises.is_free(catalog, prompt, history, now)
+    }
+  }
+
   claim if result is :wait(all) {
     all.size == catalog.prompts.size and every i, waiting in all {
       waiting.prompt == catalog.prompts[i].id and not waiting.reasons.is_empty()

@@ -1,6 +1,6 @@
 // What a history says about the user at one moment. It's rebuilt for each decision and never saved,
 // and nothing in it depends on the order in which events were recorded or merged.
-import ./budget { Charge }
+import ./budget { Budget, Charge }
 import ./catalog { Catalog, Prompt }
 import ./history { Activity, Event, History, Name, Scope }
 import ./lemmas
@@ -66,6 +66,7 @@ fn Usage.of(events: [Event], now: Moment) -> Usage {
 pub type Profile {
   // What it was built from, so that the rules' claims can speak of the raw events.
   pub readonly history: ProofOnly<History>,
+  pub readonly budget: ProofOnly<Budget>,
   pub readonly now: Moment,
   pub readonly usage: Usage,
   pub readonly discovered: Set<Name>,
@@ -79,6 +80,17 @@ pub type Profile {
   pub readonly tolerance: Int,
 }
   claim @usage.describes(@history.events.keys(), @now)
+  claim every feature: Name {
+    @discovered.has(feature) == any event in @history.events { event.what == :used(feature) }
+  }
+  claim every scope: Scope {
+    @opt_outs.has(scope) == any event in @history.events { event.what == :opted_out(scope) }
+  }
+  claim is_latest(@last_error, @history.events.keys(), what => what is :error)
+  claim is_latest(@last_update, @history.events.keys(), what => what is :updated(_))
+  claim is_latest(@last_showing, @history.events.keys(), what => what is :shown(_))
+  claim @charges.sum(charge => Int(charge.cost)) == promises.spent(@budget, @history, @now)
+  claim @tolerance == @budget.points - promises.spent(@budget, @history, @now)
   claim identical(
     @encounters,
     @history.events.keys().filter(event => event.what.prompt() is not none),
@@ -89,6 +101,7 @@ pub fn Profile.of(catalog: Catalog, history: History, now: Moment) -> Profile {
   charges = catalog.budget.charges(events, now)
   Profile {
     history: proof_only(history),
+    budget: proof_only(catalog.budget),
     now,
     usage: Usage.of(events, now),
     discovered: features_used(events),
@@ -137,8 +150,8 @@ pub spec fn Profile.are_encounters(self, prompt: Prompt, events: [Event]) -> Boo
 }
 
 fn features_used(events: [Event]) -> Set<Name> {
-  claim every event in events {
-    if event.what is :used(feature) { result.has(feature) }
+  claim every feature: Name {
+    result.has(feature) == any event in events { event.what == :used(feature) }
   }
 
   var features = Set<Name>()
@@ -149,6 +162,18 @@ fn features_used(events: [Event]) -> Set<Name> {
   features
 }
 
+// `last` is the time of the latest event that's wanted, or none if there's no such event.
+spec fn is_latest(last: Moment?, events: [Event], is_wanted: fn(Activity) -> Bool) -> Bool {
+  (if last is some(at) {
+    any event in events { is_wanted(event.what) and event.at == at }
+  })
+    and every event in events {
+      if is_wanted(event.what) { last is some(at) and event.at <= at }
+    }
+}
+
 pub fn latest(events: [Event], is_wanted: pure fn(Activity) -> Bool) -> Moment? {
+  claim is_latest(result, events, is_wanted)
+
   events.filter_map(event => if is_wanted(event.what) { event.at } else { none }).max()
 }

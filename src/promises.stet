@@ -2,7 +2,7 @@
 // code that they judge, so that a slip there can't change both.
 import ./budget { Budget }
 import ./catalog { Catalog, Needs, Prompt }
-import ./history { Event, Activity, History, Name, Scope }
+import ./history { Event, Activity, History, Name, Points, Scope }
 import ./span { Span }
 
 // Now is before the end of a span that begins with the event. A span of 0s is no wait at all.
@@ -36,6 +36,18 @@ pub spec fn is_quiet_period(catalog: Catalog, history: History, now: Moment) -> 
   }
 }
 
+pub spec fn is_quiet_after_update(catalog: Catalog, history: History, now: Moment) -> Bool {
+  any event in history.events {
+    event.what is :updated(_) and is_within(catalog.quiet_after_update, event, now)
+  }
+}
+
+pub spec fn is_too_soon(catalog: Catalog, history: History, now: Moment) -> Bool {
+  any event in history.events {
+    event.what is :shown(_) and is_within(catalog.gap, event, now)
+  }
+}
+
 pub spec fn owed(budget: Budget, event: Event, now: Moment) -> Int {
   if not is_within(budget.window, event, now) { return 0 }
   match event.what {
@@ -47,6 +59,10 @@ pub spec fn owed(budget: Budget, event: Event, now: Moment) -> Int {
 
 pub spec fn spent(budget: Budget, history: History, now: Moment) -> Int {
   history.events.keys().sum(event => owed(budget, event, now))
+}
+
+pub spec fn is_over_budget(budget: Budget, cost: Points, history: History, now: Moment) -> Bool {
+  spent(budget, history, now) + cost > budget.points
 }
 
 // The prompt was shown or put off less than a snooze ago, or dismissed less than a backoff ago.
@@ -67,6 +83,14 @@ pub spec fn concerns(prompt: Prompt, event: Event) -> Bool {
     :shown(showing) => goes_by(prompt, showing.prompt)
     :accepted(name) | :snoozed(name) | :dismissed(name) => goes_by(prompt, name)
     else => false
+  }
+}
+
+pub spec fn is_snoozed(prompt: Prompt, history: History, now: Moment) -> Bool {
+  any event in history.events {
+    event.what is :shown(_) | :snoozed(_)
+      and concerns(prompt, event)
+      and is_within(prompt.snooze, event, now)
   }
 }
 
@@ -150,6 +174,22 @@ pub spec fn showings(prompt: Prompt, history: History, now: Moment) -> Int {
 
 pub spec fn is_done(prompt: Prompt, history: History, now: Moment) -> Bool {
   is_accepted(prompt, history, now) or showings(prompt, history, now) >= prompt.max_showings
+}
+
+pub spec fn is_retired(prompt: Prompt, history: History, now: Moment) -> Bool {
+  is_refused(prompt, history) or is_discovered(prompt, history) or is_done(prompt, history, now)
+}
+
+// No rule holds the prompt back.
+pub spec fn is_free(catalog: Catalog, prompt: Prompt, history: History, now: Moment) -> Bool {
+  not is_retired(prompt, history, now)
+    and is_earned(prompt.needs, history, now)
+    and not is_snoozed(prompt, history, now)
+    and not is_backing_off(prompt, history, now)
+    and not is_too_soon(catalog, history, now)
+    and not is_quiet_period(catalog, history, now)
+    and not is_quiet_after_update(catalog, history, now)
+    and not is_over_budget(catalog.budget, prompt.cost, history, now)
 }
 
 pub spec fn cost_in_window(budget: Budget, event: Event, start: Moment) -> Int {

@@ -9,9 +9,8 @@ import ./reason { Reason }
 // Returns all that stands in a prompt's way. If the prompt is retired, that's the only reason
 // given.
 pub fn obstacles(catalog: Catalog, prompt: Prompt, profile: Profile) -> List<Reason> {
-  claim if promises.is_backing_off(prompt, profile.history, profile.now) { not result.is_empty() }
-  claim if promises.is_done(prompt, profile.history, profile.now) { not result.is_empty() }
-  claim promises.is_earned(prompt.needs, profile.history, profile.now) or not result.is_empty()
+  proved require profile.budget == catalog.budget
+  claim result.is_empty() == promises.is_free(catalog, prompt, profile.history, profile.now)
 
   if (opt_out(prompt, profile) else discovery(prompt, profile)) is some(reason) { return [reason] }
 
@@ -19,7 +18,7 @@ pub fn obstacles(catalog: Catalog, prompt: Prompt, profile: Profile) -> List<Rea
   if completion(prompt, encounters, profile) is some(reason) { return [reason] }
 
   waits = [
-    snooze(prompt, encounters, profile.now),
+    snooze(prompt, encounters, profile),
     backoff(prompt, encounters, profile),
     too_soon(catalog, profile),
     quiet_after_error(catalog, profile),
@@ -31,7 +30,7 @@ pub fn obstacles(catalog: Catalog, prompt: Prompt, profile: Profile) -> List<Rea
 
 // Returns the widest choice that covers the prompt. Its date doesn't matter.
 fn opt_out(prompt: Prompt, profile: Profile) -> Reason? {
-  claim (result is not none) == any scope in profile.opt_outs { promises.covers(scope, prompt) }
+  claim (result is not none) == promises.is_refused(prompt, profile.history)
 
   for scope in [Scope.everything, :kind(prompt.kind), :prompt(prompt.id)] {
     if profile.opt_outs.has(scope) { return :opted_out(scope) }
@@ -41,6 +40,8 @@ fn opt_out(prompt: Prompt, profile: Profile) -> Reason? {
 }
 
 fn discovery(prompt: Prompt, profile: Profile) -> Reason? {
+  claim (result is not none) == promises.is_discovered(prompt, profile.history)
+
   feature = try prompt.teaches
   if profile.discovered.has(feature) { :discovered(feature) } else { none }
 }
@@ -104,9 +105,12 @@ fn unmet_needs(needs: Needs, profile: Profile) -> List<Reason> {
 }
 
 // A showing that gets no answer counts as being put off.
-fn snooze(prompt: Prompt, encounters: [Event], now: Moment) -> Reason? {
+fn snooze(prompt: Prompt, encounters: [Event], profile: Profile) -> Reason? {
+  proved require profile.are_encounters(prompt, encounters)
+  claim (result is not none) == promises.is_snoozed(prompt, profile.history, profile.now)
+
   start = latest(encounters, what => what is :shown(_) | :snoozed(_))
-  :snoozed(try prompt.snooze.pending_end(start, now))
+  :snoozed(try prompt.snooze.pending_end(start, profile.now))
 }
 
 fn backoff(prompt: Prompt, encounters: [Event], profile: Profile) -> Reason? {
@@ -128,18 +132,29 @@ fn backoff(prompt: Prompt, encounters: [Event], profile: Profile) -> Reason? {
 }
 
 fn too_soon(catalog: Catalog, profile: Profile) -> Reason? {
+  claim (result is not none) == promises.is_too_soon(catalog, profile.history, profile.now)
+
   :too_soon(try catalog.gap.pending_end(profile.last_showing, profile.now))
 }
 
 fn quiet_after_error(catalog: Catalog, profile: Profile) -> Reason? {
+  claim (result is not none) == promises.is_quiet_period(catalog, profile.history, profile.now)
+
   :quiet_after_error(try catalog.quiet_after_error.pending_end(profile.last_error, profile.now))
 }
 
 fn quiet_after_update(catalog: Catalog, profile: Profile) -> Reason? {
+  claim (result is not none)
+    == promises.is_quiet_after_update(catalog, profile.history, profile.now)
+
   :quiet_after_update(try catalog.quiet_after_update.pending_end(profile.last_update, profile.now))
 }
 
 fn over_budget(catalog: Catalog, prompt: Prompt, profile: Profile) -> Reason? {
+  proved require profile.budget == catalog.budget
+  claim (result is not none)
+    == promises.is_over_budget(catalog.budget, prompt.cost, profile.history, profile.now)
+
   until = try catalog.budget.recovery(profile.charges, prompt.cost)
   :over_budget(prompt.cost, profile.tolerance, until)
 }
