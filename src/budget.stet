@@ -12,13 +12,44 @@ pub data Budget {
 
 pub data Charge { at: Moment, cost: Points }
 
+// What's still to come back of a charge at some time.
+spec fn Budget.unpaid(self, charge: Charge, at: Moment) -> Int {
+  if at.micros() < charge.at.micros() + @window.length.micros() { charge.cost } else { 0 }
+}
+
+spec fn is_newest_first(charges: [Charge]) -> Bool {
+  every i in 0..charges.size {
+    every j in i..charges.size { charges[i].at >= charges[j].at }
+  }
+}
+
+// The charges account for all that the events owe, now and at any later time.
+pub spec fn Budget.are_charges(self, charges: [Charge], events: [Event], now: Moment) -> Bool {
+  is_newest_first(charges)
+    and (every charge in charges { now.micros() < charge.at.micros() + @window.length.micros() })
+    and every later: Moment {
+      if later >= now {
+        charges.sum(charge => @unpaid(charge, later))
+          == events.sum(event => promises.owed(self, event, later))
+      }
+    }
+}
+
 // Returns the points that haven't come back yet, newest first.
 pub fn Budget.charges(self, events: [Event], now: Moment) -> List<Charge> {
   claim result.sum(charge => Int(charge.cost))
     == events.sum(event => promises.owed(self, event, now))
+  claim @are_charges(result, events, now)
 
   var charges = List<Charge>()
-  for event in events {
+  for done, event in events {
+    invariant every later: Moment {
+      if later >= now {
+        charges.sum(charge => @unpaid(charge, later))
+          == events[..done].sum(each => promises.owed(self, each, later))
+      }
+    }
+
     cost = @cost_of(event.what)
     if cost > 0 and @window.is_running(event.at, now) {
       charges.push(Charge { at: event.at, cost })
@@ -47,13 +78,50 @@ pub fn Budget.tolerance(self, charges: [Charge]) -> Int {
 pub fn Budget.recovery(self, charges: [Charge], cost: Points) -> Moment? {
   require cost <= @points
   claim (result is none) == (charges.sum(charge => Int(charge.cost)) + cost <= @points)
+  claim if result is some(until) {
+    any charge in charges { until == charge.at + @window.length }
+  }
+
+  claim if is_newest_first(charges) and result is some(until) {
+    every at: Moment {
+      if at.micros() < promises.last_micros {
+        (charges.sum(charge => @unpaid(charge, at)) + cost > @points) == (at < until)
+      }
+    }
+  }
 
   // The newest charges last longest, so the wait is for the first one that doesn't fit beside them.
   var total = Int(cost)
-  for charge in charges {
+  for i, charge in charges {
+    invariant total == cost + charges[..i].sum(each => Int(each.cost)) and total <= @points
+
     total += charge.cost
-    if total > @points { return charge.at + @window.length }
+    if total > @points {
+      prove every at: Moment {
+        if is_newest_first(charges) {
+          if at.micros() < charge.at.micros() + @window.length.micros() {
+            charges.sum(each => @unpaid(each, at)) + cost > @points
+          } else {
+            charges.sum(each => @unpaid(each, at)) + cost <= @points
+          }
+        }
+      } by {
+        unpaid_around(self, charges, i, at)
+      }
+
+      return charge.at + @window.length
+    }
   }
 
   none
+}
+
+// Until one charge comes back, so do none of the newer ones. Once it has, so have all the older.
+proof fn unpaid_around(budget: Budget, charges: [Charge], i: Int, at: Moment) {
+  require 0 <= i < charges.size, is_newest_first(charges)
+  claim if at.micros() < charges[i].at.micros() + budget.window.length.micros() {
+    charges.sum(each => budget.unpaid(each, at)) >= charges[..i + 1].sum(each => Int(each.cost))
+  } else {
+    charges.sum(each => budget.unpaid(each, at)) <= charges[..i].sum(each => Int(each.cost))
+  }
 }

@@ -39,6 +39,14 @@ pub fn decide(catalog: Catalog, history: History, now: Moment) -> Decision {
     }
   }
 
+  claim if result is :wait(all) {
+    every i, waiting in all {
+      every reason in waiting.reasons {
+        promises.is_true(reason, catalog, catalog.prompts[i], history, now)
+      }
+    }
+  }
+
   profile = Profile.of(catalog, history, now)
   var all = List<Waiting>()
   for prompt in catalog.prompts {

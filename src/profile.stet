@@ -1,10 +1,11 @@
 // What a history says about the user at one moment. It's rebuilt for each decision and never saved,
 // and nothing in it depends on the order in which events were recorded or merged.
-import ./budget { Budget, Charge }
+import ./budget { Charge }
 import ./catalog { Catalog, Prompt }
 import ./history { Activity, Event, History, Name, Scope }
 import ./lemmas
 import ./promises
+import ./reason { Reason }
 
 // What counts toward earning a prompt. Unlike the rest of a Profile, it leaves out events that are
 // dated after now, so that a wrong clock can't bring a prompt forward.
@@ -66,7 +67,7 @@ fn Usage.of(events: [Event], now: Moment) -> Usage {
 pub type Profile {
   // What it was built from, so that the rules' claims can speak of the raw events.
   pub readonly history: ProofOnly<History>,
-  pub readonly budget: ProofOnly<Budget>,
+  pub readonly catalog: ProofOnly<Catalog>,
   pub readonly now: Moment,
   pub readonly usage: Usage,
   pub readonly discovered: Set<Name>,
@@ -89,8 +90,9 @@ pub type Profile {
   claim is_latest(@last_error, @history.events.keys(), what => what is :error)
   claim is_latest(@last_update, @history.events.keys(), what => what is :updated(_))
   claim is_latest(@last_showing, @history.events.keys(), what => what is :shown(_))
-  claim @charges.sum(charge => Int(charge.cost)) == promises.spent(@budget, @history, @now)
-  claim @tolerance == @budget.points - promises.spent(@budget, @history, @now)
+  claim @catalog.budget.are_charges(@charges, @history.events.keys(), @now)
+  claim @charges.sum(charge => Int(charge.cost)) == promises.spent(@catalog.budget, @history, @now)
+  claim @tolerance == @catalog.budget.points - promises.spent(@catalog.budget, @history, @now)
   claim identical(
     @encounters,
     @history.events.keys().filter(event => event.what.prompt() is not none),
@@ -101,7 +103,7 @@ pub fn Profile.of(catalog: Catalog, history: History, now: Moment) -> Profile {
   charges = catalog.budget.charges(events, now)
   Profile {
     history: proof_only(history),
-    budget: proof_only(catalog.budget),
+    catalog: proof_only(catalog),
     now,
     usage: Usage.of(events, now),
     discovered: features_used(events),
@@ -147,6 +149,10 @@ pub fn Profile.encounters_with(self, prompt: Prompt) -> List<Event> {
 
 pub spec fn Profile.are_encounters(self, prompt: Prompt, events: [Event]) -> Bool {
   identical(events, @history.events.keys().filter(event => promises.concerns(prompt, event)))
+}
+
+pub spec fn Profile.bears_out(self, reason: Reason, prompt: Prompt) -> Bool {
+  promises.is_true(reason, @catalog, prompt, @history, @now)
 }
 
 fn features_used(events: [Event]) -> Set<Name> {

@@ -3,6 +3,7 @@
 import ./budget { Budget }
 import ./catalog { Catalog, Needs, Prompt }
 import ./history { Event, Activity, History, Name, Points, Scope }
+import ./reason { Reason }
 import ./span { Span }
 
 // Now is before the end of a span that begins with the event. A span of 0s is no wait at all.
@@ -190,6 +191,56 @@ pub spec fn is_free(catalog: Catalog, prompt: Prompt, history: History, now: Mom
     and not is_quiet_period(catalog, history, now)
     and not is_quiet_after_update(catalog, history, now)
     and not is_over_budget(catalog.budget, prompt.cost, history, now)
+}
+
+// The last Moment, in the year 20237. A wait that would end after it is said to end then.
+pub const last_micros = 1 << 59
+
+// A wait is in force now and, if nothing more is recorded, right up to `until` and never after.
+pub spec fn ends_at(until: Moment, now: Moment, is_waiting: fn(Moment) -> Bool) -> Bool {
+  is_waiting(now) and now <= until and every later: Moment {
+    if now <= later and later.micros() < last_micros { is_waiting(later) == (later < until) }
+  }
+}
+
+// The reason applies to the prompt, and its counts and its date are right.
+pub spec fn is_true(
+  reason: Reason,
+  catalog: Catalog,
+  prompt: Prompt,
+  history: History,
+  now: Moment,
+) -> Bool {
+  needs = prompt.needs
+  budget = catalog.budget
+  match reason {
+    :opted_out(scope) => covers(scope, prompt)
+      and any event in history.events { event.what == :opted_out(scope) }
+    :discovered(feature) => prompt.teaches == feature and is_discovered(prompt, history)
+    :accepted => is_accepted(prompt, history, now)
+    :shown_enough(count) => count == showings(prompt, history, now) and count >= prompt.max_showings
+    :needs_sessions(count, needed) =>
+      count == times(:session, history, now) and count < needed and needed == needs.sessions
+    :needs_first_session => needs.age is not none and not has_happened(:session, history, now)
+    :needs_age(until) => needs.age is some(age)
+      and has_happened(:session, history, now)
+      and ends_at(until, now, at => not has_age(age, history, at))
+    :needs_uses(feature, count, needed) => count == times(:used(feature), history, now)
+      and count < needed
+      and needs.uses.get(feature) == needed
+    :needs_update(version) =>
+      needs.update == version and not has_happened(:updated(version), history, now)
+    :snoozed(until) => ends_at(until, now, at => is_snoozed(prompt, history, at))
+    :backing_off(count, until) => count == dismissals(prompt, history)
+      and ends_at(until, now, at => is_backing_off(prompt, history, at))
+    :too_soon(until) => ends_at(until, now, at => is_too_soon(catalog, history, at))
+    :quiet_after_error(until) => ends_at(until, now, at => is_quiet_period(catalog, history, at))
+    :quiet_after_update(until) =>
+      ends_at(until, now, at => is_quiet_after_update(catalog, history, at))
+    :over_budget(cost, tolerance, until) => cost == prompt.cost
+      and tolerance == budget.points - spent(budget, history, now)
+      and ends_at(until, now, at => is_over_budget(budget, cost, history, at))
+  }
 }
 
 pub spec fn cost_in_window(budget: Budget, event: Event, start: Moment) -> Int {

@@ -1,5 +1,5 @@
 // The rules that can hold a prompt back. Each returns its reason, or none if it has no objection.
-import ./catalog { Catalog, Needs, Prompt }
+import ./catalog { Catalog, Prompt }
 import ./history { Event, Scope }
 import ./lemmas
 import ./profile { Profile, latest }
@@ -9,8 +9,9 @@ import ./reason { Reason }
 // Returns all that stands in a prompt's way. If the prompt is retired, that's the only reason
 // given.
 pub fn obstacles(catalog: Catalog, prompt: Prompt, profile: Profile) -> List<Reason> {
-  proved require profile.budget == catalog.budget
+  proved require identical(profile.catalog, catalog)
   claim result.is_empty() == promises.is_free(catalog, prompt, profile.history, profile.now)
+  claim every reason in result { profile.bears_out(reason, prompt) }
 
   if (opt_out(prompt, profile) else discovery(prompt, profile)) is some(reason) { return [reason] }
 
@@ -25,12 +26,13 @@ pub fn obstacles(catalog: Catalog, prompt: Prompt, profile: Profile) -> List<Rea
     quiet_after_update(catalog, profile),
     over_budget(catalog, prompt, profile),
   ]
-  unmet_needs(prompt.needs, profile) + waits.filter_map(reason => reason)
+  unmet_needs(prompt, profile) + waits.filter_map(reason => reason)
 }
 
 // Returns the widest choice that covers the prompt. Its date doesn't matter.
 fn opt_out(prompt: Prompt, profile: Profile) -> Reason? {
   claim (result is not none) == promises.is_refused(prompt, profile.history)
+  claim if result is some(reason) { profile.bears_out(reason, prompt) }
 
   for scope in [Scope.everything, :kind(prompt.kind), :prompt(prompt.id)] {
     if profile.opt_outs.has(scope) { return :opted_out(scope) }
@@ -41,6 +43,7 @@ fn opt_out(prompt: Prompt, profile: Profile) -> Reason? {
 
 fn discovery(prompt: Prompt, profile: Profile) -> Reason? {
   claim (result is not none) == promises.is_discovered(prompt, profile.history)
+  claim if result is some(reason) { profile.bears_out(reason, prompt) }
 
   feature = try prompt.teaches
   if profile.discovered.has(feature) { :discovered(feature) } else { none }
@@ -49,6 +52,7 @@ fn discovery(prompt: Prompt, profile: Profile) -> Reason? {
 fn completion(prompt: Prompt, encounters: [Event], profile: Profile) -> Reason? {
   proved require profile.are_encounters(prompt, encounters)
   claim (result is not none) == promises.is_done(prompt, profile.history, profile.now)
+  claim if result is some(reason) { profile.bears_out(reason, prompt) }
 
   fresh_start = if prompt.again_after_update { profile.last_new_version() } else { none }
   prove every event: Event {
@@ -78,9 +82,11 @@ fn completion(prompt: Prompt, encounters: [Event], profile: Profile) -> Reason? 
   if showings >= prompt.max_showings { :shown_enough(showings) } else { none }
 }
 
-fn unmet_needs(needs: Needs, profile: Profile) -> List<Reason> {
-  claim result.is_empty() == promises.is_earned(needs, profile.history, profile.now)
+fn unmet_needs(prompt: Prompt, profile: Profile) -> List<Reason> {
+  claim result.is_empty() == promises.is_earned(prompt.needs, profile.history, profile.now)
+  claim every reason in result { profile.bears_out(reason, prompt) }
 
+  needs = prompt.needs
   usage = profile.usage
   var unmet = List<Reason>()
   if usage.sessions < needs.sessions { unmet.push(:needs_sessions(usage.sessions, needs.sessions)) }
@@ -92,7 +98,16 @@ fn unmet_needs(needs: Needs, profile: Profile) -> List<Reason> {
     }
   }
 
+  spec before = unmet
   for feature, needed in needs.uses {
+    invariant every reason in unmet { profile.bears_out(reason, prompt) }
+    invariant unmet.is_empty()
+      == (before.is_empty() and every name, least in needs.uses {
+        _rest.has(name) or promises.times(:used(name), profile.history, profile.now) >= least
+      })
+
+    prove (usage.uses.get(feature) else 0)
+      == promises.times(:used(feature), profile.history, profile.now)
     count = usage.uses.get(feature) else 0
     if count < needed { unmet.push(:needs_uses(feature, count, needed)) }
   }
@@ -108,6 +123,7 @@ fn unmet_needs(needs: Needs, profile: Profile) -> List<Reason> {
 fn snooze(prompt: Prompt, encounters: [Event], profile: Profile) -> Reason? {
   proved require profile.are_encounters(prompt, encounters)
   claim (result is not none) == promises.is_snoozed(prompt, profile.history, profile.now)
+  claim if result is some(reason) { profile.bears_out(reason, prompt) }
 
   start = latest(encounters, what => what is :shown(_) | :snoozed(_))
   :snoozed(try prompt.snooze.pending_end(start, profile.now))
@@ -116,6 +132,7 @@ fn snooze(prompt: Prompt, encounters: [Event], profile: Profile) -> Reason? {
 fn backoff(prompt: Prompt, encounters: [Event], profile: Profile) -> Reason? {
   proved require profile.are_encounters(prompt, encounters)
   claim (result is not none) == promises.is_backing_off(prompt, profile.history, profile.now)
+  claim if result is some(reason) { profile.bears_out(reason, prompt) }
 
   dismissals = encounters.filter(event => event.what is :dismissed(_))
   proof lemmas.filter_twice(
@@ -128,32 +145,58 @@ fn backoff(prompt: Prompt, encounters: [Event], profile: Profile) -> Reason? {
   last = try dismissals.map(event => event.at).max()
   wait = prompt.backoff.doubled(dismissals.size - 1)
   prove wait.length.micros() == promises.backoff_micros(prompt, profile.history)
+  prove any event in profile.history.events {
+    promises.is_dismissal(prompt, event) and event.at == last
+  }
+
+  prove every event in profile.history.events {
+    if promises.is_dismissal(prompt, event) { event.at <= last }
+  }
+
+  prove every at: Moment {
+    promises.is_backing_off(prompt, profile.history, at)
+      == (at.micros() < last.micros() + wait.length.micros())
+  }
+
   :backing_off(dismissals.size, try wait.pending_end(last, profile.now))
 }
 
 fn too_soon(catalog: Catalog, profile: Profile) -> Reason? {
+  proved require identical(profile.catalog, catalog)
   claim (result is not none) == promises.is_too_soon(catalog, profile.history, profile.now)
+  claim every prompt: Prompt {
+    if result is some(reason) { profile.bears_out(reason, prompt) }
+  }
 
   :too_soon(try catalog.gap.pending_end(profile.last_showing, profile.now))
 }
 
 fn quiet_after_error(catalog: Catalog, profile: Profile) -> Reason? {
+  proved require identical(profile.catalog, catalog)
   claim (result is not none) == promises.is_quiet_period(catalog, profile.history, profile.now)
+  claim every prompt: Prompt {
+    if result is some(reason) { profile.bears_out(reason, prompt) }
+  }
 
   :quiet_after_error(try catalog.quiet_after_error.pending_end(profile.last_error, profile.now))
 }
 
 fn quiet_after_update(catalog: Catalog, profile: Profile) -> Reason? {
+  proved require identical(profile.catalog, catalog)
   claim (result is not none)
     == promises.is_quiet_after_update(catalog, profile.history, profile.now)
+  claim every prompt: Prompt {
+    if result is some(reason) { profile.bears_out(reason, prompt) }
+  }
 
   :quiet_after_update(try catalog.quiet_after_update.pending_end(profile.last_update, profile.now))
 }
 
 fn over_budget(catalog: Catalog, prompt: Prompt, profile: Profile) -> Reason? {
-  proved require profile.budget == catalog.budget
+  proved require identical(profile.catalog, catalog)
   claim (result is not none)
     == promises.is_over_budget(catalog.budget, prompt.cost, profile.history, profile.now)
+  claim if result is some(reason) { profile.bears_out(reason, prompt) }
 
   until = try catalog.budget.recovery(profile.charges, prompt.cost)
   :over_budget(prompt.cost, profile.tolerance, until)
