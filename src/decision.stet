@@ -47,6 +47,12 @@ pub fn decide(catalog: Catalog, history: History, now: Moment) -> Decision {
     }
   }
 
+  claim if result is :wait(all) {
+    every i, waiting in all {
+      promises.is_complete(waiting.reasons, catalog, catalog.prompts[i], history, now)
+    }
+  }
+
   profile = Profile.of(catalog, history, now)
   var all = List<Waiting>()
   for prompt in catalog.prompts {

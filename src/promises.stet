@@ -243,6 +243,55 @@ pub spec fn is_true(
   }
 }
 
+// Each need that isn't met is among the reasons.
+pub spec fn lists_needs(reasons: [Reason], needs: Needs, history: History, now: Moment) -> Bool {
+  (times(:session, history, now) >= needs.sessions or reasons.any(r => r is :needs_sessions(_, _)))
+    and (if needs.age is some(age) {
+      has_age(age, history, now) or reasons.any(r => r is :needs_first_session | :needs_age(_))
+    })
+    and (every feature, needed in needs.uses {
+      times(:used(feature), history, now) >= needed
+        or reasons.any(r => r is :needs_uses(name, _, _) and name == feature)
+    })
+    and (if needs.update is some(version) {
+      has_happened(:updated(version), history, now) or reasons.any(r => r is :needs_update(_))
+    })
+}
+
+// Each wait that's in force is among the reasons, and no other is.
+pub spec fn lists_waits(
+  reasons: [Reason],
+  catalog: Catalog,
+  prompt: Prompt,
+  history: History,
+  now: Moment,
+) -> Bool {
+  is_snoozed(prompt, history, now) == reasons.any(r => r is :snoozed(_))
+    and is_backing_off(prompt, history, now) == reasons.any(r => r is :backing_off(_, _))
+    and is_too_soon(catalog, history, now) == reasons.any(r => r is :too_soon(_))
+    and is_quiet_period(catalog, history, now) == reasons.any(r => r is :quiet_after_error(_))
+    and is_quiet_after_update(catalog, history, now)
+      == reasons.any(r => r is :quiet_after_update(_))
+    and is_over_budget(catalog.budget, prompt.cost, history, now)
+      == reasons.any(r => r is :over_budget(_, _, _))
+}
+
+// A retired prompt has one reason, which says why it's retired. Any other has all that apply.
+pub spec fn is_complete(
+  reasons: [Reason],
+  catalog: Catalog,
+  prompt: Prompt,
+  history: History,
+  now: Moment,
+) -> Bool {
+  if is_retired(prompt, history, now) {
+    return reasons is [:opted_out(_) | :discovered(_) | :accepted | :shown_enough(_)]
+  }
+
+  lists_needs(reasons, prompt.needs, history, now)
+    and lists_waits(reasons, catalog, prompt, history, now)
+}
+
 pub spec fn cost_in_window(budget: Budget, event: Event, start: Moment) -> Int {
   :shown(showing) = event.what else return 0
   if 0 <= event.at.micros() - start.micros() < budget.window.length.micros() {

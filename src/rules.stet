@@ -12,13 +12,26 @@ pub fn obstacles(catalog: Catalog, prompt: Prompt, profile: Profile) -> List<Rea
   proved require identical(profile.catalog, catalog)
   claim result.is_empty() == promises.is_free(catalog, prompt, profile.history, profile.now)
   claim every reason in result { profile.bears_out(reason, prompt) }
+  claim promises.is_complete(result, catalog, prompt, profile.history, profile.now)
 
   if (opt_out(prompt, profile) else discovery(prompt, profile)) is some(reason) { return [reason] }
 
   encounters = profile.encounters_with(prompt)
   if completion(prompt, encounters, profile) is some(reason) { return [reason] }
 
-  waits = [
+  unmet = unmet_needs(prompt, profile)
+  waiting = waits(catalog, prompt, encounters, profile)
+  prove promises.lists_needs(unmet + waiting, prompt.needs, profile.history, profile.now)
+  prove promises.lists_waits(unmet + waiting, catalog, prompt, profile.history, profile.now)
+  unmet + waiting
+}
+
+fn waits(catalog: Catalog, prompt: Prompt, encounters: [Event], profile: Profile) -> List<Reason> {
+  proved require identical(profile.catalog, catalog), profile.are_encounters(prompt, encounters)
+  claim every reason in result { profile.bears_out(reason, prompt) }
+  claim promises.lists_waits(result, catalog, prompt, profile.history, profile.now)
+
+  answers = [
     snooze(prompt, encounters, profile),
     backoff(prompt, encounters, profile),
     too_soon(catalog, profile),
@@ -26,7 +39,7 @@ pub fn obstacles(catalog: Catalog, prompt: Prompt, profile: Profile) -> List<Rea
     quiet_after_update(catalog, profile),
     over_budget(catalog, prompt, profile),
   ]
-  unmet_needs(prompt, profile) + waits.filter_map(reason => reason)
+  answers.filter_map(reason => reason)
 }
 
 // Returns the widest choice that covers the prompt. Its date doesn't matter.
@@ -85,6 +98,7 @@ fn completion(prompt: Prompt, encounters: [Event], profile: Profile) -> Reason? 
 fn unmet_needs(prompt: Prompt, profile: Profile) -> List<Reason> {
   claim result.is_empty() == promises.is_earned(prompt.needs, profile.history, profile.now)
   claim every reason in result { profile.bears_out(reason, prompt) }
+  claim promises.lists_needs(result, prompt.needs, profile.history, profile.now)
 
   needs = prompt.needs
   usage = profile.usage
@@ -100,6 +114,13 @@ fn unmet_needs(prompt: Prompt, profile: Profile) -> List<Reason> {
 
   spec before = unmet
   for feature, needed in needs.uses {
+    invariant before.is_prefix_of(unmet)
+    invariant every name, least in needs.uses {
+      _rest.has(name)
+        or promises.times(:used(name), profile.history, profile.now) >= least
+        or unmet.any(r => r is :needs_uses(listed, _, _) and listed == name)
+    }
+
     invariant every reason in unmet { profile.bears_out(reason, prompt) }
     invariant unmet.is_empty()
       == (before.is_empty() and every name, least in needs.uses {
