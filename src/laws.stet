@@ -1,7 +1,8 @@
 // Rules that span several calls. Nothing runs these functions: they're here to be proved.
 import ./catalog { Catalog, Prompt }
 import ./decision { ask, decide }
-import ./history { Event, History, Name, Scope }
+import ./history { Activity, Event, History, Name, Scope }
+import ./lemmas
 import ./promises
 
 pub type Change = record(Event) | merge(History) | ask(Catalog, Name, Moment)
@@ -66,6 +67,64 @@ pub fn merging_twice_changes_nothing(take history: History, other: History) -> P
   spec once = history
   history.merge(other)
   proof_only(identical(history, once))
+}
+
+// Two browsers that have merged each other's events offer the same prompt, or both wait.
+pub fn merge_order_is_ignored(
+  catalog: Catalog,
+  laptop: History,
+  phone: History,
+  now: Moment,
+) -> (decision.Decision, decision.Decision) {
+  claim match result {
+    (:show(first), :show(second)) => first == second
+    (:wait(_), :wait(_)) => true
+    else => false
+  }
+
+  var one = laptop, other = phone
+  one.merge(phone)
+  other.merge(laptop)
+  prove one.events == other.events
+  prove every prompt in catalog.prompts {
+    promises.is_free(catalog, prompt, one, now) == promises.is_free(catalog, prompt, other, now)
+  } by {
+    order_frees_nothing(catalog, prompt, one, other, now)
+  }
+
+  (decide(catalog, one, now), decide(catalog, other, now))
+}
+
+proof fn order_frees_nothing(
+  catalog: Catalog,
+  prompt: Prompt,
+  a: History,
+  b: History,
+  now: Moment,
+) {
+  require a.events == b.events
+  claim promises.is_free(catalog, prompt, a, now) == promises.is_free(catalog, prompt, b, now)
+
+  lemmas.same_members_permute(a.events.keys(), b.events.keys())
+  prove promises.spent(catalog.budget, a, now) == promises.spent(catalog.budget, b, now)
+  prove promises.dismissals(prompt, a) == promises.dismissals(prompt, b)
+  prove every what: Activity { promises.times(what, a, now) == promises.times(what, b, now) }
+  prove every event: Event {
+    promises.is_new_version(event, a) == promises.is_new_version(event, b)
+  }
+
+  prove every event: Event {
+    promises.is_forgotten(prompt, event, a, now) == promises.is_forgotten(prompt, event, b, now)
+  }
+
+  count_same(
+    a.events.keys(),
+    event => promises.counts_as_showing(prompt, event, a, now),
+    event => promises.counts_as_showing(prompt, event, b, now),
+  )
+  prove promises.showings(prompt, a, now) == promises.showings(prompt, b, now)
+  prove promises.is_retired(prompt, a, now) == promises.is_retired(prompt, b, now)
+  prove promises.is_earned(prompt.needs, a, now) == promises.is_earned(prompt.needs, b, now)
 }
 
 // Asking never takes any window over the budget, even with a clock that has jumped back.
