@@ -11,6 +11,10 @@ pub type Decision = show(Prompt) | wait(List<Waiting>)
 
 // Chooses the first prompt in the catalog that nothing holds back.
 pub fn decide(catalog: Catalog, history: History, now: Moment) -> Decision {
+  // Only the total of the charges could overflow, and that takes over two billion of them.
+  claim never panics except [prelude.Slice.sum]
+  claim terminates
+
   claim if result is :show(prompt) { catalog.prompts.has(prompt) }
   claim if result is :show(prompt) { not promises.is_refused(prompt, history) }
   claim if result is :show(_) { not promises.is_quiet_period(catalog, history, now) }

@@ -9,6 +9,7 @@ import ./reason { Reason }
 // Returns all that stands in a prompt's way. If the prompt is retired, that's the only reason
 // given.
 pub fn obstacles(catalog: Catalog, prompt: Prompt, profile: Profile) -> List<Reason> {
+  proved require prompt.cost <= catalog.budget.points
   proved require identical(profile.catalog, catalog)
   claim result.is_empty() == promises.is_free(catalog, prompt, profile.history, profile.now)
   claim every reason in result { profile.bears_out(reason, prompt) }
@@ -27,6 +28,7 @@ pub fn obstacles(catalog: Catalog, prompt: Prompt, profile: Profile) -> List<Rea
 }
 
 fn waits(catalog: Catalog, prompt: Prompt, encounters: [Event], profile: Profile) -> List<Reason> {
+  proved require prompt.cost <= catalog.budget.points
   proved require identical(profile.catalog, catalog), profile.are_encounters(prompt, encounters)
   claim every reason in result { profile.bears_out(reason, prompt) }
   claim promises.lists_waits(result, catalog, prompt, profile.history, profile.now)
@@ -214,6 +216,7 @@ fn quiet_after_update(catalog: Catalog, profile: Profile) -> Reason? {
 }
 
 fn over_budget(catalog: Catalog, prompt: Prompt, profile: Profile) -> Reason? {
+  proved require prompt.cost <= catalog.budget.points
   proved require identical(profile.catalog, catalog)
   claim (result is not none)
     == promises.is_over_budget(catalog.budget, prompt.cost, profile.history, profile.now)
