@@ -47,8 +47,14 @@ fn failure(message: Str) -> CommandResult {
 test "record starts a history, and a retry counts once" with scenarios {
   (words, what): (Str, Activity) = each(
     ("session", :session),
+    ("error", :error),
     ("used search", :used("search")),
+    ("updated 2.0", :updated("2.0")),
     ("shown --prompt rate --cost 5", shown("rate", 5)),
+    ("accepted rate", :accepted("rate")),
+    ("snoozed rate", :snoozed("rate")),
+    ("dismissed rate", :dismissed("rate")),
+    ("opted-out everything", :opted_out(:everything)),
     ("opted-out kind survey", :opted_out(:kind(:survey))),
     ("opted-out prompt rate", :opted_out(:prompt("rate"))),
   )
@@ -126,6 +132,35 @@ test "without --at, the clock gives the time" with scenarios {
     expect run_command("decide prompts laptop").stdout.contains("quiet after an error")
     expect tasks.sleep(49h) is :woke
     expect run_command("ask prompts laptop --browser laptop").stdout.starts_with("show rate\n")
+  })
+}
+
+test "an event is saved with its browser and the clock's own time" with scenarios {
+  (arguments, what): (Str, Activity) = each(
+    ("record laptop --browser work error", :error),
+    ("ask prompts laptop --browser work", shown("rate", 3)),
+  )
+
+  with_tool(() => {
+    before = Clock.now()
+    expect run_command(arguments).exit_code == 0
+    after = Clock.now()
+
+    [event] = saved("laptop").events.difference(laptop.events).keys() else panic("not one event")
+    expect event.browser == "work" and event.what == what
+    expect before <= event.at <= after
+    expect saved("laptop").events.has_all(laptop.events)
+  })
+}
+
+test "by the clock, the quiet after an error ends neither early nor late" with scenarios {
+  command = each("decide prompts laptop", "ask prompts laptop --browser laptop")
+  with_tool(() => {
+    expect run_command("record laptop --browser laptop error") == CommandResult {}
+    expect tasks.sleep(48h - 10s) is :woke
+    expect run_command(command).stdout.starts_with("wait\n  rate: quiet after an error")
+    expect tasks.sleep(10s) is :woke
+    expect run_command(command).stdout.starts_with("show rate\n")
   })
 }
 
