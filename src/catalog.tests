@@ -39,3 +39,73 @@ test "a mistake in a catalog is refused, with its place" {
   expect refusal(`"formerly"`, `"formely"`)
     .ends_with("formely isn't allowed here. Did you mean formerly?")
 }
+
+test "every field of a catalog is read" {
+  catalog = Catalog.from_json(`
+    {
+      "budget": { "points": 10, "window": "2w", "dismissal_cost": 2 },
+      "quiet_after_error": "36h",
+      "quiet_after_update": "90m",
+      "gap": "45s",
+      "prompts": [{
+        "id": "tip", "formerly": ["hint"], "kind": "tip", "teaches": "tags", "cost": 10,
+        "needs": { "sessions": 4, "age": "1d", "uses": { "search": 5 }, "update": "2.0" },
+        "snooze": "2d", "backoff": "3d", "max_showings": 6, "again_after_update": true
+      }]
+    }
+    `)
+
+  expect catalog == Catalog {
+    budget: Budget { points: 10, window: Span { length: 336h }, dismissal_cost: 2 },
+    quiet_after_error: Span { length: 36h },
+    quiet_after_update: Span { length: 90m },
+    gap: Span { length: 45s },
+    prompts: [
+      Prompt {
+        id: "tip",
+        formerly: ["hint"],
+        kind: :tip,
+        teaches: "tags",
+        cost: 10,
+        needs: Needs {
+          sessions: 4,
+          age: Span { length: 24h },
+          uses: Map.of_pairs([("search", 5)]),
+          update: "2.0",
+        },
+        snooze: Span { length: 48h },
+        backoff: Span { length: 72h },
+        max_showings: 6,
+        again_after_update: true,
+      },
+    ],
+  }
+}
+
+test "a field that's left out has the default that README.md gives" {
+  expect Catalog.from_json(`
+    {
+      "budget": { "points": 10, "window": "30d" },
+      "quiet_after_error": "2d",
+      "prompts": [{ "id": "rate", "kind": "rating", "cost": 6 }]
+    }
+    `)
+    == Catalog.from_json(`
+      {
+        "budget": { "points": 10, "window": "30d", "dismissal_cost": 0 },
+        "quiet_after_error": "2d", "quiet_after_update": "0s", "gap": "0s",
+        "prompts": [{
+          "id": "rate", "formerly": [], "kind": "rating", "cost": 6,
+          "needs": { "sessions": 0, "age": null, "uses": {}, "update": null },
+          "snooze": "7d", "backoff": "14d", "max_showings": 3, "again_after_update": false
+        }]
+      }
+      `)
+}
+
+test "a quiet period can't be left out, or given without its unit" {
+  expect refusal(`"quiet_after_error": "2d",`, "") == `"quiet_after_error": is needed`
+  expect refusal(`"2d"`, "2") == `"quiet_after_error": must be a string`
+  expect refusal(`"2d"`, `"2"`)
+    == `"quiet_after_error": must be a length of time, such as 90m, 36h or 14d`
+}
