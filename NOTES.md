@@ -11,6 +11,10 @@
 - **Should an answer alone spend the budget?** The spec's history has responses but no showings.
   Here a showing is an event, which `ask` records, so that a prompt that's ignored is paid for too.
   A history that's imported with only answers has to add their showings, or they cost nothing.
+- **Should a dismissal always be felt?** Each one doubles the backoff, but that runs beside the
+  other waits and isn't added to them. With a snooze of `30d` and the default backoff, a prompt is
+  back 30 days after both its first and its second dismissal. Such a catalog is accepted, so keep
+  `backoff` at least as long as `snooze`.
 
 ## What must always hold
 1. Once I've said "never ask again", I'm never asked again, whatever is updated or merged.

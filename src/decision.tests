@@ -96,6 +96,25 @@ test "a hundred dismissals don't wrap around to a short wait" {
   expect reasons(rate, history, day(3_000_000)) is [:backing_off(100, _)]
 }
 
+test "a snooze that's longer than the backoff hides its first doublings" {
+  prompt = Prompt { ..rate, snooze: Span.of_days(30), max_showings: 9 }
+  var history = History.new()
+  for start in [0, 30] {
+    history.merge(history_of([(start, shown("rate")), (start, :dismissed("rate"))]))
+    expect reasons(prompt, history, day(start + 30) - 1us) == [:snoozed(day(start + 30))]
+    expect reasons(prompt, history, day(start + 30)) == []
+  }
+
+  history.merge(history_of([(60, shown("rate")), (60, :dismissed("rate"))]))
+  expect reasons(prompt, history, day(90)) == [:backing_off(3, day(116))]
+}
+
+test "a wait that outlasts the calendar is still in force on its last day" {
+  end = Moment.checked_from_micros(1 << 59) else panic("the last Moment")
+  history = History.of([Event { at: end - 1h, browser: "laptop", what: :error }])
+  expect reasons(rate, history, each(day(0), end)) == [:quiet_after_error(end)]
+}
+
 test "no prompt follows another within the gap" {
   catalog = Catalog { ..catalog_of([rate]), gap: Span.of_days(3) }
   history = history_of([(0, shown("poll"))])
@@ -156,6 +175,11 @@ test "a prompt for each release comes back once for a version, and not once for 
 
   history.merge(history_of([(11, :accepted("poll")), (20, :updated("2.0"))], "phone"))
   expect reasons(release_poll, history, day(21)) == [:accepted]
+}
+
+test "an answer at the very moment of an update is remembered, in either order" {
+  events: List<(Int, Activity)> = [(10, :accepted("poll")), (10, :updated("2.0"))]
+  expect reasons(release_poll, history_of(each(events, events.reversed())), day(11)) == [:accepted]
 }
 
 test "an update doesn't undo a dismissal, a snooze or never again" {
