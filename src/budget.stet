@@ -116,7 +116,7 @@ pub fn Budget.recovery(self, charges: [Charge], cost: Points) -> Moment? {
   none
 }
 
-// Until one charge comes back, so do none of the newer ones. Once it has, so have all the older.
+// While one charge is unpaid, so is every newer one. Once it has come back, so has every older one.
 proof fn unpaid_around(budget: Budget, charges: [Charge], i: Int, at: Moment) {
   require 0 <= i < charges.size, is_newest_first(charges)
   claim if at.micros() < charges[i].at.micros() + budget.window.length.micros() {

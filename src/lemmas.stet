@@ -20,18 +20,8 @@ pub proof fn count_filtered<T: Exact>(
   claim xs.filter(f).count(g) == xs.count(both)
 }
 
-proof fn distinct_counts_once<T: Exact>(xs: [T], x: T) {
-  require xs.all_distinct(each => each)
-  claim xs.count_of(x) == Int(xs.has(x))
-}
-
 pub proof fn same_members_permute<T: Exact>(a: [T], b: [T]) {
   require a.all_distinct(x => x), b.all_distinct(x => x)
   require every x in a + b { a.has(x) and b.has(x) }
   claim is_permutation(a, b)
-
-  prove every x in a + b { a.count_of(x) == b.count_of(x) } by {
-    distinct_counts_once(a, x)
-    distinct_counts_once(b, x)
-  }
 }

@@ -20,11 +20,7 @@ pub fn obstacles(catalog: Catalog, prompt: Prompt, profile: Profile) -> List<Rea
   encounters = profile.encounters_with(prompt)
   if completion(prompt, encounters, profile) is some(reason) { return [reason] }
 
-  unmet = unmet_needs(prompt, profile)
-  waiting = waits(catalog, prompt, encounters, profile)
-  prove promises.lists_needs(unmet + waiting, prompt.needs, profile.history, profile.now)
-  prove promises.lists_waits(unmet + waiting, catalog, prompt, profile.history, profile.now)
-  unmet + waiting
+  unmet_needs(prompt, profile) + waits(catalog, prompt, encounters, profile)
 }
 
 fn waits(catalog: Catalog, prompt: Prompt, encounters: [Event], profile: Profile) -> List<Reason> {
@@ -176,6 +172,7 @@ fn backoff(prompt: Prompt, encounters: [Event], profile: Profile) -> Reason? {
     if promises.is_dismissal(prompt, event) { event.at <= last }
   }
 
+  // Every dismissal has the same backoff, so the last one decides.
   prove every at: Moment {
     promises.is_backing_off(prompt, profile.history, at)
       == (at.micros() < last.micros() + wait.length.micros())
