@@ -104,23 +104,45 @@ Give each browser its own name. [NOTES.md](NOTES.md) has the finer rules and the
 
 ## What's proved, and what's tested
 
-These are proved of the library, for every catalog, history and time, in each call that returns:
+These are proved of the library, for every catalog, history and time. Their terms are defined on the
+raw events in [src/promises.stet](src/promises.stet).
+
+**What's never offered**
 - After a choice never to be asked, no prompt that it covers is offered, whatever is later recorded,
   merged or asked, and whatever the catalog becomes. A renamed prompt has to list its old id.
-- No prompt is offered during the quiet period after any error in the history.
+- No prompt is offered in the quiet after any error or update in the history, or within the gap
+  after any showing.
 - The tolerance is exactly the budget less what has been spent since one window ago, and no prompt
   is offered that costs more. `ask` records each showing, and never takes the showings of any window
   over the budget. That's of one history: browsers that haven't merged yet can each spend it.
-- A merge keeps exactly the events of both histories, and a second one changes nothing at all.
-  Writing a history as JSON and reading it back keeps exactly its events.
-- No prompt is offered within its snooze of being shown or put off, or within its first backoff of
-  any dismissal.
+- No prompt is offered within its snooze of being shown or put off, or within its backoff of any
+  dismissal. Each further dismissal exactly doubles the backoff, up to some 36,000 years. A longer
+  snooze can hide that (see NOTES.md).
+- No prompt is offered before it's earned, or after it has been accepted or shown `max_showings`
+  times. Only a new version undoes those last two, and only with `again_after_update`.
 - No tip is offered for a feature that has been used.
-- If no prompt is offered, each one is listed with at least one reason.
 
-These are only tested, by examples and against a slow model: that a prompt which is free does get
-offered, and in catalog order; that the reasons and their dates are right; the doubling of the
-backoff; earning; retiring after an acceptance or enough showings; the gap; what updates reopen and
-the quiet after them; and that the order of merges doesn't matter. Reading a catalog is tested by
-examples. So is the command, which is also tried with runs at the same time, kills, power cuts, a
-failing disk, and half a million events, which take about half a second.
+**What's answered**
+- The prompt that's named is the first in the catalog that none of those rules holds back. The
+  answer is to wait only if there's no such prompt.
+- Each prompt is then listed. A retired one has one reason, which says why, and any other has every
+  reason that applies.
+- Each reason is true, and so are its counts. Its date is exactly when that wait ends, if nothing
+  more is recorded. A wait that would end after the year 20237 is dated then.
+- `decide` always ends. It can't panic unless the points spent overflow, which takes over two
+  billion events. The other proofs are about calls that return.
+
+**Histories**
+- A merge keeps exactly the events of both histories, and a second one changes nothing at all.
+- Two browsers that have merged each other's events offer the same prompt, or both wait.
+- Writing a history as JSON and reading it back keeps exactly its events.
+
+**The proofs stop at the library's values.** These are only tested:
+- Reading a catalog, with its defaults, and reading a history that something else wrote, including
+  its times. What NOTES.md says is refused is checked at run time, as each file is read.
+- The order of a prompt's reasons, that none is repeated, and which one is given for a prompt that's
+  retired in several ways. Whole decisions are compared with a slow model.
+- The words that a reason is put in.
+- The command: that it passes on the right browser, time and files, merges every history that it's
+  given, and saves the result. It's also tried with runs at the same time, kills, power cuts, a
+  failing disk, and half a million events, which take about half a second.
