@@ -96,17 +96,15 @@ test "a hundred dismissals don't wrap around to a short wait" {
   expect reasons(rate, history, day(3_000_000)) is [:backing_off(100, _)]
 }
 
-test "a snooze that's longer than the backoff hides its first doublings" {
+test "a backoff starts at the snooze, if that's longer" {
   prompt = Prompt { ..rate, snooze: Span.of_days(30), max_showings: 9 }
-  var history = History.new()
-  for start in [0, 30] {
-    history.merge(history_of([(start, shown("rate")), (start, :dismissed("rate"))]))
-    expect reasons(prompt, history, day(start + 30) - 1us) == [:snoozed(day(start + 30))]
-    expect reasons(prompt, history, day(start + 30)) == []
-  }
+  var history = history_of([(0, shown("rate")), (20, :dismissed("rate"))])
+  expect reasons(prompt, history, day(50) - 1us) == [:backing_off(1, day(50))]
+  expect reasons(prompt, history, day(50)) == []
 
-  history.merge(history_of([(60, shown("rate")), (60, :dismissed("rate"))]))
-  expect reasons(prompt, history, day(90)) == [:backing_off(3, day(116))]
+  history.merge(history_of([(50, shown("rate")), (50, :dismissed("rate"))]))
+  expect reasons(prompt, history, day(110) - 1us) == [:backing_off(2, day(110))]
+  expect reasons(prompt, history, day(110)) == []
 }
 
 test "a wait that outlasts the calendar is still in force on its last day" {
