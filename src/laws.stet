@@ -40,7 +40,8 @@ pub fn never_means_never(
   decide(catalog, history, now)
 }
 
-// After one more dismissal, a prompt stays away twice as long as it had to after the one before.
+// After one more dismissal, a prompt stays away twice as long as it had to after the one before,
+// whether that was for its snooze or for its backoff.
 pub fn dismissing_again_lengthens_the_wait(
   take history: History,
   dismissal: Event,
@@ -51,7 +52,7 @@ pub fn dismissing_again_lengthens_the_wait(
   claim if result is :show(prompt)
       and promises.is_dismissal(prompt, dismissal)
       and promises.dismissals(prompt, old history) > 0 {
-    before = promises.backoff_micros(prompt, old history)
+    before = max(prompt.snooze.length.micros(), promises.backoff_micros(prompt, old history))
     before > 0 and (now - dismissal.at).micros() >= min(2 * before, promises.longest_micros)
   }
 

@@ -66,13 +66,15 @@ pub spec fn is_over_budget(budget: Budget, cost: Points, history: History, now: 
   spent(budget, history, now) + cost > budget.points
 }
 
-// The prompt was shown or put off less than a snooze ago, or dismissed less than a backoff ago.
+// The prompt was shown, put off or dismissed less than a snooze ago, or dismissed less than a
+// backoff ago.
 pub spec fn is_resting(prompt: Prompt, history: History, now: Moment) -> Bool {
   any event in history.events {
     match event.what {
       :shown(showing) => goes_by(prompt, showing.prompt) and is_within(prompt.snooze, event, now)
       :snoozed(name) => goes_by(prompt, name) and is_within(prompt.snooze, event, now)
-      :dismissed(name) => goes_by(prompt, name) and is_within(prompt.backoff, event, now)
+      :dismissed(name) => goes_by(prompt, name)
+        and (is_within(prompt.snooze, event, now) or is_within(prompt.backoff, event, now))
       else => false
     }
   }
