@@ -11,17 +11,18 @@
 - **Should an answer alone spend the budget?** The spec's history has responses but no showings.
   Here a showing is an event, which `ask` records, so that a prompt that's ignored is paid for too.
   A history that's imported with only answers has to add their showings, or they cost nothing.
-- **Should a dismissal always be felt?** Each one doubles the backoff, but that runs beside the
-  other waits and isn't added to them. With a snooze of `30d` and the default backoff, a prompt is
-  back 30 days after both its first and its second dismissal. Such a catalog is accepted, so keep
-  `backoff` at least as long as `snooze`.
+- **Should a dismissal add to the waits that all prompts share?** Each one doubles the prompt's own
+  wait, which runs beside the gap and the budget. With the default backoff, a prompt that takes most
+  of a `30d` budget is back 30 days after both its first and its second dismissal. The alternative
+  is to start the backoff only when those waits are over.
 
 ## What must always hold
 1. Once I've said "never ask again", I'm never asked again, whatever is updated or merged.
 2. I'm not asked anything during the quiet period after an error, in whichever browser it happened.
 3. I'm never offered a prompt that costs more than is left of my annoyance budget.
 4. Merging loses nothing, and merging the same history twice changes no count.
-5. When I put a prompt off or dismiss it, it stays away, and for longer each time that I dismiss it.
+5. When I put a prompt off or dismiss it, it stays away, and its own wait doubles each time that I
+   dismiss it.
 6. I'm never given a tip about a feature that I've already used.
 7. As a developer, I get one prompt to show, or a reason why each of them has to wait.
 

@@ -79,7 +79,7 @@ See [examples/prompts.json](examples/prompts.json). Write lengths of time as `90
 | `teaches` | A tip's feature. One use of that retires the tip. | required for a tip |
 | `needs` | What earns it: a number of `sessions`, an `age` since the first one, `uses` of each feature, and an `update` to a version | nothing |
 | `snooze` | How long it stays away after it's shown or put off | `7d` |
-| `backoff` | How long it stays away after a dismissal. Each further one doubles that. | `14d` |
+| `backoff` | How long it stays away after a dismissal, unless `snooze` is longer. Each further one doubles that. | `14d` |
 | `max_showings` | It's retired after this many showings, or once it's accepted. | 3 |
 | `again_after_update` | A new version forgets those showings and that it was accepted. | `false` |
 
@@ -115,9 +115,9 @@ raw events in [src/promises.stet](src/promises.stet).
 - The tolerance is exactly the budget less what has been spent since one window ago, and no prompt
   is offered that costs more. `ask` records each showing, and never takes the showings of any window
   over the budget. That's of one history: browsers that haven't merged yet can each spend it.
-- No prompt is offered within its snooze of being shown or put off, or within its backoff of any
-  dismissal. Each further dismissal exactly doubles the backoff, up to some 36,000 years. A longer
-  snooze can hide that (see NOTES.md).
+- No prompt is offered within its snooze of being shown, put off or dismissed, or within its backoff
+  of any dismissal. Each further dismissal exactly doubles the longer of the two, up to some 36,000
+  years. A wait for the gap or the budget can hide that (see NOTES.md).
 - No prompt is offered before it's earned, or after it has been accepted or shown `max_showings`
   times. Only a new version undoes those last two, and only with `again_after_update`.
 - No tip is offered for a feature that has been used.

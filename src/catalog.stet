@@ -26,7 +26,8 @@ pub data Prompt {
   needs: Needs = Needs {},
   // How long it stays away after it's shown, and after the user puts it off.
   snooze: Span = Span.of_days(7),
-  // How long it stays away after the first dismissal. Each further one doubles that.
+  // How long it stays away after the first dismissal, unless the snooze is longer. Each further
+  // one doubles that.
   backoff: Span = Span.of_days(14),
   max_showings: Size = 3,
   // Whether a new version forgets its showings and that it was accepted, as for a survey on each
@@ -38,6 +39,9 @@ pub data Prompt {
     (kind is :tip) == (teaches is not none), "a tip has to say what it teaches, and only a tip can"
 
 pub fn Prompt.is_named(self, name: Name) -> Bool { name == @id or @formerly.has(name) }
+
+// A shorter wait than the snooze would hide behind it, so that a dismissal changed nothing.
+pub fn Prompt.first_backoff(self) -> Span { Span { length: max(@backoff.length, @snooze.length) } }
 
 pub data Catalog {
   budget: Budget,

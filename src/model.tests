@@ -95,7 +95,7 @@ fn waits(catalog: Catalog, prompt: Prompt, log: [Entry], today: Int) -> List<Rea
   }
 
   dismissals = days_of(log, what => what is :dismissed(id) and ids.has(id))
-  backoff = days_in(prompt.backoff) * (1 << dismissals.size) / 2
+  backoff = max(days_in(prompt.backoff), days_in(prompt.snooze)) * (1 << dismissals.size) / 2
   if dismissals.max() is some(last) and today < last + backoff {
     reasons.push(:backing_off(dismissals.size, day(last + backoff)))
   }

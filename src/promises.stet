@@ -108,10 +108,11 @@ pub spec fn dismissals(prompt: Prompt, history: History) -> Int {
 // The longest Duration, which is some 36,000 years.
 pub const longest_micros = 1 << 60
 
-// The prompt's backoff, doubled for each dismissal after the first.
+// The longer of the prompt's backoff and snooze, doubled for each dismissal after the first.
 pub spec fn backoff_micros(prompt: Prompt, history: History) -> Int {
   doublings = dismissals(prompt, history) - 1
-  min(prompt.backoff.length.micros() * Int(2).power(doublings), longest_micros)
+  first = max(prompt.backoff.length.micros(), prompt.snooze.length.micros())
+  min(first * Int(2).power(doublings), longest_micros)
 }
 
 pub spec fn is_backing_off(prompt: Prompt, history: History, now: Moment) -> Bool {

@@ -162,7 +162,7 @@ fn backoff(prompt: Prompt, encounters: [Event], profile: Profile) -> Reason? {
   )
   prove dismissals.size == promises.dismissals(prompt, profile.history)
   last = try dismissals.map(event => event.at).max()
-  wait = prompt.backoff.doubled(dismissals.size - 1)
+  wait = prompt.first_backoff().doubled(dismissals.size - 1)
   prove wait.length.micros() == promises.backoff_micros(prompt, profile.history)
   prove any event in profile.history.events {
     promises.is_dismissal(prompt, event) and event.at == last
