@@ -55,6 +55,21 @@ test "showings and dismissals spend tolerance, even for a prompt that has left t
   expect tolerance(catalog_of([]), history, day(31)) == 10
 }
 
+test "an answer whose showing wasn't recorded spends the prompt's cost, and starts the gap" {
+  (answer, left): (Activity, Int) = each(
+    (:accepted("poll"), 3),
+    (:snoozed("poll"), 3),
+    (:dismissed("poll"), 2),
+    (:opted_out(:prompt("poll")), 3),
+  )
+
+  catalog = Catalog { ..catalog_of([rate, Prompt { ..poll, cost: 7 }]), gap: Span.of_days(3) }
+  history = history_of([(0, answer)])
+  expect tolerance(catalog, history, day(1)) == left
+  expect decide(catalog, history, day(1)) is :wait(all)
+    and all[0].reasons == [:too_soon(day(3)), :over_budget(4, left, day(30))]
+}
+
 test "a prompt may spend the last point, and a cheaper one is chosen if it can't" {
   expect reasons(rate, history_of([(0, shown("gone", 6))]), day(9)) == []
 
