@@ -3,7 +3,7 @@
 import sim
 import ./budget { Budget }
 import ./catalog { Catalog, Needs, Prompt }
-import ./decision { Decision, Waiting, decide, tolerance }
+import ./decision { Decision, Waiting, ask, decide, tolerance }
 import ./examples { day, shown }
 import ./history { Activity, Event, History, Kind, Name, Scope }
 import ./reason { Reason }
@@ -213,5 +213,39 @@ test "every day's decision is the model's, in whichever order the events came" (
     expect decide(catalog, history, day(today)) == expected(catalog, log, today)
     expect decide(catalog, backward, day(today)) == decide(catalog, history, day(today))
     expect tolerance(catalog, history, day(today)) == points_left(catalog.budget, log, today)
+  }
+}
+
+fn any_answer(id: Name) -> Activity {
+  match Sim.below(8) {
+    0 => :accepted(id)
+    1 => :opted_out(:prompt(id))
+    2..=4 => :snoozed(id)
+    else => :dismissed(id)
+  }
+}
+
+test "a user who answers every prompt is treated the same, whether or not showings are recorded" (
+  length: Length,
+) {
+  catalog = any_catalog()
+  var with_showings = History.new(), without = History.new()
+  for today in 0..length {
+    at = day(today)
+    browser = any_name()
+    var happened: List<Activity> = [:session]
+    if Sim.below(2) == 0 {
+      happened.push(if Sim.below(2) == 0 { :used("a") } else { :updated(any_name()) })
+    }
+
+    expect tolerance(catalog, without, at) == tolerance(catalog, with_showings, at)
+    decision = ask(catalog, edit with_showings, browser, at)
+    expect decide(catalog, without, at) == decision
+    if decision is :show(prompt) { happened.push(any_answer(prompt.id)) }
+
+    for what in happened {
+      with_showings.record(Event { at, browser, what })
+      without.record(Event { at, browser, what })
+    }
   }
 }
