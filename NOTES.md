@@ -8,9 +8,9 @@
 - **What does "never ask again" cover?** The extension says so when it records the choice: one
   prompt, every prompt of a kind, or everything. The library can't tell that a prompt with a new id
   is an old one reworded, unless the catalog lists the old id under `formerly`.
-- **Should an answer alone spend the budget?** The spec's history has responses but no showings.
-  Here a showing is an event, which `ask` records, so that a prompt that's ignored is paid for too.
-  A history that's imported with only answers has to add their showings, or they cost nothing.
+- **Which responses mean that a prompt was shown?** The spec's history has responses but no showings.
+  Any answer to one prompt is taken to, even a "never again" that may have come from a settings
+  page. Opting out of a kind or of everything names no prompt, and costs nothing.
 - **Should a dismissal add to the waits that all prompts share?** Each one doubles the prompt's own
   wait, which runs beside the gap and the budget. With the default backoff, a prompt that takes most
   of a `30d` budget is back 30 days after both its first and its second dismissal. The alternative
@@ -29,7 +29,9 @@
 ## Other rules
 - Two events with the same time, browser and activity are one event. Names are compared exactly.
 - A wait is over at the very moment that its reason names.
-- A showing costs what the prompt cost when it was shown, even if it has since left the catalog.
+- A recorded showing costs what the prompt cost then, even if it has since left the catalog. One that
+  an answer stands for costs what the dearest prompt with that id or former id costs now, or nothing
+  if there's none.
 - The tolerance is negative if a dismissal or a merge has overdrawn the budget. Even a prompt that
   costs nothing then waits.
 - If the first prompt costs too much, a later and cheaper one can be chosen. Nothing is saved up.

@@ -29,8 +29,8 @@ small command drives it.
 
     $ when-to-ask record tmp/history.json --browser laptop --at 2027-01-20T09:01:00Z dismissed rate-us
 
-**Use `ask` to show a prompt, and `decide` only to look.** `ask` records the showing, which is what
-spends the budget. Without `--at`, the time is now. The exit code is 0 for either answer, 1 for a
+**Use `ask` to show a prompt, and `decide` only to look.** `ask` records the showing, so that a prompt
+spends the budget even if it's ignored. Without `--at`, the time is now. The exit code is 0 for either answer, 1 for a
 file that can't be read or saved, and 2 for a wrong command line.
 
 ## The library
@@ -96,6 +96,10 @@ See [examples/laptop.json](examples/laptop.json). Each event has a time, a brows
 | `opted-out everything` | `{"opted_out": "everything"}` |
 | `opted-out kind KIND`, `opted-out prompt ID` | `{"opted_out": {"kind": "survey"}}`, `{"opted_out": {"prompt": "rate-us"}}` |
 
+Showings can be left out. An answer to a prompt (`accepted`, `snoozed`, `dismissed` or
+`opted-out prompt`) then counts as a showing too, at the cost that the catalog gives. That stops once
+the same browser has recorded a showing of that id, so from then on record them all, as `ask` does.
+
 A time is text with a zone, such as `"2027-01-01T00:00:00Z"`. In JSON it can also be a number of
 milliseconds since 1970, as `Date.now()` gives, which is saved back as text. A number of seconds is
 refused, since it would be read as a day in 1970.
@@ -105,7 +109,8 @@ Give each browser its own name. [NOTES.md](NOTES.md) has the finer rules and the
 ## What's proved, and what's tested
 
 These are proved of the library, for every catalog, history and time. Their terms are defined on the
-raw events in [src/promises.stet](src/promises.stet).
+raw events in [src/promises.stet](src/promises.stet). A showing is one that's recorded, or one that an
+answer stands for.
 
 **What's never offered**
 - After a choice never to be asked, no prompt that it covers is offered, whatever is later recorded,
@@ -113,8 +118,8 @@ raw events in [src/promises.stet](src/promises.stet).
 - No prompt is offered in the quiet after any error or update in the history, or within the gap
   after any showing.
 - The tolerance is exactly the budget less what has been spent since one window ago, and no prompt
-  is offered that costs more. `ask` records each showing, and never takes the showings of any window
-  over the budget. That's of one history: browsers that haven't merged yet can each spend it.
+  is offered that costs more. `ask` records each showing, and never takes the recorded showings of
+  any window over the budget. That's of one history: browsers that haven't merged can each spend it.
 - No prompt is offered within its snooze of being shown, put off or dismissed, or within its backoff
   of any dismissal. Each further dismissal exactly doubles the longer of the two, up to some 36,000
   years. A wait for the gap or the budget can hide that (see NOTES.md).

@@ -5,6 +5,7 @@ import ./profile { Profile }
 import ./promises
 import ./reason { Reason }
 import ./rules
+import ./showings { with_showings }
 
 pub data Waiting { prompt: Name, reasons: List<Reason> }
 pub type Decision = show(Prompt) | wait(List<Waiting>)
@@ -25,15 +26,22 @@ pub fn decide(catalog: Catalog, history: History, now: Moment) -> Decision {
   claim if result is :show(prompt) { not promises.is_resting(prompt, history, now) }
   claim if result is :show(prompt) { not promises.is_backing_off(prompt, history, now) }
   claim if result is :show(prompt) { not promises.is_discovered(prompt, history) }
-  claim if result is :show(prompt) { promises.is_earned(prompt.needs, history, now) }
-  claim if result is :show(prompt) { not promises.is_done(prompt, history, now) }
+
+  // The rest are about the history with the showings that its answers stand for.
+  spec whole = with_showings(catalog, history)
+  claim if result is :show(prompt) {
+    promises.spent(catalog.budget, whole, now) + prompt.cost <= catalog.budget.points
+  }
+
+  claim if result is :show(prompt) { promises.is_earned(prompt.needs, whole, now) }
+  claim if result is :show(prompt) { not promises.is_done(prompt, whole, now) }
 
   // The prompt that's named is the first free one, and the answer is to wait only if there's none.
   claim match result {
     :show(prompt) =>
-      catalog.prompts.first_where(each => promises.is_free(catalog, each, history, now)) == prompt
+      catalog.prompts.first_where(each => promises.is_free(catalog, each, whole, now)) == prompt
     :wait(_) => every prompt in catalog.prompts {
-      not promises.is_free(catalog, prompt, history, now)
+      not promises.is_free(catalog, prompt, whole, now)
     }
   }
 
@@ -46,18 +54,18 @@ pub fn decide(catalog: Catalog, history: History, now: Moment) -> Decision {
   claim if result is :wait(all) {
     every i, waiting in all {
       every reason in waiting.reasons {
-        promises.is_true(reason, catalog, catalog.prompts[i], history, now)
+        promises.is_true(reason, catalog, catalog.prompts[i], whole, now)
       }
     }
   }
 
   claim if result is :wait(all) {
     every i, waiting in all {
-      promises.is_complete(waiting.reasons, catalog, catalog.prompts[i], history, now)
+      promises.is_complete(waiting.reasons, catalog, catalog.prompts[i], whole, now)
     }
   }
 
-  profile = Profile.of(catalog, history, now)
+  profile = Profile.of(catalog, with_showings(catalog, history), now)
   var all = List<Waiting>()
   for prompt in catalog.prompts {
     reasons = rules.obstacles(catalog, prompt, profile)
@@ -69,7 +77,7 @@ pub fn decide(catalog: Catalog, history: History, now: Moment) -> Decision {
 }
 
 // Decides, and records the showing of the prompt that it names. Use this to show a prompt, and
-// `decide` only to look, since a showing that isn't recorded costs nothing.
+// `decide` only to look, since a showing that's neither recorded nor answered costs nothing.
 pub fn ask(catalog: Catalog, edit history: History, browser: Name, now: Moment) -> Decision {
   claim result == decide(catalog, old history, now)
   claim match result {
@@ -94,7 +102,8 @@ pub fn ask(catalog: Catalog, edit history: History, browser: Name, now: Moment) 
 
 // Returns the points that are left of the annoyance budget, which are negative if it's overdrawn.
 pub fn tolerance(catalog: Catalog, history: History, now: Moment) -> Int {
-  claim result == catalog.budget.points - promises.spent(catalog.budget, history, now)
+  claim result
+    == catalog.budget.points - promises.spent(catalog.budget, with_showings(catalog, history), now)
 
-  Profile.of(catalog, history, now).tolerance
+  Profile.of(catalog, with_showings(catalog, history), now).tolerance
 }

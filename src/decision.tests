@@ -70,6 +70,18 @@ test "an answer whose showing wasn't recorded spends the prompt's cost, and star
     and all[0].reasons == [:too_soon(day(3)), :over_budget(4, left, day(30))]
 }
 
+test "a recorded showing is paid for once, however late or often it's answered" {
+  answers: List<(Int, Activity)> = [(0, :snoozed("rate")), (20, :accepted("rate"))]
+  var history = history_of(answers)
+  expect tolerance(catalog_of([rate]), history, day(21)) == 2
+
+  history.merge(history_of([(0, shown("rate", 3))]))
+  expect tolerance(catalog_of([rate]), history, day(21)) == 7
+
+  history.merge(history_of([(5, :snoozed("rate"))], "phone"))
+  expect tolerance(catalog_of([rate]), history, day(21)) == 3
+}
+
 test "a prompt may spend the last point, and a cheaper one is chosen if it can't" {
   expect reasons(rate, history_of([(0, shown("gone", 6))]), day(9)) == []
 
@@ -101,14 +113,15 @@ test "each dismissal doubles the wait, across browsers and renames" {
   expect reasons(rate, history, day(14)) == []
 
   history.merge(history_of([(100, :dismissed("stars")), (20, :dismissed("rate"))], "phone"))
-  renamed = Prompt { ..rate, id: "stars", formerly: ["rate"] }
+  renamed = Prompt { ..rate, id: "stars", formerly: ["rate"], max_showings: 4 }
   expect reasons(renamed, history, day(156) - 1us) == [:backing_off(3, day(156))]
   expect reasons(renamed, history, day(156)) == []
 }
 
 test "a hundred dismissals don't wrap around to a short wait" {
   history = history_of(List.filled_by(100, i => (i, :dismissed("rate"))))
-  expect reasons(rate, history, day(3_000_000)) is [:backing_off(100, _)]
+  expect reasons(Prompt { ..rate, max_showings: 101 }, history, day(3_000_000))
+    is [:backing_off(100, _)]
 }
 
 test "a backoff starts at the snooze, if that's longer" {
@@ -196,13 +209,13 @@ test "an answer at the very moment of an update is remembered, in either order" 
 }
 
 test "an update doesn't undo a dismissal, a snooze or never again" {
-  (answer, reason): (Activity, Reason) = each(
-    (:dismissed("poll"), :backing_off(1, day(14))),
-    (:snoozed("poll"), :snoozed(day(7))),
-    (:opted_out(:prompt("poll")), :opted_out(:prompt("poll"))),
+  (answer, expected): (Activity, List<Reason>) = each(
+    (:dismissed("poll"), [:snoozed(day(7)), :backing_off(1, day(14))]),
+    (:snoozed("poll"), [:snoozed(day(7))]),
+    (:opted_out(:prompt("poll")), [:opted_out(:prompt("poll"))]),
   )
 
-  expect reasons(release_poll, history_of([(0, answer), (1, :updated("2.0"))]), day(2)) == [reason]
+  expect reasons(release_poll, history_of([(0, answer), (1, :updated("2.0"))]), day(2)) == expected
 }
 
 test "there can be a quiet period after an update" {

@@ -36,6 +36,14 @@ pub fn Activity.prompt(self) -> read Name? {
   }
 }
 
+// Returns the id of the prompt that was accepted, snoozed, dismissed or refused for good.
+pub fn Activity.answered(self) -> read Name? {
+  match self {
+    :accepted(id) | :snoozed(id) | :dismissed(id) | :opted_out(:prompt(id)) => id
+    :session | :used(_) | :error | :updated(_) | :shown(_) | :opted_out(_) => none
+  }
+}
+
 pub fn Activity.opt_out(self) -> Scope? {
   if self is :opted_out(scope) { scope } else { none }
 }

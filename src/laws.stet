@@ -4,6 +4,7 @@ import ./decision { ask, decide }
 import ./history { Activity, Event, History, Name, Scope }
 import ./lemmas
 import ./promises
+import ./showings { with_showings }
 
 pub type Change = record(Event) | merge(History) | ask(Catalog, Name, Moment)
 
@@ -87,10 +88,21 @@ pub fn merge_order_is_ignored(
   one.merge(phone)
   other.merge(laptop)
   prove one.events == other.events
+  a = with_showings(catalog, one)
+  b = with_showings(catalog, other)
+  prove every answer: Event {
+    every event: Event {
+      promises.implies(answer, event, catalog, one)
+        == promises.implies(answer, event, catalog, other)
+    }
+  }
+
+  prove every event: Event { a.events.has(event) == b.events.has(event) }
+  prove a.events == b.events
   prove every prompt in catalog.prompts {
-    promises.is_free(catalog, prompt, one, now) == promises.is_free(catalog, prompt, other, now)
+    promises.is_free(catalog, prompt, a, now) == promises.is_free(catalog, prompt, b, now)
   } by {
-    order_frees_nothing(catalog, prompt, one, other, now)
+    order_frees_nothing(catalog, prompt, a, b, now)
   }
 
   (decide(catalog, one, now), decide(catalog, other, now))

@@ -126,6 +126,27 @@ fn waits(catalog: Catalog, prompt: Prompt, log: [Entry], today: Int) -> List<Rea
   reasons
 }
 
+// An answer stands for a showing, unless its browser had recorded one of that prompt.
+fn with_showings(catalog: Catalog, log: [Entry]) -> List<Entry> {
+  var whole = copy log
+  for entry in log {
+    id = match entry.what {
+      :accepted(name) | :snoozed(name) | :dismissed(name) | :opted_out(:prompt(name)) => name
+      else => continue
+    }
+
+    earlier = log.filter(other => other.browser == entry.browser and other.day <= entry.day)
+    if earlier.any(other => other.what is :shown(showing) and showing.prompt == id) { continue }
+    prompts = catalog.prompts.filter(prompt => prompt.id == id or prompt.formerly.has(id))
+    whole.push_unique(Entry {
+      ..entry,
+      what: shown(id, prompts.map(prompt => prompt.cost).max() else 0),
+    })
+  }
+
+  whole
+}
+
 fn expected(catalog: Catalog, log: [Entry], today: Int) -> Decision {
   all = catalog.prompts.map(prompt => Waiting {
     prompt: prompt.id,
@@ -209,10 +230,11 @@ test "every day's decision is the model's, in whichever order the events came" (
   events = log.map(entry => Event { at: day(entry.day), browser: entry.browser, what: entry.what })
   history = History.of(events)
   backward = History.of(events.reversed() + events)
+  whole = with_showings(catalog, log)
   for today in 0..24 {
-    expect decide(catalog, history, day(today)) == expected(catalog, log, today)
+    expect decide(catalog, history, day(today)) == expected(catalog, whole, today)
     expect decide(catalog, backward, day(today)) == decide(catalog, history, day(today))
-    expect tolerance(catalog, history, day(today)) == points_left(catalog.budget, log, today)
+    expect tolerance(catalog, history, day(today)) == points_left(catalog.budget, whole, today)
   }
 }
 

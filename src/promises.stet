@@ -23,6 +23,29 @@ pub spec fn covers(scope: Scope, prompt: Prompt) -> Bool {
   }
 }
 
+// The cost is that of the dearest prompt that goes by the name, or 0 if none does.
+pub spec fn is_cost_of(cost: Points, name: Name, prompts: [Prompt]) -> Bool {
+  (cost == 0 or any prompt in prompts { goes_by(prompt, name) and prompt.cost == cost })
+    and every prompt in prompts { not goes_by(prompt, name) or prompt.cost <= cost }
+}
+
+pub spec fn is_showing(event: Event, name: Name, browser: Name) -> Bool {
+  event.what is :shown(showing) and showing.prompt == name and event.browser == browser
+}
+
+// The answer has no showing of its own, and the event is the one that it stands for.
+pub spec fn implies(answer: Event, event: Event, catalog: Catalog, history: History) -> Bool {
+  :shown(showing) = event.what else return false
+  answer.what is :accepted(name) | :snoozed(name) | :dismissed(name) | :opted_out(:prompt(name))
+    and not (any other in history.events {
+      is_showing(other, name, answer.browser) and other.at <= answer.at
+    })
+    and event.at == answer.at
+    and event.browser == answer.browser
+    and showing.prompt == name
+    and is_cost_of(showing.cost, name, catalog.prompts)
+}
+
 pub spec fn is_refused(prompt: Prompt, history: History) -> Bool {
   any event in history.events { event.what is :opted_out(scope) and covers(scope, prompt) }
 }
