@@ -40,6 +40,12 @@ test "a mistake in a catalog is refused, with its place" {
     .ends_with("formely isn't allowed here. Did you mean formerly?")
 }
 
+test "an id that can't be printed as it is, is refused" {
+  id = each(`"po\tll"`, `"poll\n"`, `"\u200fpoll"`)
+  expect refusal(`"poll"`, id)
+    == `"prompts[0]": an id can't have a control character or a direction mark`
+}
+
 test "every field of a catalog is read" {
   catalog = Catalog.from_json(`
     {
