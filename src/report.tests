@@ -1,5 +1,8 @@
-import ./decision { Waiting }
+import json
+import ./catalog { Catalog }
+import ./decision { Waiting, decide }
 import ./examples { day, prompt_of }
+import ./history { Event, History, Name }
 import ./reason { Reason }
 
 test "each reason is put in words" {
@@ -30,4 +33,23 @@ test "each reason is put in words" {
 
 test "a name can't add a line" {
   expect text(:show(prompt_of("a\nshow b", :survey)), 1, 1).lines().size == 2
+}
+
+test "never again holds for the id that was printed, whatever the catalog calls the prompt" (
+  id: Name,
+) {
+  source = `{"budget":{"points":1,"window":"1d"},"quiet_after_error":"1d","prompts":[`
+    + `{"kind":"rating","cost":1,"id":`
+    + json.quote(id)
+    + "}]}"
+  catalog = Catalog.from_json(source) catch _ {
+    expect id.chars.any(c => c.is_unsafe_to_print())
+    return
+  }
+
+  line = text(decide(catalog, History.new(), day(0)), 1, 1).lines()[0]
+  printed = line.strip_prefix("show ") else panic("nothing was offered")
+  history =
+    History.of([Event { at: day(0), browser: "laptop", what: :opted_out(:prompt(printed)) }])
+  expect decide(catalog, history, day(99)) is :wait(_)
 }
