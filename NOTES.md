@@ -39,8 +39,9 @@
 - A choice never to be asked can't be taken back, and dismissals are never forgotten.
 - For `again_after_update`, a version is new only the first time that it reaches any browser. The
   quiet after an update follows every update, in every browser.
-- A catalog is refused if it has an unknown field, two prompts with one id, a prompt that costs more
-  than the whole budget, or a window, a snooze or a backoff of `0s`.
+- A catalog is refused if it has an unknown field, two prompts with one id, an id with a control
+  character or a direction mark, a prompt that costs more than the whole budget, or a window, a
+  snooze or a backoff of `0s`. Any id can be listed under `formerly`.
 - A history with anything unknown in it is refused, and is left as it is.
 - Seconds are told from milliseconds by their date: a history with any event before 3 March 1973
   is refused unless all of its times are text.

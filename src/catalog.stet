@@ -34,7 +34,10 @@ pub data Prompt {
   // release. No update forgets a snooze, a dismissal or a choice never to be asked.
   again_after_update: Bool = false,
 }
-  where snooze.length > 0s, "snooze can't be 0s",
+  // The user's answers are recorded under the id that was printed, so it has to print as it is.
+  where not id.chars.any(c => c.is_unsafe_to_print()),
+    "an id can't have a control character or a direction mark",
+    snooze.length > 0s, "snooze can't be 0s",
     backoff.length > 0s, "backoff can't be 0s",
     (kind is :tip) == (teaches is not none), "a tip has to say what it teaches, and only a tip can"
 

@@ -1,7 +1,7 @@
 import json
 import ./catalog { Catalog }
 import ./decision { Waiting, decide }
-import ./examples { day, prompt_of }
+import ./examples { day }
 import ./history { Event, History, Name }
 import ./reason { Reason }
 
@@ -32,7 +32,8 @@ test "each reason is put in words" {
 }
 
 test "a name can't add a line" {
-  expect text(:show(prompt_of("a\nshow b", :survey)), 1, 1).lines().size == 2
+  waiting = Waiting { prompt: "tip", reasons: [:discovered("a\nshow b")] }
+  expect text(:wait([waiting]), 1, 1).lines().size == 3
 }
 
 test "never again holds for the id that was printed, whatever the catalog calls the prompt" (
