@@ -104,6 +104,11 @@ test "a time in seconds is refused, and not read as 1970" {
   }
 }
 
+test "an early time that's text doesn't make a number of milliseconds wrong" {
+  history = History.from_json(errors_at([`"1970-01-01T00:00:00Z"`, "1798761600000"]))
+  expect history.events.map(event => event.at.seconds()) == [0, 1_798_761_600]
+}
+
 test "a time in microseconds, in quoted digits or with no zone is refused" {
   written = each("1798761600000000", `"1798761600"`, `"2027-01-01"`, `"2027-01-01T00:00:00"`)
   expect History.from_json(errors_at([written])) fails json.Error { path: "events[0].at", .. }
