@@ -109,6 +109,37 @@ test "an early time that's text doesn't make a number of milliseconds wrong" {
   expect history.events.map(event => event.at.seconds()) == [0, 1_798_761_600]
 }
 
+type Written = early_text | recent_text | milliseconds | seconds
+
+test "each time is judged by how it's written, whatever the others are" (
+  times: List<(Written, u16)>,
+) {
+  moments = times.map(
+    ((form, n)) => Moment.from_seconds(
+      if form is :early_text { Int(n) } else { 1_798_761_600 + Int(n) }
+    )
+  )
+  written = List.filled_by(times.size, i => match times[i].0 {
+    :early_text | :recent_text => "\"{moments[i]}\""
+    :milliseconds => "{moments[i].ms()}"
+    :seconds => "{moments[i].seconds()}"
+  })
+
+  source = errors_at(written.map(time => time[..]))
+  if times.find_where(time => time.0 is :seconds) is some(i) {
+    path = "events[{i}].at"
+    _ = History.from_json(source) catch e {
+      expect e.path == path
+      return
+    }
+
+    panic("a time in seconds was accepted")
+  }
+
+  expect History.from_json(source)
+    == History.of(moments.map(at => Event { at, browser: "laptop", what: :error }))
+}
+
 test "a time in microseconds, in quoted digits or with no zone is refused" {
   written = each("1798761600000000", `"1798761600"`, `"2027-01-01"`, `"2027-01-01T00:00:00"`)
   expect History.from_json(errors_at([written])) fails json.Error { path: "events[0].at", .. }
