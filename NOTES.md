@@ -43,8 +43,7 @@
   character or a direction mark, a prompt that costs more than the whole budget, or a window, a
   snooze or a backoff of `0s`. Any id can be listed under `formerly`.
 - A history with anything unknown in it is refused, and is left as it is.
-- Seconds are told from milliseconds by their date: a history with any event before 3 March 1973
-  is refused unless all of its times are text.
+- Seconds are told from milliseconds by their date: a time before 3 March 1973 has to be text.
 - `record` and `merge` create the history that they write to. For `decide` and `ask`, a missing one
   is an error. Nothing is ever dropped from a history.
 - `record` doesn't check ids against a catalog, since a history outlives any one of them.

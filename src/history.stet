@@ -94,18 +94,24 @@ pub fn History.to_json(self) -> Text { json.encode(SavedHistory { events: @event
 // before this, in March 1973, for any year up to 5138.
 const earliest_number = Moment.from_ms(100_000_000_000)
 
-fn seconds_error(index: Size) -> json.Error {
-  reason: LogLine = "is before March 1973, so no time may be a number (those count milliseconds)"
-  json.Error { path: "events[{index}].at", reason }.with_logged_path("events[{index}].at")
+fn refuse_seconds(source: [u8], events: [Event]) {
+  document = json.parse(source)
+  for index, event in events {
+    if event.at >= earliest_number { continue }
+    written = document.at("events").item(index).at("at")
+    if written.value() is :number(_) {
+      fail written.error("is before March 1973, since a number counts milliseconds and not seconds")
+    }
+  }
 }
 
 // Refuses anything that it doesn't know. A newer version may have written it, and skipping it could
 // lose a choice not to be asked. It also refuses times in seconds, which would end waits early.
 pub fn History.from_json(source: [u8]) -> History {
   events = json.decode_saved<SavedHistory>(source).events
-  if events.find_where(event => event.at < earliest_number) is some(index) {
-    // The strict reader takes no number for a time.
-    _ = json.decode_strict<SavedHistory>(source) catch _ { fail seconds_error(index) }
+  if events.any(event => event.at < earliest_number) {
+    // The strict reader takes no number for a time, so what it accepts needs no closer look.
+    _ = json.decode_strict<SavedHistory>(source) catch _ { refuse_seconds(source, events) }
   }
 
   History.of(events)

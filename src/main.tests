@@ -181,7 +181,7 @@ test "an error that's dated in seconds is reported, and not taken as long past" 
     "merge laptop seconds",
   )
 
-  problem = "is before March 1973, so no time may be a number (those count milliseconds)"
+  problem = "is before March 1973, since a number counts milliseconds and not seconds"
   with_tool(() => {
     expect run_command(arguments) == failure(`seconds: "events[0].at": ` + problem)
     expect saved("laptop") == laptop
