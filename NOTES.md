@@ -1,13 +1,18 @@
 # Notes
 
 ## Open questions
+- **What does "never ask again" cover?** The extension says so when it records the choice: one
+  prompt, every prompt of a kind, or everything. It's matched against the catalog in use, so a
+  prompt gets past it if it's renamed without `formerly`, if it changes its kind, or if it was
+  refused under a new id and the merge reaches a browser whose older catalog has only the old one.
+  Ids and kinds that never change are safe. The alternative is to save former ids in the history.
+- **Who should be able to call the library?** Only code in this project can. It isn't a package that
+  `stet add` takes, and has no JavaScript binding, which an extension would need.
 - **How far should a wrong clock be trusted?** A merged history can hold events that are dated after
   now. One that holds a prompt back counts at once, and its wait runs from its own date. One that
-  earns a prompt counts only when its date has come. That never asks too early, but an error that's
-  dated a year ahead silences every prompt for that year.
-- **What does "never ask again" cover?** The extension says so when it records the choice: one
-  prompt, every prompt of a kind, or everything. The library can't tell that a prompt with a new id
-  is an old one reworded, unless the catalog lists the old id under `formerly`.
+  earns a prompt counts only when its date has come. So an error that's dated a year ahead silences
+  every prompt for that year, and one from a clock that's behind ends its quiet that much early. The
+  alternative is to date events by a clock that the browsers share.
 - **Which responses mean that a prompt was shown?** The spec's history has responses but no showings.
   Any answer to one prompt is taken to, even a "never again" that may have come from a settings
   page. Opting out of a kind or of everything names no prompt, and costs nothing.
@@ -37,8 +42,9 @@
 - If the first prompt costs too much, a later and cheaper one can be chosen. Nothing is saved up.
 - A retired prompt is given only the reason why it's retired. Any other is given every reason.
 - A choice never to be asked can't be taken back, and dismissals are never forgotten.
-- For `again_after_update`, a version is new only the first time that it reaches any browser. The
-  quiet after an update follows every update, in every browser.
+- For `again_after_update`, a version is new only the first time that it reaches any browser.
+  Versions have no order, so 1.9 is new even after another browser has had 2.0. The quiet after an
+  update follows every update, in every browser.
 - A catalog is refused if it has an unknown field, two prompts with one id, an id with a control
   character or a direction mark, a prompt that costs more than the whole budget, or a window, a
   snooze or a backoff of `0s`. Any id can be listed under `formerly`.

@@ -114,7 +114,8 @@ answer stands for.
 
 **What's never offered**
 - After a choice never to be asked, no prompt that it covers is offered, whatever is later recorded,
-  merged or asked, and whatever the catalog becomes. A renamed prompt has to list its old id.
+  merged or asked. It covers a prompt by the ids and the kind in the catalog that's in use, so a
+  renamed prompt has to list its old id, and an older catalog doesn't know the new one.
 - No prompt is offered in the quiet after any error or update in the history, or within the gap
   after any showing.
 - The tolerance is exactly the budget less what has been spent since one window ago, and no prompt
@@ -149,5 +150,5 @@ answer stands for.
   retired in several ways. Whole decisions are compared with a slow model.
 - The words that a reason is put in.
 - The command: that it passes on the right browser, time and files, merges every history that it's
-  given, and saves the result. It's also tried with runs at the same time, kills, power cuts, a
-  failing disk, and half a million events, which take about half a second.
+  given, prints the id as it is, and saves the result. It's also tried with runs at the same time,
+  kills, power cuts, a failing disk, and half a million events, which take about half a second.
