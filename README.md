@@ -136,7 +136,7 @@ answer stands for.
 - Each reason is true, and so are its counts. Its date is exactly when that wait ends, if nothing
   more is recorded. A wait that would end after the year 20237 is dated then.
 - `decide` always ends. It can't panic unless the points spent overflow, which takes over two
-  billion events. The other proofs are about calls that return.
+  billion showings and dismissals. The other proofs are about calls that return.
 
 **Histories**
 - A merge keeps exactly the events of both histories, and a second one changes nothing at all.
