@@ -8,18 +8,6 @@
   Ids and kinds that never change are safe. The alternative is to save former ids in the history.
 - **Who should be able to call the library?** Only code in this project can. It isn't a package that
   `stet add` takes, and has no JavaScript binding, which an extension would need.
-- **How far should a wrong clock be trusted?** A merged history can hold events that are dated after
-  now. One that holds a prompt back counts at once, and its wait runs from its own date. One that
-  earns a prompt counts only when its date has come. So an error that's dated a year ahead silences
-  every prompt for that year, and one from a clock that's behind ends its quiet that much early. The
-  alternative is to date events by a clock that the browsers share.
-- **Which responses mean that a prompt was shown?** The spec's history has responses but no showings.
-  Any answer to one prompt is taken to, even a "never again" that may have come from a settings
-  page. Opting out of a kind or of everything names no prompt, and costs nothing.
-- **Should a dismissal add to the waits that all prompts share?** Each one doubles the prompt's own
-  wait, which runs beside the gap and the budget. With the default backoff, a prompt that takes most
-  of a `30d` budget is back 30 days after both its first and its second dismissal. The alternative
-  is to start the backoff only when those waits are over.
 
 ## What must always hold
 1. Once I've said "never ask again", I'm never asked again, whatever is updated or merged.
@@ -34,6 +22,13 @@
 ## Other rules
 - Two events with the same time, browser and activity are one event. Names are compared exactly.
 - A wait is over at the very moment that its reason names.
+- An event that's dated after now holds prompts back at once, and its wait runs from its own date.
+  It earns a prompt only when that date has come. So an error that's dated a year ahead silences
+  every prompt for that year, and one from a clock that's behind ends its quiet that much early.
+- Any answer to one prompt stands for a showing, even a "never again" that came from a settings
+  page. Opting out of a kind or of everything names no prompt, and costs nothing.
+- A backoff runs beside the gap and the budget. So with the default backoff, a prompt that takes most
+  of a `30d` budget is back 30 days after both its first and its second dismissal.
 - A recorded showing costs what the prompt cost then, even if it has since left the catalog. One that
   an answer stands for costs what the dearest prompt with that id or former id costs now, or nothing
   if there's none.
