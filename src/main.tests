@@ -13,6 +13,14 @@ const prompts = `
   }
   `
 
+const renamed = `
+  {
+    "budget": { "points": 5, "window": "30d" },
+    "quiet_after_error": "2d",
+    "prompts": [{ "id": "stars", "formerly": ["rate"], "kind": "rating", "cost": 3 }]
+  }
+  `
+
 const laptop = history_of([(0, :session), (1, :used("search"))])
 const phone = history_of([(2, :opted_out(:kind(:rating)))], "phone")
 const tablet = history_of([(1, shown("rate", 3)), (3, :error)], "tablet")
@@ -26,6 +34,7 @@ fn with_tool(scene: fn()) {
     autostart: false,
     files: [
       ("prompts", prompts),
+      ("renamed", renamed),
       ("laptop", laptop_json),
       ("phone", phone_json),
       ("tablet", tablet_json),
@@ -95,6 +104,24 @@ test "merge keeps what each of several histories brings, wherever the opt-out is
     expect saved(target).events == laptop.events.union(phone.events).union(tablet.events)
     expect run_command("ask prompts {target} --browser laptop").stdout
       == "wait\n  rate: the user chose never to see a rating prompt\ntolerance: 5 of 5\n"
+  })
+}
+
+test "an answer under a new id holds in a browser that has the older catalog" with scenarios {
+  (answer, reason): (Str, Str) = each(
+    ("opted-out prompt stars", "the user chose never to see stars again"),
+    ("accepted stars", "the user has already accepted it"),
+    ("dismissed stars", "backing off until 1970-03-02T00:00:00.000Z, after 1 dismissal"),
+  )
+
+  with_tool(() => {
+    expect run_command("ask renamed laptop --browser laptop --at 1970-01-05T00:00:00Z").stdout
+      == "show stars\ntolerance: 2 of 5\n"
+    expect run_command("record laptop --browser laptop --at 1970-02-16T00:00:00Z {answer}")
+      == CommandResult {}
+    expect run_command("merge tablet laptop") == CommandResult {}
+    expect run_command("decide prompts tablet --at 1970-03-01T00:00:00Z").stdout
+      == "wait\n  rate: {reason}\ntolerance: 5 of 5\n"
   })
 }
 
