@@ -41,6 +41,37 @@ pub fn never_means_never(
   decide(catalog, history, now)
 }
 
+// Once the user refuses a prompt that `ask` showed, no browser that has merged that history offers
+// it again, whether its catalog is newer or older.
+pub fn refusal_holds_in_every_catalog(
+  take laptop: History,
+  laptop_catalog: Catalog,
+  browser: Name,
+  asked_at: Moment,
+  choice: Event,
+  take phone: History,
+  phone_catalog: Catalog,
+  changes: [Change],
+  now: Moment,
+) -> (decision.Decision, decision.Decision) {
+  claim if result is (:show(shown), :show(offered))
+      and choice.what is :opted_out(scope)
+      and (scope == :everything or scope == :prompt(shown.id)) {
+    not promises.is_same_prompt(offered, phone_catalog, shown)
+  }
+
+  asked = ask(laptop_catalog, edit laptop, browser, asked_at)
+  laptop.record(choice)
+  phone.merge(laptop)
+  for change in changes {
+    invariant every event in laptop.events { phone.events.has(event) }
+
+    apply(edit phone, change)
+  }
+
+  (asked, decide(phone_catalog, phone, now))
+}
+
 // After one more dismissal, a prompt stays away twice as long as it had to after the one before,
 // whether that was for its snooze or for its backoff.
 pub fn dismissing_again_lengthens_the_wait(

@@ -271,3 +271,39 @@ test "a user who answers every prompt is treated the same, whether or not showin
     }
   }
 }
+
+fn renamed(prompt: Prompt) -> Prompt {
+  Prompt { ..prompt, id: "new-{prompt.id}", formerly: [prompt.id] + prompt.formerly }
+}
+
+// Returns the position of the prompt that's offered, and each prompt's reasons if there's none.
+fn without_ids(catalog: Catalog, decision: Decision) -> (Int?, List<List<Reason>>) {
+  match decision {
+    :show(prompt) => (catalog.prompts.find(prompt), [])
+    :wait(all) => (none, all.map(waiting => waiting.reasons))
+  }
+}
+
+test "a browser with the old ids treats the user just as the one with the new ids does" (
+  length: Length,
+) {
+  older = any_catalog()
+  newer = Catalog { ..older, prompts: older.prompts.map(prompt => renamed(prompt)) }
+  var history = History.new()
+  for today in 0..length {
+    at = day(today)
+    history.record(Event { at, browser: "laptop", what: :session })
+    history.record(Event { at, browser: "laptop", what: :updated(any_name()) })
+
+    // The answer may come from another browser, where it stands for a showing.
+    if ask(newer, edit history, "laptop", at) is :show(prompt) and Sim.below(4) > 0 {
+      browser: Name = if Sim.below(3) == 0 { "tablet" } else { "laptop" }
+      history.record(Event { at, browser, what: any_answer(prompt.id) })
+    }
+
+    saved = History.from_json(history.to_json())
+    expect without_ids(older, decide(older, saved, at))
+      == without_ids(newer, decide(newer, history, at))
+    expect tolerance(older, saved, at) == tolerance(newer, history, at)
+  }
+}

@@ -15,6 +15,16 @@ spec fn goes_by(prompt: Prompt, name: Name) -> Bool {
   prompt.id == name or prompt.formerly.has(name)
 }
 
+// A prompt of this catalog is the one that another catalog showed. Either it still goes by that id,
+// or the one that was shown was renamed from it, to an id that means nothing else here.
+pub spec fn is_same_prompt(prompt: Prompt, catalog: Catalog, shown: Prompt) -> Bool {
+  goes_by(prompt, shown.id) or (shown.formerly.has(prompt.id) and not is_known(shown.id, catalog))
+}
+
+pub spec fn is_known(name: Name, catalog: Catalog) -> Bool {
+  any prompt in catalog.prompts { goes_by(prompt, name) }
+}
+
 pub spec fn covers(scope: Scope, prompt: Prompt) -> Bool {
   match scope {
     :everything => true
