@@ -100,6 +100,11 @@ Showings can be left out. An answer to a prompt (`accepted`, `snoozed`, `dismiss
 `opted-out prompt`) then counts as a showing too, at the cost that the catalog gives. That stops once
 the same browser has recorded a showing of that id, so from then on record them all, as `ask` does.
 
+`ask` also saves the prompt's former ids with each showing, if the catalog gives any, so that a
+browser with an older catalog can tell what was answered. A showing's id is *linked* to a prompt if
+the showing lists that prompt's own id as former, and the catalog in use doesn't have the showing's
+id at all. Every rule then treats it as one of the prompt's former ids.
+
 A time is text with a zone, such as `"2027-01-01T00:00:00Z"`. In JSON it can also be a number of
 milliseconds since 1970, as `Date.now()` gives, which is saved back as text. A number of seconds is
 refused, since it would be read as a day in 1970.

@@ -1,7 +1,7 @@
 // What the developers describe: their prompts, and the limits that all of the prompts share.
 import json { Json }
 import ./budget { Budget }
-import ./history { Kind, Name, Points }
+import ./history { Kind, Name, Points, Showing }
 import ./span { Span, no_time }
 
 // What a user has to have done, in all browsers together, before a prompt is earned.
@@ -42,6 +42,8 @@ pub data Prompt {
     (kind is :tip) == (teaches is not none), "a tip has to say what it teaches, and only a tip can"
 
 pub fn Prompt.is_named(self, name: Name) -> Bool { name == @id or @formerly.has(name) }
+
+pub fn Prompt.showing(self) -> Showing { Showing { prompt: @id, cost: @cost, formerly: @formerly } }
 
 // A shorter wait than the snooze would hide behind it, so that a dismissal changed nothing.
 pub fn Prompt.first_backoff(self) -> Span { Span { length: max(@backoff.length, @snooze.length) } }

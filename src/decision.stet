@@ -1,6 +1,7 @@
 // The library's front door: names one prompt to show, or says why each has to wait.
 import ./catalog { Catalog, Prompt }
 import ./history { Event, History, Name, Showing }
+import ./links { with_links }
 import ./profile { Profile }
 import ./promises
 import ./reason { Reason }
@@ -65,11 +66,12 @@ pub fn decide(catalog: Catalog, history: History, now: Moment) -> Decision {
     }
   }
 
-  profile = Profile.of(catalog, with_showings(catalog, history), now)
+  linked = with_links(catalog, history)
+  profile = Profile.of(linked, with_showings(linked, history), now)
   var all = List<Waiting>()
-  for prompt in catalog.prompts {
-    reasons = rules.obstacles(catalog, prompt, profile)
-    if reasons.is_empty() { return :show(prompt) }
+  for i, prompt in linked.prompts {
+    reasons = rules.obstacles(linked, prompt, profile)
+    if reasons.is_empty() { return :show(catalog.prompts[i]) }
     all.push(Waiting { prompt: prompt.id, reasons })
   }
 
@@ -83,18 +85,18 @@ pub fn ask(catalog: Catalog, edit history: History, browser: Name, now: Moment) 
   claim match result {
     :show(prompt) => history.events.keys()
       == (old history).events.keys() + [
-        Event { at: now, browser, what: :shown(Showing { prompt: prompt.id, cost: prompt.cost }) },
+        Event {
+          at: now,
+          browser,
+          what: :shown(Showing { prompt: prompt.id, cost: prompt.cost, formerly: prompt.formerly }),
+        },
       ]
     :wait(_) => identical(history, old history)
   }
 
   decision = decide(catalog, history, now)
   if decision is :show(prompt) {
-    history.record(Event {
-      at: now,
-      browser,
-      what: :shown(Showing { prompt: prompt.id, cost: prompt.cost }),
-    })
+    history.record(Event { at: now, browser, what: :shown(prompt.showing()) })
   }
 
   decision
@@ -105,5 +107,6 @@ pub fn tolerance(catalog: Catalog, history: History, now: Moment) -> Int {
   claim result
     == catalog.budget.points - promises.spent(catalog.budget, with_showings(catalog, history), now)
 
-  Profile.of(catalog, with_showings(catalog, history), now).tolerance
+  linked = with_links(catalog, history)
+  Profile.of(linked, with_showings(linked, history), now).tolerance
 }

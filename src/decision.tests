@@ -1,6 +1,6 @@
 import ./catalog { Needs }
 import ./examples { catalog_of, day, history_of, prompt_of, shown }
-import ./history { Activity, Scope }
+import ./history { Activity, Scope, Showing }
 import ./span { Span }
 
 const tags = prompt_of("tags", :tip)
@@ -36,6 +36,62 @@ test "never again outlasts an update, a rename and a merge, whatever its date" {
   history.merge(history_of([(each(0, 99_999), :opted_out(scope))], "phone"))
   renamed = Prompt { ..rate, id: "stars", formerly: ["rate"] }
   expect reasons(each(rate, renamed), history, day(9000)) == [:opted_out(scope)]
+}
+
+fn shown_renamed(id: Name, former: Name) -> Activity {
+  :shown(Showing { prompt: id, cost: 2, formerly: [former] })
+}
+
+test "a prompt is snoozed, backed off and worn out by its showings under a later id" {
+  stars = shown_renamed("stars", "rate")
+  expect reasons(rate, history_of([(0, stars), (1, :dismissed("stars"))]), day(4))
+    == [:snoozed(day(7)), :backing_off(1, day(15))]
+  expect reasons(
+    rate,
+    history_of([(0, shown("stars")), (1, shown("rate")), (99_999, stars)]),
+    day(99),
+  ) == [:shown_enough(3)]
+}
+
+test "an id that the catalog has is never linked" {
+  history = history_of([(0, shown_renamed("stars", "rate")), (0, :opted_out(:prompt("stars")))])
+  other = each(
+    Prompt { ..poll, id: "stars", formerly: ["rate"] },
+    Prompt { ..poll, id: "stars" },
+    Prompt { ..poll, formerly: ["stars"] },
+  )
+
+  expect decide(catalog_of([other, rate]), history, day(4)) == :show(rate)
+}
+
+test "only a showing that lists the prompt's own id links to it" {
+  showings: List<(Int, Activity)> = each(
+    [],
+    [(0, shown("love"))],
+    [(0, shown_renamed("love", "thumbs"))],
+    [(0, shown_renamed("stars", "rate")), (1, shown_renamed("love", "stars"))],
+  )
+
+  history = history_of(showings + [(2, :opted_out(:prompt("love")))])
+  expect reasons(Prompt { ..rate, formerly: ["thumbs"] }, history, day(99)) == []
+}
+
+test "of two later ids that were refused, the same one is named in either order" {
+  events: List<(Int, Activity)> = [
+    (0, shown_renamed("stars", "rate")),
+    (0, :opted_out(:prompt("stars"))),
+    (1, shown_renamed("love", "rate")),
+    (1, :opted_out(:prompt("love"))),
+  ]
+  expect reasons(rate, history_of(each(events, events.reversed())), day(99))
+    == [:opted_out(:prompt("love"))]
+}
+
+test "ask saves the former ids that the catalog gives, and none that were linked" {
+  prompt = Prompt { ..rate, formerly: ["thumbs"] }
+  var history = history_of([(0, shown_renamed("stars", "rate"))])
+  expect ask(catalog_of([prompt]), edit history, "laptop", day(99)) == :show(prompt)
+  expect history.events.keys()[1].what is :shown(showing) and showing.formerly == ["thumbs"]
 }
 
 test "the quiet period runs from the latest error, in any order" {

@@ -1,4 +1,5 @@
 // What a user has done, in any number of browsers. A history only ever grows.
+import cli
 import json { Json }
 
 // Names a prompt, a feature, a version or a browser. Names are compared exactly.
@@ -14,7 +15,17 @@ pub type Scope = everything | kind(Kind) | prompt(id: Name)
 
 // The cost is kept with the showing, so that an update that removes a prompt or makes it cheaper
 // doesn't refund the annoyance that it has caused.
-pub data Showing { prompt: Name, cost: Points }
+pub data Showing {
+  prompt: Name,
+  cost: Points,
+  // The former ids that the catalog gave, for a browser whose own catalog is older.
+  formerly: List<Name> = [],
+}
+
+Showing is Json { omits_defaults = true }
+
+// Only `ask` has a catalog to take that from.
+Showing is cli.Cli { skip formerly }
 
 pub type Activity =
   | session

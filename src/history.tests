@@ -61,12 +61,22 @@ test "each activity is read from JSON" {
   expect History.from_json(with_activity(written)) == History.of([event("laptop", 1, what)])
 }
 
+test "a showing is saved with only what it has" {
+  written = each(
+    `{"shown":{"prompt":"stars","cost":2}}`,
+    `{"shown":{"prompt":"stars","cost":2,"formerly":["rate"]}}`,
+  )
+
+  expect History.from_json(with_activity(written)).to_json().contains(written)
+}
+
 test "what isn't understood is refused, and not skipped" {
   source = each(
     with_activity(`"muted"`),
     with_activity(`{"opted_out":{"kind":"poll"}}`),
     with_activity(`{"used":""}`),
     with_activity(`{"shown":{"prompt":"rate","cost":-1}}`),
+    with_activity(`{"shown":{"prompt":"rate","cost":1,"formerly":[""]}}`),
     `{"events":[],"muted":true}`,
     `{}`,
     "",

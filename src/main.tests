@@ -222,6 +222,7 @@ test "a wrong command line exits with 2" with scenarios {
     "record laptop session",
     "record laptop --browser= session",
     "record laptop --browser a --at soon error",
+    "record laptop --browser a shown --prompt stars --cost 2 --formerly rate",
   )
   with_tool(() => { expect run_command(arguments).exit_code == 2 })
 }

@@ -5,7 +5,7 @@ import ./budget { Budget }
 import ./catalog { Catalog, Needs, Prompt }
 import ./decision { Decision, Waiting, ask, decide, tolerance }
 import ./examples { day, shown }
-import ./history { Activity, Event, History, Kind, Name, Scope }
+import ./history { Activity, Event, History, Kind, Name, Scope, Showing }
 import ./reason { Reason }
 import ./span { Span }
 
@@ -147,8 +147,26 @@ fn with_showings(catalog: Catalog, log: [Entry]) -> List<Entry> {
   whole
 }
 
+// A prompt takes on each id that the catalog lacks, and that was shown as a new name for its own.
+fn with_links(catalog: Catalog, log: [Entry]) -> Catalog {
+  known = catalog.prompts.flat_map(prompt => [prompt.id] + prompt.formerly)
+  var linked = copy catalog
+  for edit prompt in linked.prompts {
+    for id in prompt_ids {
+      is_renamed = log.any(
+        entry => entry.what is :shown(showing)
+          and showing.prompt == id
+          and showing.formerly.has(prompt.id)
+      )
+      if is_renamed and not known.has(id) { prompt.formerly.push(id) }
+    }
+  }
+
+  linked
+}
+
 fn expected(catalog: Catalog, log: [Entry], today: Int) -> Decision {
-  all = catalog.prompts.map(prompt => Waiting {
+  all = with_links(catalog, log).prompts.map(prompt => Waiting {
     prompt: prompt.id,
     reasons: if retirement(prompt, log, today) is some(reason) {
       [reason]
@@ -167,6 +185,19 @@ fn expected(catalog: Catalog, log: [Entry], today: Int) -> Decision {
 // Prompts, features and versions share a few names, so that events often concern each other.
 fn any_name() -> Name { ["a", "b", "c"][Sim.below(3)] }
 
+// In alphabetical order. No catalog has "d" or "e", and only some have "c".
+const prompt_ids: List<Name> = ["a", "b", "c", "d", "e"]
+
+fn any_id() -> Name { prompt_ids[Sim.below(prompt_ids.size)] }
+
+fn any_showing() -> Showing {
+  Showing {
+    prompt: any_id(),
+    cost: u32(Sim.below(5)),
+    formerly: List.filled_by(Sim.below(3), _ => any_id()),
+  }
+}
+
 fn any_kind() -> Kind { Kind.all[Sim.below(3)] }
 
 fn any_activity() -> Activity {
@@ -175,11 +206,11 @@ fn any_activity() -> Activity {
     4..=6 => :used(any_name())
     7..=8 => :error
     9..=12 => :updated(any_name())
-    13..=16 => shown(any_name(), u32(Sim.below(5)))
-    17 => :accepted(any_name())
-    18..=19 => :snoozed(any_name())
-    20..=22 => :dismissed(any_name())
-    else => :opted_out([Scope.everything, :kind(any_kind()), :prompt(any_name())][Sim.below(3)])
+    13..=16 => :shown(any_showing())
+    17 => :accepted(any_id())
+    18..=19 => :snoozed(any_id())
+    20..=22 => :dismissed(any_id())
+    else => :opted_out([Scope.everything, :kind(any_kind()), :prompt(any_id())][Sim.below(3)])
   }
 }
 
@@ -230,7 +261,7 @@ test "every day's decision is the model's, in whichever order the events came" (
   events = log.map(entry => Event { at: day(entry.day), browser: entry.browser, what: entry.what })
   history = History.of(events)
   backward = History.of(events.reversed() + events)
-  whole = with_showings(catalog, log)
+  whole = with_showings(with_links(catalog, log), log)
   for today in 0..24 {
     expect decide(catalog, history, day(today)) == expected(catalog, whole, today)
     expect decide(catalog, backward, day(today)) == decide(catalog, history, day(today))
