@@ -26,6 +26,7 @@ const phone = history_of([(2, :opted_out(:kind(:rating)))], "phone")
 const tablet = history_of([(1, shown("rate", 3)), (3, :error)], "tablet")
 
 fn with_tool(scene: fn()) {
+  surveys = prompts.replace("rating", "survey")
   laptop_json = laptop.to_json()
   phone_json = phone.to_json()
   tablet_json = tablet.to_json()
@@ -35,6 +36,7 @@ fn with_tool(scene: fn()) {
     files: [
       ("prompts", prompts),
       ("renamed", renamed),
+      ("surveys", surveys),
       ("laptop", laptop_json),
       ("phone", phone_json),
       ("tablet", tablet_json),
@@ -122,6 +124,17 @@ test "an answer under a new id holds in a browser that has the older catalog" wi
     expect run_command("merge tablet laptop") == CommandResult {}
     expect run_command("decide prompts tablet --at 1970-03-01T00:00:00Z").stdout
       == "wait\n  rate: {reason}\ntolerance: 5 of 5\n"
+  })
+}
+
+test "an opt-out by kind holds for a prompt that was shown as that kind" with scenarios {
+  catalog = each("prompts", "renamed")
+  with_tool(() => {
+    expect run_command("ask {catalog} laptop --browser laptop").stdout.starts_with("show")
+    expect run_command("record laptop --browser laptop opted-out kind rating") == CommandResult {}
+    expect tasks.sleep(24h * 60) is :woke
+    expect run_command("decide surveys laptop").stdout
+      == "wait\n  rate: the user chose never to see a rating prompt\ntolerance: 5 of 5\n"
   })
 }
 
