@@ -42,7 +42,7 @@ pub fn never_means_never(
 }
 
 // Once the user refuses a prompt that `ask` showed, no browser that has merged that history offers
-// it again, whether its catalog is newer or older.
+// it again, whether its catalog is newer or older, and whatever kind that gives it.
 pub fn refusal_holds_in_every_catalog(
   take laptop: History,
   laptop_catalog: Catalog,
@@ -56,7 +56,7 @@ pub fn refusal_holds_in_every_catalog(
 ) -> (decision.Decision, decision.Decision) {
   claim if result is (:show(shown), :show(offered))
       and choice.what is :opted_out(scope)
-      and (scope == :everything or scope == :prompt(shown.id)) {
+      and (scope == :everything or scope == :kind(shown.kind) or scope == :prompt(shown.id)) {
     not promises.is_same_prompt(offered, phone_catalog, shown)
   }
 

@@ -338,3 +338,27 @@ test "a browser with the old ids treats the user just as the one with the new id
     expect tolerance(older, saved, at) == tolerance(newer, history, at)
   }
 }
+
+test "a prompt that was shown and refused stays refused, whatever another catalog makes of it" (
+  length: Length,
+) {
+  first = any_catalog()
+  versions = [first.prompts, first.prompts.map(prompt => renamed(prompt))]
+  catalog = Catalog { ..first, prompts: versions[Sim.below(2)] }
+  var history = History.new()
+  for today in 0..length {
+    at = day(today)
+    history.record(Event { at, browser: "laptop", what: :session })
+    :show(prompt) = ask(catalog, edit history, "laptop", at) else continue
+    position = catalog.prompts.find(prompt) else panic("not in the catalog")
+
+    scope = [Scope.everything, :kind(prompt.kind), :prompt(prompt.id)][Sim.below(3)]
+    var phone = History.of([Event { at, browser: "phone", what: :opted_out(scope) }])
+    phone.merge(History.from_json(history.to_json()))
+
+    same = versions[Sim.below(2)][position]
+    changed = Prompt { ..any_prompt(same.id), formerly: same.formerly }
+    expect decide(Catalog { ..any_catalog(), prompts: [changed] }, phone, day(Sim.below(99)))
+      == :wait([Waiting { prompt: same.id, reasons: [:opted_out(scope)] }])
+  }
+}
