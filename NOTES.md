@@ -36,8 +36,9 @@
   costs nothing then waits.
 - If the first prompt costs too much, a later and cheaper one can be chosen. Nothing is saved up.
 - A retired prompt is given only the reason why it's retired. Any other is given every reason.
-- If choices under several of a prompt's ids cover it, the reason names its own id, or else the first
-  under `formerly`, or else the first linked id in byte order.
+- If several choices cover a prompt, the reason names the widest. Among kinds, that's its own, and
+  then tip, survey and rating. Among ids, it's its own, then those under `formerly` in their order,
+  and then the linked ones in byte order.
 - A choice never to be asked can't be taken back, and dismissals are never forgotten.
 - For `again_after_update`, a version is new only the first time that it reaches any browser.
   Versions have no order, so 1.9 is new even after another browser has had 2.0. The quiet after an

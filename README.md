@@ -100,10 +100,20 @@ Showings can be left out. An answer to a prompt (`accepted`, `snoozed`, `dismiss
 `opted-out prompt`) then counts as a showing too, at the cost that the catalog gives. That stops once
 the same browser has recorded a showing of that id, so from then on record them all, as `ask` does.
 
-`ask` also saves the prompt's former ids with each showing, if the catalog gives any, so that a
-browser with an older catalog can tell what was answered. A showing's id is *linked* to a prompt if
-the showing lists that prompt's own id as former, and the catalog in use doesn't have the showing's
-id at all. Every rule then treats it as one of the prompt's former ids.
+`ask` also saves the prompt's kind with each showing, and its former ids if the catalog gives any:
+`{"shown": {"prompt": "stars", "cost": 2, "kind": "rating", "formerly": ["rate"]}}`. Both are
+optional. They carry the user's answers to other catalogs:
+
+- **A later id.** A showing's id is *linked* to a prompt if the showing lists that prompt's own id as
+  former, and the catalog in use doesn't have the showing's id, even under `formerly`. Every rule
+  then treats it as one of the prompt's former ids.
+- **Another kind.** An opt-out by kind covers the prompts of that kind, and any prompt that has a
+  showing of that kind, under any of its ids and at any date.
+
+**Without such a showing, nothing links the ids or the kinds.** So a choice that was made on a
+settings page, or after a showing that was saved without those fields, only covers a prompt by the
+ids and the kind in the catalog that's in use. Links aren't chained, so list all of a prompt's
+earlier ids under `formerly`, and never give an id to a different prompt.
 
 A time is text with a zone, such as `"2027-01-01T00:00:00Z"`. In JSON it can also be a number of
 milliseconds since 1970, as `Date.now()` gives, which is saved back as text. A number of seconds is

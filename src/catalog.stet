@@ -43,7 +43,9 @@ pub data Prompt {
 
 pub fn Prompt.is_named(self, name: Name) -> Bool { name == @id or @formerly.has(name) }
 
-pub fn Prompt.showing(self) -> Showing { Showing { prompt: @id, cost: @cost, formerly: @formerly } }
+pub fn Prompt.showing(self) -> Showing {
+  Showing { prompt: @id, cost: @cost, kind: @kind, formerly: @formerly }
+}
 
 // A shorter wait than the snooze would hide behind it, so that a dismissal changed nothing.
 pub fn Prompt.first_backoff(self) -> Span { Span { length: max(@backoff.length, @snooze.length) } }

@@ -88,7 +88,12 @@ pub fn ask(catalog: Catalog, edit history: History, browser: Name, now: Moment) 
         Event {
           at: now,
           browser,
-          what: :shown(Showing { prompt: prompt.id, cost: prompt.cost, formerly: prompt.formerly }),
+          what: :shown(Showing {
+            prompt: prompt.id,
+            cost: prompt.cost,
+            kind: prompt.kind,
+            formerly: prompt.formerly,
+          }),
         },
       ]
     :wait(_) => identical(history, old history)

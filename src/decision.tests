@@ -39,7 +39,7 @@ test "never again outlasts an update, a rename and a merge, whatever its date" {
 }
 
 fn shown_renamed(id: Name, former: Name) -> Activity {
-  :shown(Showing { prompt: id, cost: 2, formerly: [former] })
+  :shown(Showing { prompt: id, cost: 2, kind: :rating, formerly: [former] })
 }
 
 test "a prompt is snoozed, backed off and worn out by its showings under a later id" {
@@ -92,6 +92,32 @@ test "ask saves the former ids that the catalog gives, and none that were linked
   var history = history_of([(0, shown_renamed("stars", "rate"))])
   expect ask(catalog_of([prompt]), edit history, "laptop", day(99)) == :show(prompt)
   expect history.events.keys()[1].what is :shown(showing) and showing.formerly == ["thumbs"]
+}
+
+test "an opt-out by kind covers a prompt that was shown as that kind, under any id and at any date" {
+  showing =
+    each(shown("poll", 2, :rating), shown("quiz", 2, :rating), shown_renamed("stars", "poll"))
+  history = history_of([(each(0, 9, 99_999), showing), (5, :opted_out(:kind(:rating)))])
+  expect reasons(Prompt { ..poll, formerly: ["quiz"], again_after_update: true }, history, day(99))
+    == [:opted_out(:kind(:rating))]
+}
+
+test "an opt-out by kind doesn't spread to a prompt with no showing of that kind" {
+  other = each(shown("rate", 2, :rating), shown("poll"), shown("poll", 2, :tip), :snoozed("poll"))
+  expect reasons(poll, history_of([(0, other), (1, :opted_out(:kind(:rating)))]), day(99)) == []
+}
+
+test "the widest choice is named, and of two kinds the prompt's own, in either order" {
+  (choices, named): (List<Scope>, Scope) = each(
+    ([:prompt("poll"), :kind(:rating)], :kind(:rating)),
+    ([:kind(:rating), :kind(:tip)], :kind(:tip)),
+    ([:kind(:tip), :kind(:survey)], :kind(:survey)),
+    ([:kind(:tip), :everything], :everything),
+  )
+
+  events = [(0, shown("poll", 2, :rating)), (1, shown("poll", 2, :tip))]
+    + choices.map(scope => (2, Activity.opted_out(scope)))
+  expect reasons(poll, history_of(each(events, events.reversed())), day(99)) == [:opted_out(named)]
 }
 
 test "the quiet period runs from the latest error, in any order" {
@@ -288,5 +314,5 @@ test "asking again and again at one moment shows each prompt once, until the bud
   expect ask(catalog, edit history, "laptop", day(0)) == :show(tags)
   expect ask(catalog, edit history, "laptop", day(0)) == :show(poll)
   expect ask(catalog, edit history, "laptop", day(0)) is :wait(_)
-  expect history == history_of([(0, shown("tags", 4)), (0, shown("poll", 4))])
+  expect history == history_of([(0, shown("tags", 4, :tip)), (0, shown("poll", 4, :survey))])
 }

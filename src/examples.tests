@@ -24,4 +24,6 @@ pub fn history_of(events: [(Int, Activity)], browser: Name = "laptop") -> Histor
   History.of(events.map(((number, what)) => Event { at: day(number), browser, what }))
 }
 
-pub fn shown(prompt: Name, cost: Points = 0) -> Activity { :shown(Showing { prompt, cost }) }
+pub fn shown(prompt: Name, cost: Points = 0, kind: Kind? = none) -> Activity {
+  :shown(Showing { prompt, cost, kind })
+}

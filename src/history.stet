@@ -18,14 +18,18 @@ pub type Scope = everything | kind(Kind) | prompt(id: Name)
 pub data Showing {
   prompt: Name,
   cost: Points,
-  // The former ids that the catalog gave, for a browser whose own catalog is older.
+  // What the catalog said of the prompt then, since another catalog may say otherwise.
+  kind: Kind? = none,
   formerly: List<Name> = [],
 }
 
 Showing is Json { omits_defaults = true }
 
-// Only `ask` has a catalog to take that from.
-Showing is cli.Cli { skip formerly }
+// Only `ask` has a catalog to take those from.
+Showing is cli.Cli {
+  skip kind
+  skip formerly
+}
 
 pub type Activity =
   | session

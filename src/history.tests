@@ -64,6 +64,7 @@ test "each activity is read from JSON" {
 test "a showing is saved with only what it has" {
   written = each(
     `{"shown":{"prompt":"stars","cost":2}}`,
+    `{"shown":{"prompt":"stars","cost":2,"kind":"tip"}}`,
     `{"shown":{"prompt":"stars","cost":2,"formerly":["rate"]}}`,
   )
 
@@ -77,6 +78,7 @@ test "what isn't understood is refused, and not skipped" {
     with_activity(`{"used":""}`),
     with_activity(`{"shown":{"prompt":"rate","cost":-1}}`),
     with_activity(`{"shown":{"prompt":"rate","cost":1,"formerly":[""]}}`),
+    with_activity(`{"shown":{"prompt":"rate","cost":1,"kind":"poll"}}`),
     `{"events":[],"muted":true}`,
     `{}`,
     "",

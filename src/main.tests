@@ -138,6 +138,19 @@ test "an opt-out by kind holds for a prompt that was shown as that kind" with sc
   })
 }
 
+test "ask saves the kind and any former ids, and a merge keeps them" with scenarios {
+  (catalog, written): (Str, Str) = each(
+    ("prompts", `{"shown":{"prompt":"rate","cost":3,"kind":"rating"}}`),
+    ("renamed", `{"shown":{"prompt":"stars","cost":3,"kind":"rating","formerly":["rate"]}}`),
+  )
+
+  with_tool(() => {
+    expect run_command("ask {catalog} laptop --browser laptop").exit_code == 0
+    expect run_command("merge phone laptop") == CommandResult {}
+    expect read_file("phone") is some(text) and text.contains(written)
+  })
+}
+
 test "a history that can't be read is reported, and nothing is saved" with scenarios {
   with_tool(() => {
     torn = failure("torn: must be JSON, but ends too soon")
@@ -178,7 +191,7 @@ test "without --at, the clock gives the time" with scenarios {
 test "an event is saved with its browser and the clock's own time" with scenarios {
   (arguments, what): (Str, Activity) = each(
     ("record laptop --browser work error", :error),
-    ("ask prompts laptop --browser work", shown("rate", 3)),
+    ("ask prompts laptop --browser work", shown("rate", 3, :rating)),
   )
 
   with_tool(() => {
@@ -236,6 +249,7 @@ test "a wrong command line exits with 2" with scenarios {
     "record laptop --browser= session",
     "record laptop --browser a --at soon error",
     "record laptop --browser a shown --prompt stars --cost 2 --formerly rate",
+    "record laptop --browser a shown --prompt stars --cost 2 --kind rating",
   )
   with_tool(() => { expect run_command(arguments).exit_code == 2 })
 }

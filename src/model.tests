@@ -38,7 +38,12 @@ fn points_left(budget: Budget, log: [Entry], today: Int) -> Int {
 fn retirement(prompt: Prompt, log: [Entry], today: Int) -> Reason? {
   ids = [prompt.id] + prompt.formerly
   scopes: List<Scope> = [:everything, :kind(prompt.kind)]
-  for scope in scopes + ids.map(id => Scope.prompt(id)) {
+  shown_as = Kind.all.filter(
+    kind => log.any(
+      entry => entry.what is :shown(showing) and ids.has(showing.prompt) and showing.kind == kind
+    )
+  )
+  for scope in scopes + shown_as.map(kind => Scope.kind(kind)) + ids.map(id => Scope.prompt(id)) {
     if log.any(entry => entry.what == :opted_out(scope)) { return :opted_out(scope) }
   }
 
@@ -194,6 +199,7 @@ fn any_showing() -> Showing {
   Showing {
     prompt: any_id(),
     cost: u32(Sim.below(5)),
+    kind: if Sim.below(3) > 0 { any_kind() } else { none },
     formerly: List.filled_by(Sim.below(3), _ => any_id()),
   }
 }

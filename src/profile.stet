@@ -2,7 +2,7 @@
 // and nothing in it depends on the order in which events were recorded or merged.
 import ./budget { Charge }
 import ./catalog { Catalog, Prompt }
-import ./history { Activity, Event, History, Name, Scope }
+import ./history { Activity, Event, History, Kind, Name, Scope }
 import ./lemmas
 import ./promises
 import ./reason { Reason }
@@ -72,6 +72,8 @@ pub type Profile {
   pub readonly usage: Usage,
   pub readonly discovered: Set<Name>,
   pub readonly opt_outs: List<Scope>,
+  // Each id, with each kind that a showing of it had.
+  shown_as: Set<(Name, Kind)>,
   pub readonly last_error: Moment?,
   pub readonly last_update: Moment?,
   pub readonly last_showing: Moment?,
@@ -108,6 +110,7 @@ pub fn Profile.of(catalog: Catalog, history: History, now: Moment) -> Profile {
     usage: Usage.of(events, now),
     discovered: features_used(events),
     opt_outs: events.filter_map(event => event.what.opt_out()),
+    shown_as: kinds_shown(events),
     last_error: latest(events, what => what is :error),
     last_update: latest(events, what => what is :updated(_)),
     last_showing: latest(events, what => what is :shown(_)),
@@ -147,6 +150,10 @@ pub fn Profile.encounters_with(self, prompt: Prompt) -> List<Event> {
   @encounters.filter(event => event.what.prompt() is some(id) and prompt.is_named(id))
 }
 
+pub fn Profile.was_shown_as(self, prompt: Prompt, kind: Kind) -> Bool {
+  @shown_as.has((prompt.id, kind)) or prompt.formerly.any(id => @shown_as.has((id, kind)))
+}
+
 pub spec fn Profile.are_encounters(self, prompt: Prompt, events: [Event]) -> Bool {
   identical(events, @history.events.keys().filter(event => promises.concerns(prompt, event)))
 }
@@ -166,6 +173,17 @@ fn features_used(events: [Event]) -> Set<Name> {
   }
 
   features
+}
+
+fn kinds_shown(events: [Event]) -> Set<(Name, Kind)> {
+  var kinds = Set<(Name, Kind)>()
+  for event in events {
+    if event.what is :shown(showing) and showing.kind is some(kind) {
+      kinds.add((showing.prompt, kind))
+    }
+  }
+
+  kinds
 }
 
 // `last` is the time of the latest event that's wanted, or none if there's no such event.

@@ -1,6 +1,6 @@
 // The rules that can hold a prompt back. Each returns its reason, or none if it has no objection.
 import ./catalog { Catalog, Prompt }
-import ./history { Event, Scope }
+import ./history { Event, Kind, Scope }
 import ./lemmas
 import ./profile { Profile, latest }
 import ./promises
@@ -45,10 +45,17 @@ fn opt_out(prompt: Prompt, profile: Profile) -> Reason? {
   claim (result is not none) == promises.is_refused(prompt, profile.history)
   claim if result is some(reason) { profile.bears_out(reason, prompt) }
 
-  for scope in [Scope.everything, :kind(prompt.kind), :prompt(prompt.id)] {
+  for scope in [Scope.everything, :kind(prompt.kind)] {
     if profile.opt_outs.has(scope) { return :opted_out(scope) }
   }
 
+  for kind in Kind.all {
+    if profile.was_shown_as(prompt, kind) and profile.opt_outs.has(:kind(kind)) {
+      return :opted_out(:kind(kind))
+    }
+  }
+
+  if profile.opt_outs.has(:prompt(prompt.id)) { return :opted_out(:prompt(prompt.id)) }
   :opted_out(:prompt(try prompt.formerly.first_where(id => profile.opt_outs.has(:prompt(id)))))
 }
 
