@@ -21,6 +21,7 @@
 
 ## Other rules
 - Two events with the same time, browser and activity are one event. Names are compared exactly.
+  Recording a showing that `ask` has saved adds nothing, though it lacks the kind and former ids.
 - A wait is over at the very moment that its reason names.
 - An event that's dated after now holds prompts back at once, and its wait runs from its own date.
   It earns a prompt only when that date has come. So an error that's dated a year ahead silences

@@ -101,7 +101,7 @@ pub fn ask(catalog: Catalog, edit history: History, browser: Name, now: Moment) 
 
   decision = decide(catalog, history, now)
   if decision is :show(prompt) {
-    history.record(Event { at: now, browser, what: :shown(prompt.showing()) })
+    history.add(Event { at: now, browser, what: :shown(prompt.showing()) })
   }
 
   decision

@@ -76,8 +76,27 @@ pub fn History.of(events: [Event]) -> History {
   History { events: Set.of(events) }
 }
 
-// Adds an event, unless the history already has it.
+// Adds an event, unless the history already has it. That includes a showing that `ask` has saved,
+// and that's now told again without its kind and former ids.
 pub fn History.record(edit self, event: Event) {
+  claim every other: Event {
+    @events.has(other)
+      == ((old @events).has(other)
+        or (other == event and not (old @events).any(saved => event.repeats(saved))))
+  }
+
+  if event.what is :shown(_) and @events.any(saved => event.repeats(saved)) { return }
+  @add(event)
+}
+
+fn Event.repeats(self, saved: Event) -> Bool {
+  saved.what is :shown(showing)
+    and self
+      == Event { ..saved, what: :shown(Showing { prompt: showing.prompt, cost: showing.cost }) }
+}
+
+// For a showing that the library has made itself, which needs no search.
+internal fn History.add(edit self, event: Event) {
   claim every other: Event {
     @events.has(other) == (other == event or (old @events).has(other))
   }

@@ -33,7 +33,7 @@ pub fn never_means_never(
 
   history.record(choice)
   for change in changes {
-    invariant history.events.has(choice)
+    invariant if choice.what is :opted_out(_) { history.events.has(choice) }
 
     apply(edit history, change)
   }

@@ -151,6 +151,25 @@ test "ask saves the kind and any former ids, and a merge keeps them" with scenar
   })
 }
 
+test "recording the showing that ask saved doesn't count it again" with scenarios {
+  (words, added): (Str, Int) = each(
+    ("--browser laptop --at 1970-01-05T00:00:00Z shown --prompt stars --cost 3", 0),
+    ("--browser tablet --at 1970-01-05T00:00:00Z shown --prompt stars --cost 3", 1),
+    ("--browser laptop --at 1970-01-05T00:00:01Z shown --prompt stars --cost 3", 1),
+    ("--browser laptop --at 1970-01-05T00:00:00Z shown --prompt rate --cost 3", 1),
+    ("--browser laptop --at 1970-01-05T00:00:00Z shown --prompt stars --cost 2", 1),
+  )
+
+  with_tool(() => {
+    expect run_command("ask renamed laptop --browser laptop --at 1970-01-05T00:00:00Z").exit_code
+      == 0
+    asked = saved("laptop")
+    expect run_command("record laptop {words}") == CommandResult {}
+    expect saved("laptop").events.has_all(asked.events)
+    expect saved("laptop").events.size == asked.events.size + added
+  })
+}
+
 test "a history that can't be read is reported, and nothing is saved" with scenarios {
   with_tool(() => {
     torn = failure("torn: must be JSON, but ends too soon")

@@ -47,7 +47,7 @@ pub fn with_showings(catalog: Catalog, history: History) -> History {
       promises.implies(answer, event, catalog, history) == (event == showing)
     }
 
-    whole.record(showing)
+    whole.add(showing)
   }
 
   whole
