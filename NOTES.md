@@ -6,8 +6,6 @@
   prompt gets past it if it's renamed without `formerly`, if it changes its kind, or if it was
   refused under a new id and the merge reaches a browser whose older catalog has only the old one.
   Ids and kinds that never change are safe. The alternative is to save former ids in the history.
-- **Who should be able to call the library?** Only code in this project can. It isn't a package that
-  `stet add` takes, and has no JavaScript binding, which an extension would need.
 
 ## What must always hold
 1. Once I've said "never ask again", I'm never asked again, whatever is updated or merged.
@@ -18,6 +16,7 @@
    dismiss it.
 6. I'm never given a tip about a feature that I've already used.
 7. As a developer, I get one prompt to show, or a reason why each of them has to wait.
+8. The module and the command give the same answer for the same catalog, history and time.
 
 ## Other rules
 - Two events with the same time, browser and activity are one event. Names are compared exactly.

@@ -42,6 +42,8 @@ pub type Activity =
   | dismissed(prompt: Name)
   | opted_out(Scope)
 
+pub Activity is Json
+
 // Returns the id of the prompt that was shown, accepted, snoozed or dismissed.
 pub fn Activity.prompt(self) -> read Name? {
   match self {

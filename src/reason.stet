@@ -18,6 +18,27 @@ pub type Reason =
   | quiet_after_update(until: Moment)
   | over_budget(cost: Points, tolerance: Int, until: Moment)
 
+// Returns when the wait ends, or none if time alone won't end it.
+pub fn Reason.until(self) -> Moment? {
+  match self {
+    :needs_age(until)
+      | :snoozed(until)
+      | :backing_off(_, until)
+      | :too_soon(until)
+      | :quiet_after_error(until)
+      | :quiet_after_update(until)
+      | :over_budget(_, _, until) => until
+    :opted_out(_)
+      | :discovered(_)
+      | :accepted
+      | :shown_enough(_)
+      | :needs_sessions(_, _)
+      | :needs_first_session
+      | :needs_uses(_, _, _)
+      | :needs_update(_) => none
+  }
+}
+
 pub Reason is Shown {
   fn text(self) -> Text {
     match self {

@@ -1,0 +1,106 @@
+// What a browser extension's scripts import, once this is built with `--lib js`. It reads no clock
+// and no file.
+import json
+import printf
+import ./catalog { Catalog }
+import ./decision { Decision }
+import ./history as events { Activity, Event, Name }
+
+pub data Answer {
+  // The id of the prompt to show, or null if each has to wait.
+  show: Name?,
+  // If there's none to show, each prompt in the catalog's order.
+  waiting: List<Waiting>,
+  // The points that are left of the budget. It's negative if the budget is overdrawn.
+  tolerance: Int,
+  budget: Int,
+}
+
+pub data Waiting { prompt: Name, reasons: List<Reason> }
+
+pub data Reason {
+  // As the command prints it.
+  words: Text,
+  // When the wait ends, if the words give a date.
+  until: Moment?,
+}
+
+// What was refused, with where and why.
+pub type Invalid = catalog(Text) | history(Text) | activity(Text)
+
+Invalid is Shown {
+  fn text(self) -> Text {
+    match self {
+      :catalog(problem) => "catalog: {problem}"
+      :history(problem) => "history: {problem}"
+      :activity(problem) => "activity: {problem}"
+    }
+  }
+}
+
+// What a user has done. A call that throws leaves it as it was.
+pub type History { log: events.History }
+
+export fn History.new() -> History { History { log: events.History.new() } }
+
+export fn History.from_json(source: Str) -> History fails Invalid uses nothing {
+  History { log: events.History.from_json(source) catch e { fail Invalid.history("{e}") } }
+}
+
+export fn History.to_json(self) -> Text { @log.to_json() }
+
+// Names a prompt to show, or says why each has to wait. It only looks, so use `ask` to show one.
+export fn History.decide(self, catalog_json: Str, now: Moment) -> Answer fails Invalid
+    uses nothing {
+  catalog = read_catalog(catalog_json)
+  @answer(decision.decide(catalog, @log, now), catalog, now)
+}
+
+// Decides, and records the showing. Save the history before you show the prompt.
+export fn History.ask(edit self, catalog_json: Str, browser: Name, now: Moment) -> Answer
+    fails Invalid uses nothing {
+  claim if fails { identical(self, old self) }
+
+  catalog = read_catalog(catalog_json)
+  outcome = decision.ask(catalog, edit @log, browser, now)
+  @answer(outcome, catalog, now)
+}
+
+// Adds an event. `what` is as in a history's JSON, such as "session" or { used: "tags" }.
+export fn History.record(edit self, what: json.RawJson, browser: Name, at: Moment) fails Invalid
+    uses nothing {
+  claim if fails { identical(self, old self) }
+
+  activity = json.decode_strict<Activity>(what.text()) catch e { fail Invalid.activity("{e}") }
+  @log.record(Event { at, browser, what: activity })
+}
+
+// Adds the events of another history's JSON that this one lacks.
+export fn History.merge(edit self, other_json: Str) fails Invalid uses nothing {
+  claim if fails { identical(self, old self) }
+
+  @log.merge(History.from_json(other_json).log)
+}
+
+fn read_catalog(source: Str) -> Catalog {
+  Catalog.from_json(source) catch e { fail Invalid.catalog("{e}") }
+}
+
+fn History.answer(self, outcome: Decision, catalog: Catalog, now: Moment) -> Answer {
+  tolerance = decision.tolerance(catalog, @log, now)
+  budget = catalog.budget.points
+  match outcome {
+    :show(prompt) => Answer { show: prompt.id, waiting: [], tolerance, budget }
+    :wait(all) => Answer { show: none, waiting: all.map(each => in_words(each)), tolerance, budget }
+  }
+}
+
+fn in_words(waiting: decision.Waiting) -> Waiting {
+  Waiting {
+    prompt: waiting.prompt,
+    reasons: waiting.reasons.map(reason => Reason {
+      words: printf.replace_control_chars("{reason}"),
+      until: reason.until(),
+    }),
+  }
+}

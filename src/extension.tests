@@ -1,0 +1,77 @@
+import ./examples { day, history_of }
+import ./reason
+import ./report
+
+const prompts = `
+  {
+    "budget": { "points": 5, "window": "30d" },
+    "quiet_after_error": "2d",
+    "prompts": [
+      { "id": "rate", "kind": "rating", "cost": 3 },
+      { "id": "poll", "kind": "survey", "cost": 1, "needs": { "uses": { "a\tb": 1 } } }
+    ]
+  }
+  `
+
+fn raw(source: Str) -> json.RawJson { json.RawJson.read_json(source) else panic("not JSON") }
+
+test "decide only looks, and ask spends the budget" {
+  var history = History.new()
+  offer = Answer { show: "rate", waiting: [], tolerance: 5, budget: 5 }
+  expect history.decide(prompts, day(0)) == offer
+  expect history.to_json() == `{"events":[]}`
+  expect history.ask(prompts, "laptop", day(0)) == Answer { ..offer, tolerance: 2 }
+  expect history.log == history_of([(0, examples.shown("rate", 3, :rating))])
+}
+
+test "each reason has the command's words, and its date" {
+  var history = History.new()
+  history.record(raw(`{"used":"search"}`), "laptop", day(0))
+  history.merge(history_of([(1, :error)], "phone").to_json())
+  expect history.log.events.size == 2
+
+  quiet = Reason { words: "quiet after an error until 1970-01-04T00:00:00.000Z", until: day(3) }
+  unearned = Reason { words: "not earned: 0 of 1 uses of a\u{FFFD}b", until: none }
+  expect History.from_json(history.to_json()).decide(prompts, day(2)) == Answer {
+    show: none,
+    waiting: [
+      Waiting { prompt: "rate", reasons: [quiet] },
+      Waiting { prompt: "poll", reasons: [unearned, quiet] },
+    ],
+    tolerance: 5,
+    budget: 5,
+  }
+}
+
+test "any reason is worded as the command prints it, and dated as its words are" (
+  why: reason.Reason,
+) {
+  waiting = decision.Waiting { prompt: "rate", reasons: [why] }
+  [given] = in_words(waiting).reasons else panic("not one reason")
+  expect report.text(:wait([waiting]), 0, 0) == "wait\n  rate: {given.words}\ntolerance: 0 of 0\n"
+
+  // These are the reasons that quote a name, which could hold any words.
+  if why is :opted_out(_) | :discovered(_) | :needs_uses(_, _, _) | :needs_update(_) {
+    expect given.until is none
+  } else {
+    expect (given.until is some(at) and given.words.contains("until {at}"))
+      == given.words.contains("until")
+  }
+}
+
+test "what's refused says what's wrong, and changes nothing" {
+  var history = History.from_json(history_of([(0, :session)]).to_json())
+  before = history.to_json()
+  expect History.from_json("\{") fails Invalid.history("must be JSON, but ends too soon")
+  expect history.merge("\{") fails Invalid.history(_)
+  expect history.decide("\{", day(0)) fails Invalid.catalog(_)
+  expect history.ask(
+    prompts.replace(`"cost": 3`, `"cost": 6`),
+    "laptop",
+    day(0),
+  ) fails Invalid.catalog("a prompt costs more than the whole budget")
+  expect history.record(raw(`{"used":""}`), "laptop", day(0)) fails Invalid.activity(
+    `"used": can't be empty`
+  )
+  expect history.to_json() == before
+}
