@@ -2,8 +2,8 @@
 
 Decides from local usage history whether a browser extension may show a tip, a survey or a rating
 request. You describe your prompts in a *catalog*, and keep a *history* of what the user has done.
-The library names one prompt to show, or explains why each must wait. It's written in Stet, and a
-small command drives it.
+The library names one prompt to show, or explains why each must wait. It's written in Stet. An
+extension imports it as a JavaScript module, and a small command drives it too.
 
 ## Try it
 
@@ -32,6 +32,62 @@ small command drives it.
 **Use `ask` to show a prompt, and `decide` only to look.** `ask` records the showing, so that a prompt
 spends the budget even if it's ignored. Without `--at`, the time is now. The exit code is 0 for either answer, 1 for a
 file that can't be read or saved, and 2 for a wrong command line.
+
+## In an extension
+
+This builds one ES module with TypeScript types and no dependencies. It reads no clock and no file.
+
+    stet build src/extension.stet --lib js -o tmp/js
+
+To ship it, write `release` in place of `build`, and copy tmp/js/index.js into the extension. To try
+it, save this as example.mjs, and run `node example.mjs`:
+
+```js
+import { History, Invalid } from "./tmp/js/index.js";
+
+const catalog = `{
+  "budget": { "points": 10, "window": "30d" },
+  "quiet_after_error": "3d",
+  "prompts": [{ "id": "rate-us", "kind": "rating", "cost": 4 }]
+}`;
+const now = new Date("2027-01-20T09:00:00Z");
+
+const laptop = new History(); // Or History.fromJson(saved).
+laptop.record("session", "laptop", now);
+const answer = laptop.ask(catalog, "laptop", now);
+console.log(answer.show, answer.tolerance); // Save laptop.toJson() before you show the prompt.
+laptop.record({ snoozed: answer.show }, "laptop", now);
+
+const phone = new History();
+phone.merge(laptop.toJson());
+for (const { prompt, reasons } of phone.decide(catalog, now).waiting) {
+  for (const { words, until } of reasons) console.log(`${prompt}: ${words}`, until - now);
+}
+
+try {
+  phone.merge(`{"events": [`);
+} catch (error) {
+  if (!(error instanceof Invalid)) throw error;
+  console.log(error.message);
+}
+```
+
+It prints:
+
+```text
+rate-us 6
+rate-us: snoozed until 2027-01-27T09:00:00.000Z 604800000
+history: must be JSON, but ends too soon
+```
+
+- Catalogs and histories are JSON text, as the command reads it, and a time is a `Date`. `record`
+  takes a value from the table of `what`, below.
+- `decide` and `ask` return `{ show, waiting, tolerance, budget }`. `show` is the prompt's id, or
+  null if `waiting` has each prompt's reasons. A reason's `until` is a `Date`, or null if it has none.
+- A catalog, a history or an activity that's refused throws `Invalid`. An empty browser name or an
+  argument of the wrong type throws `InvalidArgument`. Neither changes the history.
+- The module can't lock your storage, as the command locks its file. So have one script, such as the
+  background worker, own the history. Two copies that each `ask` can each spend the budget.
 
 ## The library
 

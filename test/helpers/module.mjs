@@ -1,0 +1,53 @@
+// Builds the module as README.md says, and runs the command's arguments through it.
+import assert from "node:assert/strict";
+import { execSync } from "node:child_process";
+import fs from "node:fs";
+import { fileURLToPath, pathToFileURL } from "node:url";
+import { parseArgs } from "node:util";
+
+export const root = fileURLToPath(new URL("../..", import.meta.url));
+export const read = (file) => fs.readFileSync(file, "utf8");
+export const readme = read(`${root}/README.md`);
+
+const [build] = readme.match(/stet build src\/extension\.stet .*/);
+execSync(build.replace("src/", '"$ROOT"/src/'), { env: { ...process.env, ROOT: root } });
+export const { History, Invalid, InvalidArgument } = await import(pathToFileURL("tmp/js/index.js"));
+
+// Returns an answer as the command prints it.
+function print({ show, waiting, tolerance, budget }) {
+  const lines = [show === null ? "wait" : `show ${show}`];
+  for (const { prompt, reasons } of waiting) {
+    for (const { words, until } of reasons) {
+      assert.equal(until?.toISOString(), words.match(/until (\S+Z)/)?.[1]);
+      lines.push(`  ${prompt}: ${words}`);
+    }
+  }
+
+  return [...lines, `tolerance: ${tolerance} of ${budget}`, ""].join("\n");
+}
+
+function activity([name, ...values], { prompt, cost }) {
+  if (name === "shown") return { shown: { prompt, cost: Number(cost) } };
+  if (values.length === 0) return name;
+  return { [name.replace("-", "_")]: values.length === 1 ? values[0] : { [values[0]]: values[1] } };
+}
+
+// Returns what the command should print, and saves what it should save.
+export function runModule(args) {
+  const text = { type: "string" };
+  const options = { browser: text, at: text, prompt: text, cost: text };
+  const { values, positionals } = parseArgs({ args, options, allowPositionals: true });
+  const command = positionals.shift();
+  const catalog = ["decide", "ask"].includes(command) ? read(positionals.shift()) : null;
+  const [file, ...rest] = positionals;
+  const history = fs.existsSync(file) ? History.fromJson(read(file)) : new History();
+  const at = new Date(values.at);
+  if (command === "decide") return print(history.decide(catalog, at));
+
+  let output = "";
+  if (command === "ask") output = print(history.ask(catalog, values.browser, at));
+  if (command === "record") history.record(activity(rest, values), values.browser, at);
+  if (command === "merge") for (const other of rest) history.merge(read(other));
+  fs.writeFileSync(file, history.toJson());
+  return output;
+}
