@@ -1,6 +1,7 @@
 // The library's front door: names one prompt to show, or says why each has to wait.
 import ./catalog { Catalog, Prompt }
 import ./history { Event, History, Name, Showing }
+import ./lemmas
 import ./links { with_links }
 import ./profile { Profile }
 import ./promises
@@ -28,8 +29,10 @@ pub fn decide(catalog: Catalog, history: History, now: Moment) -> Decision {
   claim if result is :show(prompt) { not promises.is_backing_off(prompt, history, now) }
   claim if result is :show(prompt) { not promises.is_discovered(prompt, history) }
 
-  // The rest are about the history with the showings that its answers stand for.
-  spec whole = with_showings(catalog, history)
+  // The rest are about the catalog with the ids that are linked to its prompts, and the history
+  // with the showings that its answers stand for.
+  spec full = with_links(catalog, history)
+  spec whole = with_showings(full, history)
   claim if result is :show(prompt) {
     promises.spent(catalog.budget, whole, now) + prompt.cost <= catalog.budget.points
   }
@@ -39,11 +42,10 @@ pub fn decide(catalog: Catalog, history: History, now: Moment) -> Decision {
 
   // The prompt that's named is the first free one, and the answer is to wait only if there's none.
   claim match result {
-    :show(prompt) =>
-      catalog.prompts.first_where(each => promises.is_free(catalog, each, whole, now)) == prompt
-    :wait(_) => every prompt in catalog.prompts {
-      not promises.is_free(catalog, prompt, whole, now)
-    }
+    :show(prompt) => full.prompts.find_where(each => promises.is_free(full, each, whole, now))
+        is some(i)
+      and identical(prompt, catalog.prompts[i])
+    :wait(_) => every prompt in full.prompts { not promises.is_free(full, prompt, whole, now) }
   }
 
   claim if result is :wait(all) {
@@ -55,14 +57,14 @@ pub fn decide(catalog: Catalog, history: History, now: Moment) -> Decision {
   claim if result is :wait(all) {
     every i, waiting in all {
       every reason in waiting.reasons {
-        promises.is_true(reason, catalog, catalog.prompts[i], whole, now)
+        promises.is_true(reason, full, full.prompts[i], whole, now)
       }
     }
   }
 
   claim if result is :wait(all) {
     every i, waiting in all {
-      promises.is_complete(waiting.reasons, catalog, catalog.prompts[i], whole, now)
+      promises.is_complete(waiting.reasons, full, full.prompts[i], whole, now)
     }
   }
 
@@ -71,17 +73,53 @@ pub fn decide(catalog: Catalog, history: History, now: Moment) -> Decision {
   var all = List<Waiting>()
   for i, prompt in linked.prompts {
     reasons = rules.obstacles(linked, prompt, profile)
-    if reasons.is_empty() { return :show(catalog.prompts[i]) }
+    if reasons.is_empty() {
+      proof free_by_its_own_ids(catalog.prompts[i], prompt, linked, history, whole, now)
+      return :show(catalog.prompts[i])
+    }
+
     all.push(Waiting { prompt: prompt.id, reasons })
   }
 
   :wait(all)
 }
 
+// A prompt that's free with its links is free without them, since each rule then sees less.
+proof fn free_by_its_own_ids(
+  own: Prompt,
+  linked: Prompt,
+  catalog: Catalog,
+  history: History,
+  whole: History,
+  now: Moment,
+) {
+  require identical(linked, Prompt { ..own, formerly: linked.formerly })
+  require every name in own.formerly { linked.formerly.has(name) }
+  require every event in history.events { whole.events.has(event) }
+  require promises.dismissals(own, whole) == promises.dismissals(own, history)
+  require promises.is_free(catalog, linked, whole, now)
+  claim not promises.is_refused(own, history)
+  claim not promises.is_backing_off(own, history, now)
+  claim not promises.is_resting(own, history, now)
+  claim not promises.is_done(own, whole, now)
+
+  prove promises.dismissals(own, whole) <= promises.dismissals(linked, whole)
+  prove promises.showings(own, whole, now) <= promises.showings(linked, whole, now)
+
+  if promises.dismissals(own, history) > 0 {
+    lemmas.more_doublings(
+      max(own.backoff.length.micros(), own.snooze.length.micros()),
+      promises.dismissals(own, history) - 1,
+      promises.dismissals(linked, whole) - 1,
+    )
+    prove promises.backoff_micros(own, history) <= promises.backoff_micros(linked, whole)
+  }
+}
+
 // Decides, and records the showing of the prompt that it names. Use this to show a prompt, and
 // `decide` only to look, since a showing that's neither recorded nor answered costs nothing.
 pub fn ask(catalog: Catalog, edit history: History, browser: Name, now: Moment) -> Decision {
-  claim result == decide(catalog, old history, now)
+  claim identical(result, decide(catalog, old history, now))
   claim match result {
     :show(prompt) => history.events.keys()
       == (old history).events.keys() + [
@@ -110,7 +148,8 @@ pub fn ask(catalog: Catalog, edit history: History, browser: Name, now: Moment) 
 // Returns the points that are left of the annoyance budget, which are negative if it's overdrawn.
 pub fn tolerance(catalog: Catalog, history: History, now: Moment) -> Int {
   claim result
-    == catalog.budget.points - promises.spent(catalog.budget, with_showings(catalog, history), now)
+    == catalog.budget.points
+      - promises.spent(catalog.budget, with_showings(with_links(catalog, history), history), now)
 
   linked = with_links(catalog, history)
   Profile.of(linked, with_showings(linked, history), now).tolerance

@@ -1,8 +1,9 @@
 // Rules that span several calls. Nothing runs these functions: they're here to be proved.
 import ./catalog { Catalog, Prompt }
 import ./decision { ask, decide }
-import ./history { Activity, Event, History, Name, Scope }
+import ./history { Activity, Event, History, Name, Points, Scope }
 import ./lemmas
+import ./links { with_links }
 import ./promises
 import ./showings { with_showings }
 
@@ -69,6 +70,20 @@ pub fn refusal_holds_in_every_catalog(
     apply(edit phone, change)
   }
 
+  linked = with_links(phone_catalog, phone)
+  whole = with_showings(linked, phone)
+  if asked is :show(shown) and choice.what is :opted_out(scope) {
+    showing = Event { at: asked_at, browser, what: :shown(shown.showing()) }
+    prove laptop.events.has(showing) and laptop.events.has(choice)
+    prove phone.events.has(showing) and whole.events.has(showing) and whole.events.has(choice)
+    prove every i, prompt in phone_catalog.prompts {
+      if promises.is_same_prompt(prompt, phone_catalog, shown)
+          and (scope == :everything or scope == :kind(shown.kind) or scope == :prompt(shown.id)) {
+        promises.is_refused(linked.prompts[i], whole)
+      }
+    }
+  }
+
   (asked, decide(phone_catalog, phone, now))
 }
 
@@ -119,24 +134,66 @@ pub fn merge_order_is_ignored(
   one.merge(phone)
   other.merge(laptop)
   prove one.events == other.events
-  a = with_showings(catalog, one)
-  b = with_showings(catalog, other)
+  left = with_links(catalog, one)
+  right = with_links(catalog, other)
+  prove every former: Name {
+    every name: Name {
+      promises.was_renamed(former, name, one) == promises.was_renamed(former, name, other)
+    }
+  }
+
+  prove every i, prompt in left.prompts { has_same_ids(prompt, right.prompts[i]) }
+  a = with_showings(left, one)
+  b = with_showings(right, other)
   prove every answer: Event {
     every event: Event {
-      promises.implies(answer, event, catalog, one)
-        == promises.implies(answer, event, catalog, other)
+      promises.implies(answer, event, left, one) == promises.implies(answer, event, right, other)
+    }
+  } by {
+    if event.what is :shown(showing) {
+      same_ids_cost_the_same(showing.cost, showing.prompt, left.prompts, right.prompts)
     }
   }
 
   prove every event: Event { a.events.has(event) == b.events.has(event) }
   prove a.events == b.events
-  prove every prompt in catalog.prompts {
-    promises.is_free(catalog, prompt, a, now) == promises.is_free(catalog, prompt, b, now)
+  prove every i, prompt in left.prompts {
+    promises.is_free(left, prompt, a, now) == promises.is_free(right, right.prompts[i], b, now)
   } by {
-    order_frees_nothing(catalog, prompt, a, b, now)
+    order_frees_nothing(left, prompt, a, b, now)
+    same_ids_are_as_free(left, right, prompt, right.prompts[i], b, now)
   }
 
+  prove left.prompts.find_where(each => promises.is_free(left, each, a, now))
+    == right.prompts.find_where(each => promises.is_free(right, each, b, now))
   (decide(catalog, one, now), decide(catalog, other, now))
+}
+
+// The prompts differ at most in the order of their former ids.
+spec fn has_same_ids(a: Prompt, b: Prompt) -> Bool {
+  identical(b, Prompt { ..a, formerly: b.formerly })
+    and every name: Name { a.formerly.has(name) == b.formerly.has(name) }
+}
+
+proof fn same_ids_cost_the_same(cost: Points, name: Name, a: [Prompt], b: [Prompt]) {
+  require a.size == b.size and every i, prompt in a { has_same_ids(prompt, b[i]) }
+  claim promises.is_cost_of(cost, name, a) == promises.is_cost_of(cost, name, b)
+}
+
+proof fn same_ids_are_as_free(
+  left: Catalog,
+  right: Catalog,
+  a: Prompt,
+  b: Prompt,
+  history: History,
+  now: Moment,
+) {
+  require identical(right, Catalog { ..left, prompts: right.prompts }), has_same_ids(a, b)
+  claim promises.is_free(left, a, history, now) == promises.is_free(right, b, history, now)
+
+  prove promises.dismissals(a, history) == promises.dismissals(b, history)
+  prove promises.showings(a, history, now) == promises.showings(b, history, now)
+  prove promises.is_refused(a, history) == promises.is_refused(b, history)
 }
 
 proof fn order_frees_nothing(

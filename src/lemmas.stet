@@ -1,4 +1,4 @@
-// Facts about lists that the proofs use.
+// Facts about lists and numbers that the proofs use.
 
 pub proof fn filter_twice<T: Exact>(
   xs: [T],
@@ -24,4 +24,9 @@ pub proof fn same_members_permute<T: Exact>(a: [T], b: [T]) {
   require a.all_distinct(x => x), b.all_distinct(x => x)
   require every x in a + b { a.has(x) and b.has(x) }
   claim is_permutation(a, b)
+}
+
+pub proof fn more_doublings(start: Int, few: Int, many: Int) {
+  require start >= 0, 0 <= few <= many
+  claim start * Int(2).power(few) <= start * Int(2).power(many)
 }

@@ -89,6 +89,7 @@ pub type Profile {
   claim every scope: Scope {
     @opt_outs.has(scope) == any event in @history.events { event.what == :opted_out(scope) }
   }
+  claim are_kinds_shown(@shown_as, @history.events.keys())
   claim is_latest(@last_error, @history.events.keys(), what => what is :error)
   claim is_latest(@last_update, @history.events.keys(), what => what is :updated(_))
   claim is_latest(@last_showing, @history.events.keys(), what => what is :shown(_))
@@ -151,6 +152,8 @@ pub fn Profile.encounters_with(self, prompt: Prompt) -> List<Event> {
 }
 
 pub fn Profile.was_shown_as(self, prompt: Prompt, kind: Kind) -> Bool {
+  claim result == promises.was_shown_as(prompt, kind, @history)
+
   @shown_as.has((prompt.id, kind)) or prompt.formerly.any(id => @shown_as.has((id, kind)))
 }
 
@@ -175,9 +178,21 @@ fn features_used(events: [Event]) -> Set<Name> {
   features
 }
 
+spec fn are_kinds_shown(kinds: Set<(Name, Kind)>, events: [Event]) -> Bool {
+  every pair: (Name, Kind) {
+    kinds.has(pair) == any event in events {
+      event.what is :shown(showing) and showing.prompt == pair.0 and showing.kind == pair.1
+    }
+  }
+}
+
 fn kinds_shown(events: [Event]) -> Set<(Name, Kind)> {
+  claim are_kinds_shown(result, events)
+
   var kinds = Set<(Name, Kind)>()
-  for event in events {
+  for done, event in events {
+    invariant are_kinds_shown(kinds, events[..done])
+
     if event.what is :shown(showing) and showing.kind is some(kind) {
       kinds.add((showing.prompt, kind))
     }

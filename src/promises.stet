@@ -2,7 +2,7 @@
 // code that they judge, so that a slip there can't change both.
 import ./budget { Budget }
 import ./catalog { Catalog, Needs, Prompt }
-import ./history { Event, Activity, History, Name, Points, Scope }
+import ./history { Event, Activity, History, Kind, Name, Points, Scope }
 import ./reason { Reason }
 import ./span { Span }
 
@@ -33,6 +33,32 @@ pub spec fn covers(scope: Scope, prompt: Prompt) -> Bool {
   }
 }
 
+pub spec fn was_shown_as(prompt: Prompt, kind: Kind, history: History) -> Bool {
+  any event in history.events {
+    event.what is :shown(showing) and showing.kind == kind and goes_by(prompt, showing.prompt)
+  }
+}
+
+// The choice covers the prompt as it is now, or as it was in some showing.
+pub spec fn applies(scope: Scope, prompt: Prompt, history: History) -> Bool {
+  covers(scope, prompt) or (scope is :kind(kind) and was_shown_as(prompt, kind, history))
+}
+
+pub spec fn was_renamed(former: Name, name: Name, history: History) -> Bool {
+  any event in history.events {
+    event.what is :shown(showing) and showing.prompt == name and showing.formerly.has(former)
+  }
+}
+
+// `linked` is the catalog's prompt, but also lists as former each id that's linked to it.
+pub spec fn is_linked(linked: Prompt, prompt: Prompt, catalog: Catalog, history: History) -> Bool {
+  identical(linked, Prompt { ..prompt, formerly: linked.formerly }) and every name: Name {
+    linked.formerly.has(name)
+      == (prompt.formerly.has(name)
+        or (was_renamed(prompt.id, name, history) and not is_known(name, catalog)))
+  }
+}
+
 // The cost is that of the dearest prompt that goes by the name, or 0 if none does.
 pub spec fn is_cost_of(cost: Points, name: Name, prompts: [Prompt]) -> Bool {
   (cost == 0 or any prompt in prompts { goes_by(prompt, name) and prompt.cost == cost })
@@ -53,11 +79,15 @@ pub spec fn implies(answer: Event, event: Event, catalog: Catalog, history: Hist
     and event.at == answer.at
     and event.browser == answer.browser
     and showing.prompt == name
+    and showing.kind is none
+    and showing.formerly.is_empty()
     and is_cost_of(showing.cost, name, catalog.prompts)
 }
 
 pub spec fn is_refused(prompt: Prompt, history: History) -> Bool {
-  any event in history.events { event.what is :opted_out(scope) and covers(scope, prompt) }
+  any event in history.events {
+    event.what is :opted_out(scope) and applies(scope, prompt, history)
+  }
 }
 
 pub spec fn is_discovered(prompt: Prompt, history: History) -> Bool {
@@ -250,7 +280,7 @@ pub spec fn is_true(
   needs = prompt.needs
   budget = catalog.budget
   match reason {
-    :opted_out(scope) => covers(scope, prompt)
+    :opted_out(scope) => applies(scope, prompt, history)
       and any event in history.events { event.what == :opted_out(scope) }
     :discovered(feature) => prompt.teaches == feature and is_discovered(prompt, history)
     :accepted => is_accepted(prompt, history, now)
