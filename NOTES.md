@@ -1,22 +1,26 @@
 # Notes
 
 ## Open questions
-- **What does "never ask again" cover?** The extension says so when it records the choice: one
-  prompt, every prompt of a kind, or everything. It's matched against the catalog in use, so a
-  prompt gets past it if it's renamed without `formerly`, if it changes its kind, or if it was
-  refused under a new id and the merge reaches a browser whose older catalog has only the old one.
-  Ids and kinds that never change are safe. The alternative is to save former ids in the history.
+- **Should rule 2 hold where the ticket's links stop?** A prompt that `ask` showed as `stars` still
+  comes back as `rate` in an older catalog if `stars` didn't list `rate` itself (as after two renames,
+  with only the last one listed), or if that catalog uses `stars` for another prompt. The ticket says
+  not to guess, so neither is linked. The alternative for the first is to follow a chain of showings.
+- **Can a browser have an older build of this library, as well as an older catalog?** A build from
+  before showings had a `kind` refuses any history in which `ask` has saved one, so it can't merge it
+  until it's updated. The alternative is to save the new fields beside the history.
 
 ## What must always hold
 1. Once I've said "never ask again", I'm never asked again, whatever is updated or merged.
-2. I'm not asked anything during the quiet period after an error, in whichever browser it happened.
-3. I'm never offered a prompt that costs more than is left of my annoyance budget.
-4. Merging loses nothing, and merging the same history twice changes no count.
-5. When I put a prompt off or dismiss it, it stays away, and its own wait doubles each time that I
+2. Once I've refused a prompt that `ask` showed me, neither a change of its kind nor a merge into an
+   older catalog brings it back.
+3. I'm not asked anything during the quiet period after an error, in whichever browser it happened.
+4. I'm never offered a prompt that costs more than is left of my annoyance budget.
+5. Merging loses nothing, and merging the same history twice changes no count.
+6. When I put a prompt off or dismiss it, it stays away, and its own wait doubles each time that I
    dismiss it.
-6. I'm never given a tip about a feature that I've already used.
-7. As a developer, I get one prompt to show, or a reason why each of them has to wait.
-8. The module and the command give the same answer for the same catalog, history and time.
+7. I'm never given a tip about a feature that I've already used.
+8. As a developer, I get one prompt to show, or a reason why each of them has to wait.
+9. The module and the command give the same answer for the same catalog, history and time.
 
 ## Other rules
 - Two events with the same time, browser and activity are one event. Names are compared exactly.
@@ -48,6 +52,8 @@
   snooze or a backoff of `0s`. Any id can be listed under `formerly`.
 - A history with anything unknown in it is refused, and is left as it is.
 - Seconds are told from milliseconds by their date: a time before 3 March 1973 has to be text.
-- `record` and `merge` create the history that they write to. For `decide` and `ask`, a missing one
-  is an error. Nothing is ever dropped from a history.
+- The command's `record` and `merge` create the history that they write to. For `decide` and `ask`, a
+  missing one is an error. Nothing is ever dropped from a history.
 - `record` doesn't check ids against a catalog, since a history outlives any one of them.
+- The module's `record` takes a showing's `kind` and `formerly`, as a history does. The command's has
+  no options for them.

@@ -89,9 +89,9 @@ history: must be JSON, but ends too soon
 - The module can't lock your storage, as the command locks its file. So have one script, such as the
   background worker, own the history. Two copies that each `ask` can each spend the budget.
 
-## The library
+## In Stet
 
-It reads no clock and no file. A program in src/ uses it like this:
+The library reads no clock and no file. A program in src/ uses it like this:
 
 ```stet
 import ./catalog { Catalog }
@@ -181,17 +181,20 @@ Give each browser its own name. [NOTES.md](NOTES.md) has the finer rules and the
 
 These are proved of the library, for every catalog, history and time. Their terms are defined on the
 raw events in [src/promises.stet](src/promises.stet). A showing is one that's recorded, or one that an
-answer stands for.
+answer stands for, and a prompt's ids include those that are linked to it.
 
 **What's never offered**
 - After a choice never to be asked, no prompt that it covers is offered, whatever is later recorded,
-  merged or asked. It covers a prompt by the ids and the kind in the catalog that's in use, so a
-  renamed prompt has to list its old id, and an older catalog doesn't know the new one.
+  merged or asked. It covers a prompt by its ids, by its kind, and by the kinds of its saved showings.
+- Once a prompt that `ask` showed is refused, by that id or that kind, no browser that has merged the
+  history offers it, whatever kind its catalog gives it. That catalog has to have the prompt under
+  the id that was shown, or list that id as former, or else lack it and use one of its former ids.
 - No prompt is offered in the quiet after any error or update in the history, or within the gap
   after any showing.
 - The tolerance is exactly the budget less what has been spent since one window ago, and no prompt
-  is offered that costs more. `ask` records each showing, and never takes the recorded showings of
-  any window over the budget. That's of one history: browsers that haven't merged can each spend it.
+  is offered that costs more. `ask` records each showing, with the catalog's kind and former ids,
+  and never takes the recorded showings of any window over the budget. That's of one history:
+  browsers that haven't merged can each spend it.
 - No prompt is offered within its snooze of being shown, put off or dismissed, or within its backoff
   of any dismissal. Each further dismissal exactly doubles the longer of the two, up to some 36,000
   years. A wait for the gap or the budget can hide that (see NOTES.md).
@@ -213,13 +216,17 @@ answer stands for.
 - A merge keeps exactly the events of both histories, and a second one changes nothing at all.
 - Two browsers that have merged each other's events offer the same prompt, or both wait.
 - Writing a history as JSON and reading it back keeps exactly its events.
+- A call of the module that fails with `Invalid` leaves its history as it was.
 
 **The proofs stop at the library's values.** These are only tested:
 - Reading a catalog, with its defaults, and reading a history that something else wrote, including
   its times. What NOTES.md says is refused is checked at run time, as each file is read.
 - The order of a prompt's reasons, that none is repeated, and which one is given for a prompt that's
-  retired in several ways. Whole decisions are compared with a slow model.
+  retired in several ways or covered by several choices. Whole decisions are compared with a slow
+  model, in two orders of their events.
 - The words that a reason is put in.
 - The command: that it passes on the right browser, time and files, merges every history that it's
   given, prints the id as it is, and saves the result. It's also tried with runs at the same time,
   kills, power cuts, a failing disk, and half a million events, which take about half a second.
+- The module: that it gives the command's answers, saves the same JSON and refuses the same input.
+  The generated JavaScript is tested in Node, and hasn't been run in a browser.
