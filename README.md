@@ -229,4 +229,5 @@ answer stands for, and a prompt's ids include those that are linked to it.
   given, prints the id as it is, and saves the result. It's also tried with runs at the same time,
   kills, power cuts, a failing disk, and half a million events, which take about half a second.
 - The module: that it gives the command's answers, saves the same JSON and refuses the same input.
-  The generated JavaScript is tested in Node, and hasn't been run in a browser.
+  The generated JavaScript is tested in Node, and hasn't been run in a browser. Timed by hand, half
+  a million events take about a second to read, and another to decide.

@@ -81,6 +81,7 @@ pub fn History.of(events: [Event]) -> History {
 // Adds an event, unless the history already has it. That includes a showing that `ask` has saved,
 // and that's now told again without its kind and former ids.
 pub fn History.record(edit self, event: Event) {
+  claim @events.has(event) or event.what is :shown(_)
   claim every other: Event {
     @events.has(other)
       == ((old @events).has(other)
