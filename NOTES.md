@@ -1,18 +1,16 @@
 # Notes
 
 ## Open questions
-- **Should rule 2 hold where the ticket's links stop?** A prompt that `ask` showed as `stars` still
-  comes back as `rate` in an older catalog if `stars` didn't list `rate` itself (as after two renames,
-  with only the last one listed), or if that catalog uses `stars` for another prompt. The ticket says
-  not to guess, so neither is linked. The alternative for the first is to follow a chain of showings.
-- **Can a browser have an older build of this library, as well as an older catalog?** A build from
-  before showings had a `kind` refuses any history in which `ask` has saved one, so it can't merge it
-  until it's updated. The alternative is to save the new fields beside the history.
+- **Should saving up also hold back a prompt that shares an id with the one that's due?** If `stars`
+  lists `rate` under `formerly`, and a later prompt is still called `rate`, then showing that one
+  snoozes `stars`, and so can put it off. The ticket names only the gap and the points, and says that
+  nothing else is held back, so it's shown. README.md already says never to reuse an id.
 
 ## What must always hold
 1. Once I've said "never ask again", I'm never asked again, whatever is updated or merged.
 2. Once I've refused a prompt that `ask` showed me, neither a change of its kind nor a merge into an
-   older catalog brings it back.
+   older catalog brings it back. That stops where links do: they aren't chained, and never reach an
+   id that the catalog uses for another prompt.
 3. I'm not asked anything during the quiet period after an error, in whichever browser it happened.
 4. I'm never offered a prompt that costs more than is left of my annoyance budget.
 5. Merging loses nothing, and merging the same history twice changes no count.
@@ -21,6 +19,10 @@
 7. I'm never given a tip about a feature that I've already used.
 8. As a developer, I get one prompt to show, or a reason why each of them has to wait.
 9. The module and the command give the same answer for the same catalog, history and time.
+10. I'm never offered a prompt that would take the points or the gap that an earlier one is saving up
+    for, and saving up holds back no other prompt.
+11. A plan shows exactly what recording those sessions, asking and answering would have shown, and
+    leaves my history as it was.
 
 ## Other rules
 - Two events with the same time, browser and activity are one event. Names are compared exactly.
@@ -38,7 +40,12 @@
   if there's none.
 - The tolerance is negative if a dismissal or a merge has overdrawn the budget. Even a prompt that
   costs nothing then waits.
-- If the first prompt costs too much, a later and cheaper one can be chosen. Nothing is saved up.
+- If the first prompt costs too much, a later and cheaper one can be chosen, unless the first is
+  saving up and that would put it off.
+- Each prompt saves up by itself: two that are due together don't add up their costs. One that only
+  waits because another is saving up saves nothing.
+- A `saving up` reason gives the due date. The hold is worked out afresh for each decision, so it can
+  begin at any time before that date, and start again if the prompt is shown and then snoozed.
 - A retired prompt is given only the reason why it's retired. Any other is given every reason.
 - If several choices cover a prompt, the reason names the widest. Among kinds, that's its own, and
   then tip, survey and rating. Among ids, it's its own, then those under `formerly` in their order,
@@ -50,10 +57,13 @@
 - A catalog is refused if it has an unknown field, two prompts with one id, an id with a control
   character or a direction mark, a prompt that costs more than the whole budget, or a window, a
   snooze or a backoff of `0s`. Any id can be listed under `formerly`.
-- A history with anything unknown in it is refused, and is left as it is.
+- A history with anything unknown in it is refused, and is left as it is. So an older build may
+  refuse a newer one's history.
 - Seconds are told from milliseconds by their date: a time before 3 March 1973 has to be text.
-- The command's `record` and `merge` create the history that they write to. For `decide` and `ask`, a
-  missing one is an error. Nothing is ever dropped from a history.
+- The command's `record` and `merge` create the history that they write to. For `decide`, `ask` and
+  `plan`, a missing one is an error. Nothing is ever dropped from a history.
+- A plan keeps the history's events that are dated after its first day, and they count as they would
+  for `ask`. A prompt is under `never shown` if the plan didn't show it, whatever the history did.
 - `record` doesn't check ids against a catalog, since a history outlives any one of them.
 - The module's `record` takes a showing's `kind` and `formerly`, as a history does. The command's has
   no options for them.
