@@ -74,6 +74,12 @@ pub fn Budget.tolerance(self, charges: [Charge]) -> Int {
   @points - charges.sum(charge => Int(charge.cost))
 }
 
+// Returns the points that will be left at a later time, if nothing more is spent.
+pub fn Budget.tolerance_at(self, charges: [Charge], at: Moment) -> Int {
+  @points
+    - charges.sum(charge => if @window.is_running(charge.at, at) { Int(charge.cost) } else { 0 })
+}
+
 // Returns when enough points will have come back to pay a cost, or none if there are enough now.
 pub fn Budget.recovery(self, charges: [Charge], cost: Points) -> Moment? {
   require cost <= @points

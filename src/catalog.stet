@@ -33,6 +33,8 @@ pub data Prompt {
   // Whether a new version forgets its showings and that it was accepted, as for a survey on each
   // release. No update forgets a snooze, a dismissal or a choice never to be asked.
   again_after_update: Bool = false,
+  // Whether, while it only has to wait, it holds back later prompts that would put it off.
+  save_up: Bool = false,
 }
   // The user's answers are recorded under the id that was printed, so it has to print as it is.
   where not id.chars.any(c => c.is_unsafe_to_print()),

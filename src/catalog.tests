@@ -56,7 +56,8 @@ test "every field of a catalog is read" {
       "prompts": [{
         "id": "tip", "formerly": ["hint"], "kind": "tip", "teaches": "tags", "cost": 10,
         "needs": { "sessions": 4, "age": "1d", "uses": { "search": 5 }, "update": "2.0" },
-        "snooze": "2d", "backoff": "3d", "max_showings": 6, "again_after_update": true
+        "snooze": "2d", "backoff": "3d", "max_showings": 6, "again_after_update": true,
+        "save_up": true
       }]
     }
     `)
@@ -83,6 +84,7 @@ test "every field of a catalog is read" {
         backoff: Span { length: 72h },
         max_showings: 6,
         again_after_update: true,
+        save_up: true,
       },
     ],
   }
@@ -103,7 +105,8 @@ test "a field that's left out has the default that README.md gives" {
         "prompts": [{
           "id": "rate", "formerly": [], "kind": "rating", "cost": 6,
           "needs": { "sessions": 0, "age": null, "uses": {}, "update": null },
-          "snooze": "7d", "backoff": "14d", "max_showings": 3, "again_after_update": false
+          "snooze": "7d", "backoff": "14d", "max_showings": 3, "again_after_update": false,
+          "save_up": false
         }]
       }
       `)

@@ -6,7 +6,7 @@ import ./links { with_links }
 import ./profile { Profile }
 import ./promises
 import ./reason { Reason }
-import ./rules
+import ./saving { Goal }
 import ./showings { with_showings }
 
 pub data Waiting { prompt: Name, reasons: List<Reason> }
@@ -70,9 +70,9 @@ pub fn decide(catalog: Catalog, history: History, now: Moment) -> Decision {
 
   linked = with_links(catalog, history)
   profile = Profile.of(linked, with_showings(linked, history), now)
-  var all = List<Waiting>()
+  var all = List<Waiting>(), goals = List<Goal>()
   for i, prompt in linked.prompts {
-    reasons = rules.obstacles(linked, prompt, profile)
+    reasons = saving.reasons(linked, prompt, profile, edit goals)
     if reasons.is_empty() {
       proof free_by_its_own_ids(catalog.prompts[i], prompt, linked, history, whole, now)
       return :show(catalog.prompts[i])

@@ -14,6 +14,10 @@ data Entry { day: Int, browser: Name, what: Activity }
 
 fn days_in(span: Span) -> Int { span.length / 24h }
 
+fn entry_of(event: Event) -> Entry {
+  Entry { day: (event.at - day(0)) / 24h, browser: event.browser, what: event.what }
+}
+
 fn days_of(log: [Entry], is_wanted: fn(Activity) -> Bool) -> List<Int> {
   log.filter(entry => is_wanted(entry.what)).map(entry => entry.day)
 }
@@ -170,16 +174,59 @@ fn with_links(catalog: Catalog, log: [Entry]) -> Catalog {
   linked
 }
 
-fn expected(catalog: Catalog, log: [Entry], today: Int) -> Decision {
-  all = with_links(catalog, log).prompts.map(prompt => Waiting {
-    prompt: prompt.id,
-    reasons: if retirement(prompt, log, today) is some(reason) {
-      [reason]
-    } else {
-      unearned(prompt.needs, log, today) + waits(catalog, prompt, log, today)
-    },
+// Walks forward to the first day on which a prompt is free. It's none unless the prompt saves up.
+fn due_day(catalog: Catalog, prompt: Prompt, log: [Entry], today: Int) -> Int? {
+  if not prompt.save_up or retirement(prompt, log, today) is not none { return none }
+  if unearned(prompt.needs, log, today).any(reason => reason is not :needs_age(_)) { return none }
+
+  var due = today
+  while not (unearned(prompt.needs, log, due) + waits(catalog, prompt, log, due)).is_empty() {
+    due += 1
+  }
+
+  if due > today { due } else { none }
+}
+
+// Shows and dismisses the prompt, and looks at what that leaves for each earlier one.
+fn holds(catalog: Catalog, position: Int, log: [Entry], today: Int) -> List<Reason> {
+  prompt = catalog.prompts[position]
+  after = log + [shown(prompt.id, prompt.cost), :dismissed(prompt.id)].map(what => Entry {
+    day: today,
+    browser: "laptop",
+    what,
   })
 
+  var reasons = List<Reason>()
+  for earlier in catalog.prompts[..position] {
+    due = due_day(catalog, earlier, log, today) else continue
+    if today + days_in(catalog.gap) > due
+        or points_left(catalog.budget, after, due) < earlier.cost {
+      reasons.push(:saving_up(earlier.id, day(due)))
+    }
+  }
+
+  reasons
+}
+
+fn all_reasons(catalog: Catalog, log: [Entry], today: Int) -> List<Waiting> {
+  linked = with_links(catalog, log)
+  List.filled_by(linked.prompts.size, i => {
+    prompt = linked.prompts[i]
+    Waiting {
+      prompt: prompt.id,
+      reasons: if retirement(prompt, log, today) is some(reason) {
+        [reason]
+      } else {
+        unearned(prompt.needs, log, today)
+          + waits(catalog, prompt, log, today)
+          + holds(linked, i, log, today)
+      },
+    }
+  })
+}
+
+fn expected(catalog: Catalog, log: [Entry], today: Int) -> Decision {
+  all = all_reasons(catalog, log, today)
   if all.find_where(waiting => waiting.reasons.is_empty()) is some(i) {
     :show(catalog.prompts[i])
   } else {
@@ -191,7 +238,7 @@ fn expected(catalog: Catalog, log: [Entry], today: Int) -> Decision {
 fn any_name() -> Name { ["a", "b", "c"][Sim.below(3)] }
 
 // In alphabetical order. No catalog has "d" or "e", and only some have "c".
-const prompt_ids: List<Name> = ["a", "b", "c", "d", "e"]
+const prompt_ids: List<Name> = ["a", "b", "c", "d", "e", "f"]
 
 fn any_id() -> Name { prompt_ids[Sim.below(prompt_ids.size)] }
 
@@ -238,6 +285,7 @@ fn any_prompt(id: Name) -> Prompt {
     backoff: Span.of_days(1 + Sim.below(3)),
     max_showings: 1 + Sim.below(3),
     again_after_update: Sim.below(2) == 0,
+    save_up: Sim.below(2) == 0,
   }
 }
 
@@ -251,7 +299,7 @@ fn any_catalog() -> Catalog {
     quiet_after_error: Span.of_days(Sim.below(3)),
     quiet_after_update: Span.of_days(Sim.below(2)),
     gap: Span.of_days(Sim.below(3)),
-    prompts: [any_prompt("a"), any_prompt("b")],
+    prompts: [any_prompt("a"), any_prompt("b"), any_prompt("f")],
   }
 }
 
@@ -309,6 +357,28 @@ test "a user who answers every prompt is treated the same, whether or not showin
   }
 }
 
+test "whatever is shown and dismissed, a prompt that's saving up is free when it's due" (
+  length: Length,
+) {
+  catalog = any_catalog()
+  var history = History.new()
+  for today in 0..length {
+    at = day(today)
+    for what in [Activity.session, :used(any_name())] {
+      history.record(Event { at, browser: "laptop", what })
+    }
+
+    log = history.events.keys().map(event => entry_of(event))
+    :show(prompt) = ask(catalog, edit history, "laptop", at) else continue
+    history.record(Event { at, browser: "laptop", what: :dismissed(prompt.id) })
+    for earlier in catalog.prompts {
+      if earlier == prompt { break }
+      due = due_day(catalog, earlier, log, today) else continue
+      expect decide(Catalog { ..catalog, prompts: [earlier] }, history, day(due)) == :show(earlier)
+    }
+  }
+}
+
 fn renamed(prompt: Prompt) -> Prompt {
   Prompt { ..prompt, id: "new-{prompt.id}", formerly: [prompt.id] + prompt.formerly }
 }
@@ -317,8 +387,15 @@ fn renamed(prompt: Prompt) -> Prompt {
 fn without_ids(catalog: Catalog, decision: Decision) -> (Int?, List<List<Reason>>) {
   match decision {
     :show(prompt) => (catalog.prompts.find(prompt), [])
-    :wait(all) => (none, all.map(waiting => waiting.reasons))
+    :wait(all) =>
+      (none, all.map(waiting => waiting.reasons.map(each => by_position(catalog, each))))
   }
+}
+
+fn by_position(catalog: Catalog, reason: Reason) -> Reason {
+  :saving_up(id, until) = reason else return reason
+  position = catalog.prompts.find_where(prompt => prompt.id == id) else panic("not in the catalog")
+  :saving_up("prompt {position}", until)
 }
 
 test "a browser with the old ids treats the user just as the one with the new ids does" (

@@ -17,6 +17,7 @@ pub type Reason =
   | quiet_after_error(until: Moment)
   | quiet_after_update(until: Moment)
   | over_budget(cost: Points, tolerance: Int, until: Moment)
+  | saving_up(prompt: Name, until: Moment)
 
 // Returns when the wait ends, or none if time alone won't end it.
 pub fn Reason.until(self) -> Moment? {
@@ -27,7 +28,8 @@ pub fn Reason.until(self) -> Moment? {
       | :too_soon(until)
       | :quiet_after_error(until)
       | :quiet_after_update(until)
-      | :over_budget(_, _, until) => until
+      | :over_budget(_, _, until)
+      | :saving_up(_, until) => until
     :opted_out(_)
       | :discovered(_)
       | :accepted
@@ -37,6 +39,10 @@ pub fn Reason.until(self) -> Moment? {
       | :needs_uses(_, _, _)
       | :needs_update(_) => none
   }
+}
+
+pub fn Reason.is_retirement(self) -> Bool {
+  self is :opted_out(_) | :discovered(_) | :accepted | :shown_enough(_)
 }
 
 pub Reason is Shown {
@@ -61,6 +67,7 @@ pub Reason is Shown {
       :quiet_after_update(until) => "quiet after an update until {until}"
       :over_budget(cost, tolerance, until) =>
         "over budget until {until}: it costs {cost}, and the tolerance is {tolerance}"
+      :saving_up(prompt, until) => "saving up for {prompt} until {until}"
     }
   }
 }

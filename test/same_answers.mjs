@@ -115,6 +115,7 @@ function anyPrompt(id) {
     snooze: anySpan(),
     backoff: anySpan(),
     again_after_update: below(2) === 0,
+    save_up: below(2) === 0,
   };
 }
 
