@@ -145,6 +145,23 @@ pub fn ask(catalog: Catalog, edit history: History, browser: Name, now: Moment) 
   decision
 }
 
+// Lists every prompt with its reasons, even if there's one to show. Only that one has none.
+pub fn explain(catalog: Catalog, history: History, now: Moment) -> List<Waiting> {
+  linked = with_links(catalog, history)
+  profile = Profile.of(linked, with_showings(linked, history), now)
+  var all = List<Waiting>(), goals = List<Goal>(), chosen: Name? = none
+  for prompt in linked.prompts {
+    var reasons = saving.reasons(linked, prompt, profile, edit goals)
+    if reasons.is_empty() {
+      if chosen is some(id) { reasons.push(:passed_over(id)) } else { chosen = prompt.id }
+    }
+
+    all.push(Waiting { prompt: prompt.id, reasons })
+  }
+
+  all
+}
+
 // Returns the points that are left of the annoyance budget, which are negative if it's overdrawn.
 pub fn tolerance(catalog: Catalog, history: History, now: Moment) -> Int {
   claim result

@@ -51,7 +51,11 @@ test "any reason is worded as the command prints it, and dated as its words are"
   expect report.text(:wait([waiting]), 0, 0) == "wait\n  rate: {given.words}\ntolerance: 0 of 0\n"
 
   // These are the reasons that quote a name, which could hold any words.
-  if why is :opted_out(_) | :discovered(_) | :needs_uses(_, _, _) | :needs_update(_) {
+  if why is :opted_out(_)
+      | :discovered(_)
+      | :needs_uses(_, _, _)
+      | :needs_update(_)
+      | :passed_over(_) {
     expect given.until is none
   } else {
     expect (given.until is some(at) and given.words.contains("until {at}"))

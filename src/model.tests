@@ -6,6 +6,7 @@ import ./catalog { Catalog, Needs, Prompt }
 import ./decision { Decision, Waiting, ask, decide, tolerance }
 import ./examples { day, shown }
 import ./history { Activity, Event, History, Kind, Name, Scope, Showing }
+import ./plan { Offer, Plan, Response }
 import ./reason { Reason }
 import ./span { Span }
 
@@ -305,14 +306,23 @@ fn any_catalog() -> Catalog {
 
 type Length = Int where 0 <= it <= 30
 
-test "every day's decision is the model's, in whichever order the events came" (length: Length) {
-  catalog = any_catalog()
+fn any_log(length: Length) -> List<Entry> {
   var log = List<Entry>()
   for _ in 0..length {
     log.push_unique(Entry { day: Sim.below(12), browser: any_name(), what: any_activity() })
   }
 
-  events = log.map(entry => Event { at: day(entry.day), browser: entry.browser, what: entry.what })
+  log
+}
+
+fn events_of(log: [Entry]) -> List<Event> {
+  log.map(entry => Event { at: day(entry.day), browser: entry.browser, what: entry.what })
+}
+
+test "every day's decision is the model's, in whichever order the events came" (length: Length) {
+  catalog = any_catalog()
+  log = any_log(length)
+  events = events_of(log)
   history = History.of(events)
   backward = History.of(events.reversed() + events)
   whole = with_showings(with_links(catalog, log), log)
@@ -321,6 +331,47 @@ test "every day's decision is the model's, in whichever order the events came" (
     expect decide(catalog, backward, day(today)) == decide(catalog, history, day(today))
     expect tolerance(catalog, history, day(today)) == points_left(catalog.budget, whole, today)
   }
+}
+
+test "a plan is what the model shows, day by day" (length: Length, response: Response?) {
+  catalog = any_catalog()
+  var log = any_log(length)
+  (browser, start, days) = (any_name(), Sim.below(12), 1 + Sim.below(20))
+  plan = Plan.of(catalog, History.of(events_of(log)), browser, days, day(start), response)
+
+  var showings = List<Offer>(), all = List<Waiting>()
+  for today in start..start + days {
+    log.push_unique(Entry { day: today, browser, what: :session })
+    all = all_reasons(catalog, with_showings(with_links(catalog, log), log), today)
+    prompt = catalog.prompts[all.find_where(waiting => waiting.reasons.is_empty()) else continue]
+    showings.push(Offer { day: today - start + 1, at: day(today), prompt: prompt.id })
+
+    id = prompt.id
+    showing = Showing {
+      prompt: id,
+      cost: prompt.cost,
+      kind: prompt.kind,
+      formerly: prompt.formerly,
+    }
+
+    answers: List<Activity> = match response {
+      none => []
+      some(:accepted) => [:accepted(id)]
+      some(:snoozed) => [:snoozed(id)]
+      some(:dismissed) => [:dismissed(id)]
+    }
+
+    for what in [Activity.shown(showing)] + answers {
+      log.push_unique(Entry { day: today, browser, what })
+    }
+
+    for edit waiting in all {
+      if waiting.reasons.is_empty() { waiting.reasons = [:passed_over(id)] }
+    }
+  }
+
+  expect plan.showings == showings
+  expect plan.never_shown == all.filter(each => showings.all(offer => offer.prompt != each.prompt))
 }
 
 fn any_answer(id: Name) -> Activity {

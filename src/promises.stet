@@ -306,8 +306,8 @@ pub spec fn is_true(
     :over_budget(cost, tolerance, until) => cost == prompt.cost
       and tolerance == budget.points - spent(budget, history, now)
       and ends_at(until, now, at => is_over_budget(budget, cost, history, at))
-    // That depends on the prompt's place in the catalog, so it's judged separately.
-    :saving_up(_, _) => false
+    // These depend on the prompt's place in the catalog, so they're judged separately.
+    :saving_up(_, _) | :passed_over(_) => false
   }
 }
 

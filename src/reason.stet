@@ -18,6 +18,8 @@ pub type Reason =
   | quiet_after_update(until: Moment)
   | over_budget(cost: Points, tolerance: Int, until: Moment)
   | saving_up(prompt: Name, until: Moment)
+  // Nothing holds it back, but an earlier prompt is shown. A decision to wait never has this.
+  | passed_over(chosen: Name)
 
 // Returns when the wait ends, or none if time alone won't end it.
 pub fn Reason.until(self) -> Moment? {
@@ -37,7 +39,8 @@ pub fn Reason.until(self) -> Moment? {
       | :needs_sessions(_, _)
       | :needs_first_session
       | :needs_uses(_, _, _)
-      | :needs_update(_) => none
+      | :needs_update(_)
+      | :passed_over(_) => none
   }
 }
 
@@ -68,6 +71,7 @@ pub Reason is Shown {
       :over_budget(cost, tolerance, until) =>
         "over budget until {until}: it costs {cost}, and the tolerance is {tolerance}"
       :saving_up(prompt, until) => "saving up for {prompt} until {until}"
+      :passed_over(chosen) => "passed over for {chosen}"
     }
   }
 }
