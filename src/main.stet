@@ -5,6 +5,7 @@ import json
 import ./catalog { Catalog }
 import ./decision { Decision }
 import ./history { Activity, Event, History, Name }
+import ./plan { Days, Plan, Response }
 import ./report
 
 // Decides whether an extension may show a tip, a survey or a rating request.
@@ -12,6 +13,7 @@ type Command =
   // name a prompt to show, or say why each must wait
   | decide(catalog: cli.File, history: cli.File, When)
   | ask(catalog: cli.File, history: cli.File, Source)  // decide, and record the showing
+  | plan(catalog: cli.File, history: cli.File, Preview)  // list what the coming days would show
   | record(history: cli.File, Source, Activity)  // add an event to a history
   | merge(history: cli.File, others: Files)  // add the events of other histories to the first
 
@@ -26,9 +28,20 @@ data Source {
   at: Moment?,    // the time, if it isn't now
 }
 
+data Preview {
+  browser: Name,      // the browser that has a session each day
+  days: Days,         // how many days to play
+  at: Moment?,        // the time of the first day, if it isn't now
+  answer: Response?,  // what the user says to every prompt, if it isn't ignored
+}
+
 Command is cli.Cli
 When is cli.Cli { at as "--at TIME" }
 Source is cli.Cli { browser as "--browser NAME", at as "--at TIME" }
+
+Preview is cli.Cli {
+  browser as "--browser NAME", days as "--days N", at as "--at TIME", answer as "--answer"
+}
 
 data Invalid { file: Text, problem: json.Error }
 
@@ -74,11 +87,18 @@ fn decide(catalog: Catalog, history: History, now: Moment) {
   )
 }
 
+fn print_plan(catalog: Catalog, history: History, preview: Preview) {
+  start = preview.at else Clock.now()
+  plan = Plan.of(catalog, history, preview.browser, preview.days, start, preview.answer)
+  io.write_stdout(report.plan_text(plan, preview.days))
+}
+
 fn run(command: Command) {
   match command {
     :decide(catalog, file, when) =>
       decide(read_catalog(catalog), read_history(file), when.at else Clock.now())
     :ask(catalog, file, source) => ask(read_catalog(catalog), file, source)
+    :plan(catalog, file, preview) => print_plan(read_catalog(catalog), read_history(file), preview)
     :record(file, source, what) => {
       event = Event { at: source.at else Clock.now(), browser: source.browser, what }
       change_history(file, (edit history) => history.record(event))

@@ -3,7 +3,7 @@ import tasks
 import server/scenarios {
   CommandResult, check_all_or_nothing, check_concurrent, read_file, run_command,
 }
-import ./examples { history_of, shown }
+import ./examples { day, history_of, shown }
 
 const prompts = `
   {
@@ -18,6 +18,20 @@ const renamed = `
     "budget": { "points": 5, "window": "30d" },
     "quiet_after_error": "2d",
     "prompts": [{ "id": "stars", "formerly": ["rate"], "kind": "rating", "cost": 3 }]
+  }
+  `
+
+const saving = `
+  {
+    "budget": { "points": 10, "window": "30d", "dismissal_cost": 1 },
+    "quiet_after_error": "3d",
+    "gap": "1d",
+    "prompts": [
+      { "id": "rate", "kind": "rating", "cost": 6, "save_up": true, "needs": { "age": "2w" } },
+      { "id": "poll", "kind": "survey", "cost": 4, "needs": { "sessions": 20 } },
+      { "id": "tags", "kind": "tip", "teaches": "tags", "cost": 2, "needs": { "sessions": 2 } },
+      { "id": "sync", "kind": "tip", "teaches": "sync", "cost": 2, "needs": { "sessions": 3 } }
+    ]
   }
   `
 
@@ -37,6 +51,8 @@ fn with_tool(scene: fn()) {
       ("prompts", prompts),
       ("renamed", renamed),
       ("surveys", surveys),
+      ("saving", saving),
+      ("empty", `{"events": []}`),
       ("laptop", laptop_json),
       ("phone", phone_json),
       ("tablet", tablet_json),
@@ -237,7 +253,7 @@ test "by the clock, the quiet after an error ends neither early nor late" with s
 }
 
 test "nothing is offered from a missing or damaged file" with scenarios {
-  command = each("decide", "ask --browser laptop")
+  command = each("decide", "ask --browser laptop", "plan --browser laptop --days 1")
   with_tool(() => {
     expect run_command("{command} prompts gone") == failure(`"gone": no such file or folder`)
     expect run_command("{command} prompts torn") == failure("torn: must be JSON, but ends too soon")
@@ -250,6 +266,7 @@ test "an error that's dated in seconds is reported, and not taken as long past" 
   arguments = each(
     "decide prompts seconds --at 2027-01-01T01:00:00Z",
     "ask prompts seconds --browser laptop --at 2027-01-01T01:00:00Z",
+    "plan prompts seconds --browser laptop --days 1 --at 2027-01-01T01:00:00Z",
     "merge laptop seconds",
   )
 
@@ -269,8 +286,75 @@ test "a wrong command line exits with 2" with scenarios {
     "record laptop --browser a --at soon error",
     "record laptop --browser a shown --prompt stars --cost 2 --formerly rate",
     "record laptop --browser a shown --prompt stars --cost 2 --kind rating",
+    "plan prompts laptop --days 1",
+    "plan prompts laptop --browser a",
+    "plan prompts laptop --browser a --days 1 --answer ignored",
   )
   with_tool(() => { expect run_command(arguments).exit_code == 2 })
+}
+
+test "a plan is from 1 to 3650 days long" with scenarios {
+  days = each("0", "-1", "3651", "1.5", "many")
+  with_tool(() => {
+    refusal = run_command("plan prompts laptop --browser laptop --days {days}")
+    expect refusal.exit_code == 2 and refusal.stdout == "" and refusal.stderr.contains("--days")
+  })
+}
+
+test "plan lists the showings and what's never shown, and saves nothing" with scenarios {
+  command = "plan saving empty --browser laptop --at 2027-01-01T09:00:00Z"
+  with_tool(() => {
+    expect run_command("{command} --days 15").stdout.lines() == [
+      "day 2: tags",
+      "day 15: rate",
+      "never shown",
+      "  poll: not earned: 15 of 20 sessions",
+      "  sync: passed over for rate",
+      "2 showings in 15 days",
+    ]
+    expect run_command("{command} --days 50 --answer dismissed").stdout.lines() == [
+      "day 2: tags",
+      "day 15: rate",
+      "day 32: tags",
+      "day 45: rate",
+      "never shown",
+      "  poll: over budget until 2027-03-16T09:00:00.000Z: it costs 4, and the tolerance is 0",
+      "  poll: saving up for rate until 2027-03-16T09:00:00.000Z",
+      "  sync: over budget until 2027-03-03T09:00:00.000Z: it costs 2, and the tolerance is 0",
+      "4 showings in 50 days",
+    ]
+    expect read_file("empty") == `{"events": []}`
+  })
+}
+
+test "without --at, a plan starts now" with scenarios {
+  with_tool(() => {
+    expect run_command("record laptop --browser laptop error") == CommandResult {}
+    expect run_command("plan prompts laptop --browser phone --days 40 --answer accepted")
+      == CommandResult { stdout: "day 3: rate\n1 showing in 40 days\n" }
+  })
+}
+
+test "a plan shows what record and ask then do" with scenarios {
+  answer = each("", "accepted", "snoozed", "dismissed")
+  option = if answer == "" { "" } else { " --answer {answer}" }
+  with_tool(() => {
+    plan = run_command("plan saving tablet --browser phone --days 45 --at {day(2)}{option}").stdout
+    var showings = List<Text>()
+    for number in 1..=45 {
+      source = "tablet --browser phone --at {day(1 + number)}"
+      expect run_command("record {source} session") == CommandResult {}
+      asked = run_command("ask saving {source}").stdout
+      id = asked.lines()[0].strip_prefix("show ") else continue
+      showings.push("day {number}: {id}")
+      if answer != "" {
+        expect run_command("record {source} {answer} {id}") == CommandResult {}
+      }
+    }
+
+    expect showings.size > 1
+    expect plan.lines().filter(line => line.starts_with("day ")).join("\n") == showings.join("\n")
+  })
 }
 
 table Change | arguments: Str {

@@ -1,8 +1,9 @@
 import json
 import ./catalog { Catalog }
-import ./decision { Waiting, decide }
+import ./decision { decide }
 import ./examples { day }
 import ./history { Event, History, Name }
+import ./plan { Offer }
 import ./reason { Reason }
 
 test "each reason is put in words" {
@@ -36,6 +37,19 @@ test "each reason is put in words" {
 test "a name can't add a line" {
   waiting = Waiting { prompt: "tip", reasons: [:discovered("a\nshow b")] }
   expect text(:wait([waiting]), 1, 1).lines().size == 3
+  expect plan_text(Plan { showings: [], never_shown: [waiting] }, 1).lines().size == 3
+}
+
+test "a plan ends with its counts, in plain digits" {
+  (count, days, words): (Size, Days, Str) = each(
+    (0, 2, "0 showings in 2 days"),
+    (1, 1, "1 showing in 1 day"),
+    (1000, 3650, "1000 showings in 3650 days"),
+  )
+
+  showings = List.filled(count, Offer { day: 1, at: day(0), prompt: "tags" })
+  expect plan_text(Plan { showings, never_shown: [] }, days)
+    == "day 1: tags\n".repeat(count) + "{words}\n"
 }
 
 test "never again holds for the id that was printed, whatever the catalog calls the prompt" (
