@@ -5,6 +5,7 @@ import printf
 import ./catalog { Catalog }
 import ./decision { Decision }
 import ./history as events { Activity, Event, Name }
+import ./plan { Days, Offer, Plan, Response }
 
 pub data Answer {
   // The id of the prompt to show, or null if each has to wait.
@@ -14,6 +15,12 @@ pub data Answer {
   // The points that are left of the budget. It's negative if the budget is overdrawn.
   tolerance: Int,
   budget: Int,
+}
+
+pub data Preview {
+  showings: List<Offer>,
+  // In the catalog's order, with the reasons that each had when the last day asked.
+  never_shown: List<Waiting>,
 }
 
 pub data Waiting { prompt: Name, reasons: List<Reason> }
@@ -64,6 +71,20 @@ export fn History.ask(edit self, catalog_json: Str, browser: Name, now: Moment) 
   catalog = read_catalog(catalog_json)
   outcome = decision.ask(catalog, edit @log, browser, now)
   @answer(outcome, catalog, now)
+}
+
+// Plays some days on a copy of this history, 24 hours apart. Each records a session, asks once, and
+// gives the answer to any prompt that's shown. Without an answer, every prompt is ignored.
+export fn History.plan(
+  self,
+  catalog_json: Str,
+  browser: Name,
+  days: Days,
+  start: Moment,
+  answer: Response? = none,
+) -> Preview fails Invalid uses nothing {
+  plan = Plan.of(read_catalog(catalog_json), @log, browser, days, start, answer)
+  Preview { showings: plan.showings, never_shown: plan.never_shown.map(each => in_words(each)) }
 }
 
 // Adds an event. `what` is as in a history's JSON, such as "session" or { used: "tags" }.

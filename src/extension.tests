@@ -24,6 +24,20 @@ test "decide only looks, and ask spends the budget" {
   expect history.log == history_of([(0, examples.shown("rate", 3, :rating))])
 }
 
+test "a plan is data, and leaves the history as it was" {
+  history = History.from_json(history_of([(0, :used("a\tb"))]).to_json())
+  first = Offer { day: 1, at: day(1), prompt: "rate" }
+  passed_over = Reason { words: "passed over for rate", until: none }
+  expect history.plan(prompts, "laptop", 1, day(1)) == Preview {
+    showings: [first],
+    never_shown: [Waiting { prompt: "poll", reasons: [passed_over] }],
+  }
+
+  expect history.plan(prompts, "laptop", 99, day(1), :accepted)
+    == Preview { showings: [first, Offer { day: 2, at: day(2), prompt: "poll" }], never_shown: [] }
+  expect history.log == history_of([(0, :used("a\tb"))])
+}
+
 test "each reason has the command's words, and its date" {
   var history = History.new()
   history.record(raw(`{"used":"search"}`), "laptop", day(0))
@@ -69,6 +83,7 @@ test "what's refused says what's wrong, and changes nothing" {
   expect History.from_json("\{") fails Invalid.history("must be JSON, but ends too soon")
   expect history.merge("\{") fails Invalid.history(_)
   expect history.decide("\{", day(0)) fails Invalid.catalog(_)
+  expect history.plan("\{", "laptop", 1, day(0)) fails Invalid.catalog(_)
   expect history.ask(
     prompts.replace(`"cost": 3`, `"cost": 6`),
     "laptop",

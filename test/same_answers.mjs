@@ -90,6 +90,12 @@ for (const [line, bad] of [
   [`record laptop --browser a ${at} muted`, {}],
   [`record laptop --browser a ${at} opted-out kind poll`, {}],
   [`record laptop --browser a ${at} shown --prompt a --cost 4294967296`, {}],
+  [`plan bad laptop --browser a --days 1 ${at}`, { ...shared, prompts: [{ ...rate, save_up: 1 }] }],
+  [`plan first bad --browser a --days 1 ${at}`, {}],
+  [`plan first laptop --browser a --days 0 ${at}`, {}],
+  [`plan first laptop --browser a --days 3651 ${at}`, {}],
+  [`plan first laptop --browser a --days 1.5 ${at}`, {}],
+  [`plan first laptop --browser a --days 1 ${at} --answer ignored`, {}],
 ]) {
   write("bad", bad);
   assert.ok(both(line) instanceof Error, line);
@@ -143,6 +149,14 @@ for (let user = 0; user < 25; user++) {
       `record ${file} --browser ${file} --at ${time} ${anyActivity()}`,
       `merge ${file} ${other}`,
     );
+    assert.equal(typeof both(line), "string", line);
+  }
+
+  for (const answer of ["", " --answer accepted", " --answer snoozed", " --answer dismissed"]) {
+    const days = oneOf(1, 2, 15, 90);
+    const start = new Date(Date.UTC(2027, 0, below(90))).toISOString();
+    const files = `phone-catalog ${oneOf(...histories)}`;
+    const line = `plan ${files} --browser phone --days ${days} --at ${start}${answer}`;
     assert.equal(typeof both(line), "string", line);
   }
 }
