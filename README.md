@@ -33,6 +33,52 @@ extension imports it as a JavaScript module, and a small command drives it too.
 spends the budget even if it's ignored. Without `--at`, the time is now. The exit code is 0 for either answer, 1 for a
 file that can't be read or saved, and 2 for a wrong command line.
 
+## Saving up
+
+Cheap tips spend each point as it comes back, so a dear prompt can wait for months, even if it's first
+in the catalog. Give it `"save_up": true`, as [examples/saving.json](examples/saving.json) does:
+
+    $ when-to-ask decide examples/saving.json examples/laptop.json --at 2027-01-10T09:00:00Z
+    wait
+      rate: not earned: the user is too new until 2027-01-15T09:00:00.000Z
+      poll: not earned: 2 of 20 sessions
+      poll: saving up for rate until 2027-01-15T09:00:00.000Z
+      tags: saving up for rate until 2027-01-15T09:00:00.000Z
+      sync: not earned: 2 of 3 sessions
+      sync: saving up for rate until 2027-01-15T09:00:00.000Z
+    tolerance: 8 of 10
+
+Such a prompt is *saving up* while the other rules hold it back and each of their reasons has a date.
+It's *due* at the latest of those dates. So one that's retired, or that still needs sessions, uses or
+an update, saves nothing.
+
+It holds back each later prompt that, if shown and dismissed now, would start a gap that ends after
+the due date, or leave too few points on that date. Above, `tags` and its dismissal would take 3 of
+the 8 points, and `rate` needs 6. Earlier prompts are never held, and saving up spends nothing.
+
+## Previewing a catalog
+
+    when-to-ask plan CATALOG HISTORY --browser NAME --days N [--at TIME] [--answer ANSWER]
+
+This plays from 1 to 3650 days on a copy of the history, and writes no file. Day 1 is at TIME, or now,
+and each further day is 24 hours later. On each it records a session, asks once, and answers any
+prompt that's shown with `accepted`, `snoozed` or `dismissed`. Without `--answer`, they're all ignored.
+
+    $ when-to-ask plan examples/saving.json examples/new-user.json --browser laptop --days 15 --at 2027-01-01T09:00:00Z
+    day 2: tags
+    day 15: rate
+    never shown
+      poll: not earned: 15 of 20 sessions
+      sync: passed over for rate
+    2 showings in 15 days
+
+A prompt that's never shown has the reasons that it had when the last day asked. If it had none, it was
+passed over for that day's prompt. A plan records no uses and no updates, so put those that your
+prompts need in the history.
+
+Each day takes one decision. Timed by hand, 3650 days of a new user take 0.3 s with three prompts,
+and 10 s with 200. On a history of half a million events, each day takes 0.15 s.
+
 ## In an extension
 
 This builds one ES module with TypeScript types and no dependencies. It reads no clock and no file.
@@ -64,6 +110,9 @@ for (const { prompt, reasons } of phone.decide(catalog, now).waiting) {
   for (const { words, until } of reasons) console.log(`${prompt}: ${words}`, until - now);
 }
 
+const { showings } = phone.plan(catalog, "phone", 60, now, "dismissed");
+for (const { day, at, prompt } of showings) console.log(day, at.toISOString(), prompt);
+
 try {
   phone.merge(`{"events": [`);
 } catch (error) {
@@ -77,6 +126,8 @@ It prints:
 ```text
 rate-us 6
 rate-us: snoozed until 2027-01-27T09:00:00.000Z 604800000
+8 2027-01-27T09:00:00.000Z rate-us
+31 2027-02-19T09:00:00.000Z rate-us
 history: must be JSON, but ends too soon
 ```
 
@@ -84,8 +135,11 @@ history: must be JSON, but ends too soon
   takes a value from the table of `what`, below.
 - `decide` and `ask` return `{ show, waiting, tolerance, budget }`. `show` is the prompt's id, or
   null if `waiting` has each prompt's reasons. A reason's `until` is a `Date`, or null if it has none.
-- A catalog, a history or an activity that's refused throws `Invalid`. An empty browser name or an
-  argument of the wrong type throws `InvalidArgument`. Neither changes the history.
+- `plan(catalog, browser, days, start, answer)` returns `{ showings, neverShown }`, and `answer` can
+  be left out. `neverShown` has the form of `waiting`, and being passed over is a reason in it.
+- A catalog, a history or an activity that's refused throws `Invalid`. An empty browser name, a
+  plan's wrong days or answer, or an argument of the wrong type throws `InvalidArgument`. Neither
+  changes the history.
 - The module can't lock your storage, as the command locks its file. So have one script, such as the
   background worker, own the history. Two copies that each `ask` can each spend the budget.
 
@@ -113,7 +167,7 @@ fn main() {
 }
 ```
 
-There are also `decision.decide`, `decision.tolerance` and `History.merge`.
+There are also `decision.decide`, `decision.tolerance`, `History.merge` and `Plan.of`.
 
 ## The catalog
 
@@ -138,6 +192,7 @@ See [examples/prompts.json](examples/prompts.json). Write lengths of time as `90
 | `backoff` | How long it stays away after a dismissal, unless `snooze` is longer. Each further one doubles that. | `14d` |
 | `max_showings` | It's retired after this many showings, or once it's accepted. | 3 |
 | `again_after_update` | A new version forgets those showings and that it was accepted. | `false` |
+| `save_up` | It holds back later prompts that would put it off (see [Saving up](#saving-up)). | `false` |
 
 ## The history
 
@@ -174,6 +229,9 @@ earlier ids under `formerly`, and never give an id to a different prompt.
 A time is text with a zone, such as `"2027-01-01T00:00:00Z"`. In JSON it can also be a number of
 milliseconds since 1970, as `Date.now()` gives, which is saved back as text. A number of seconds is
 refused, since it would be read as a day in 1970.
+
+**Update each browser before it merges a newer history.** An older build of this library refuses a
+history that has anything it doesn't know, such as a showing's kind.
 
 Give each browser its own name. [NOTES.md](NOTES.md) has the finer rules and the open questions.
 

@@ -41,3 +41,17 @@ cmp decided asked
 test "$(grep -c 'backing off' decided)" = 199
 grep -qx '  p7: the user chose never to see p7 again' decided
 grep -qx 'tolerance: 1000 of 6000' decided
+
+# Every prompt saves up. Each is backing off for far longer than a window, so none holds another.
+sed 's/"cost":1,/"cost":1,"save_up":true,/g' prompts.json > saving.json
+cp laptop.json before.json
+"$PROGRAM" plan saving.json laptop.json --browser laptop --days 10 --at 2027-01-02T00:00:00Z > planned
+test "$(grep -c 'backing off' planned)" = 199
+test "$(tail -n 1 planned)" = '0 showings in 10 days'
+cmp laptop.json before.json
+
+# The longest plan. A new user is shown each prompt once, since each is then accepted.
+echo '{"events":[]}' > new.json
+"$PROGRAM" plan saving.json new.json --browser laptop --days 3650 --answer accepted > planned
+test "$(tail -n 2 planned)" = 'day 200: p199
+200 showings in 3650 days'

@@ -13,6 +13,9 @@ cp "$examples/laptop.json" history.json
   "$PROGRAM" ask "$catalog" history.json --browser laptop --at 2027-01-20T09:00:00Z
   "$PROGRAM" record history.json --browser laptop --at 2027-01-20T09:01:00Z dismissed rate-us
   "$PROGRAM" decide "$catalog" history.json --at 2027-02-10T09:00:00Z
+  "$PROGRAM" decide "$examples/saving.json" "$examples/laptop.json" --at 2027-01-10T09:00:00Z
+  "$PROGRAM" plan "$examples/saving.json" "$examples/new-user.json" --browser laptop --days 15 \
+    --at 2027-01-01T09:00:00Z
 } > out
 
 diff - out <<'END'
@@ -31,6 +34,20 @@ wait
   rate-us: over budget until 2027-02-19T09:00:00.000Z: it costs 6, and the tolerance is 2
   release-survey: the user chose never to see a survey prompt
 tolerance: 2 of 10
+wait
+  rate: not earned: the user is too new until 2027-01-15T09:00:00.000Z
+  poll: not earned: 2 of 20 sessions
+  poll: saving up for rate until 2027-01-15T09:00:00.000Z
+  tags: saving up for rate until 2027-01-15T09:00:00.000Z
+  sync: not earned: 2 of 3 sessions
+  sync: saving up for rate until 2027-01-15T09:00:00.000Z
+tolerance: 8 of 10
+day 2: tags
+day 15: rate
+never shown
+  poll: not earned: 15 of 20 sessions
+  sync: passed over for rate
+2 showings in 15 days
 END
 
 # Twenty tabs record and ask at once. No event is lost, and only one of them gets a prompt.
