@@ -76,6 +76,8 @@ pub fn Budget.tolerance(self, charges: [Charge]) -> Int {
 
 // Returns the points that will be left at a later time, if nothing more is spent.
 pub fn Budget.tolerance_at(self, charges: [Charge], at: Moment) -> Int {
+  claim result == @points - charges.sum(charge => @unpaid(charge, at))
+
   @points
     - charges.sum(charge => if @window.is_running(charge.at, at) { Int(charge.cost) } else { 0 })
 }

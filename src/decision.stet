@@ -40,12 +40,15 @@ pub fn decide(catalog: Catalog, history: History, now: Moment) -> Decision {
   claim if result is :show(prompt) { promises.is_earned(prompt.needs, whole, now) }
   claim if result is :show(prompt) { not promises.is_done(prompt, whole, now) }
 
-  // The prompt that's named is the first free one, and the answer is to wait only if there's none.
+  // The prompt that's named is the first that nothing holds back, and the answer is to wait only if
+  // there's none.
   claim match result {
-    :show(prompt) => full.prompts.find_where(each => promises.is_free(full, each, whole, now))
-        is some(i)
-      and identical(prompt, catalog.prompts[i])
-    :wait(_) => every prompt in full.prompts { not promises.is_free(full, prompt, whole, now) }
+    :show(prompt) => any i in 0..catalog.prompts.size {
+      identical(prompt, catalog.prompts[i])
+        and promises.may_show(full, i, whole, now)
+        and every earlier in 0..i { not promises.may_show(full, earlier, whole, now) }
+    }
+    :wait(_) => every i in 0..catalog.prompts.size { not promises.may_show(full, i, whole, now) }
   }
 
   claim if result is :wait(all) {
@@ -55,24 +58,23 @@ pub fn decide(catalog: Catalog, history: History, now: Moment) -> Decision {
   }
 
   claim if result is :wait(all) {
-    every i, waiting in all {
-      every reason in waiting.reasons {
-        promises.is_true(reason, full, full.prompts[i], whole, now)
-      }
-    }
-  }
-
-  claim if result is :wait(all) {
-    every i, waiting in all {
-      promises.is_complete(waiting.reasons, full, full.prompts[i], whole, now)
-    }
+    every i, waiting in all { promises.are_reasons(waiting.reasons, full, i, whole, now) }
   }
 
   linked = with_links(catalog, history)
   profile = Profile.of(linked, with_showings(linked, history), now)
   var all = List<Waiting>(), goals = List<Goal>()
   for i, prompt in linked.prompts {
-    reasons = saving.reasons(linked, prompt, profile, edit goals)
+    invariant saving.are_goals(goals, i, profile)
+    invariant all.size == i and every j, waiting in all {
+      waiting.prompt == catalog.prompts[j].id
+        and not waiting.reasons.is_empty()
+        and promises.are_reasons(waiting.reasons, full, j, whole, now)
+    }
+
+    invariant every j in 0..i { not promises.may_show(full, j, whole, now) }
+
+    reasons = saving.reasons(linked, i, profile, edit goals)
     if reasons.is_empty() {
       proof free_by_its_own_ids(catalog.prompts[i], prompt, linked, history, whole, now)
       return :show(catalog.prompts[i])
@@ -150,8 +152,10 @@ pub fn explain(catalog: Catalog, history: History, now: Moment) -> List<Waiting>
   linked = with_links(catalog, history)
   profile = Profile.of(linked, with_showings(linked, history), now)
   var all = List<Waiting>(), goals = List<Goal>(), chosen: Name? = none
-  for prompt in linked.prompts {
-    var reasons = saving.reasons(linked, prompt, profile, edit goals)
+  for i, prompt in linked.prompts {
+    invariant saving.are_goals(goals, i, profile)
+
+    var reasons = saving.reasons(linked, i, profile, edit goals)
     if reasons.is_empty() {
       if chosen is some(id) { reasons.push(:passed_over(id)) } else { chosen = prompt.id }
     }

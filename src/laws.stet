@@ -164,8 +164,25 @@ pub fn merge_order_is_ignored(
     same_ids_are_as_free(left, right, prompt, right.prompts[i], b, now)
   }
 
-  prove left.prompts.find_where(each => promises.is_free(left, each, a, now))
-    == right.prompts.find_where(each => promises.is_free(right, each, b, now))
+  prove every i in 0..left.prompts.size {
+    every due: Moment {
+      promises.is_due(due, left, left.prompts[i], a, now)
+        == promises.is_due(due, right, right.prompts[i], b, now)
+    }
+  } by {
+    order_moves_no_due_date(due, left, right, left.prompts[i], right.prompts[i], a, b, now)
+  }
+
+  prove every at: Moment {
+    promises.spent(catalog.budget, a, at) == promises.spent(catalog.budget, b, at)
+  } by {
+    order_spends_the_same(catalog, a, b, at)
+  }
+
+  prove every i in 0..left.prompts.size {
+    promises.may_show(left, i, a, now) == promises.may_show(right, i, b, now)
+  }
+
   (decide(catalog, one, now), decide(catalog, other, now))
 }
 
@@ -190,6 +207,8 @@ proof fn same_ids_are_as_free(
 ) {
   require identical(right, Catalog { ..left, prompts: right.prompts }), has_same_ids(a, b)
   claim promises.is_free(left, a, history, now) == promises.is_free(right, b, history, now)
+  claim promises.must_wait(left, a, history, now) == promises.must_wait(right, b, history, now)
+  claim promises.needs_only_time(a, history, now) == promises.needs_only_time(b, history, now)
 
   prove promises.dismissals(a, history) == promises.dismissals(b, history)
   prove promises.showings(a, history, now) == promises.showings(b, history, now)
@@ -205,6 +224,8 @@ proof fn order_frees_nothing(
 ) {
   require a.events == b.events
   claim promises.is_free(catalog, prompt, a, now) == promises.is_free(catalog, prompt, b, now)
+  claim promises.must_wait(catalog, prompt, a, now) == promises.must_wait(catalog, prompt, b, now)
+  claim promises.needs_only_time(prompt, a, now) == promises.needs_only_time(prompt, b, now)
 
   lemmas.same_members_permute(a.events.keys(), b.events.keys())
   prove promises.spent(catalog.budget, a, now) == promises.spent(catalog.budget, b, now)
@@ -226,6 +247,38 @@ proof fn order_frees_nothing(
   prove promises.showings(prompt, a, now) == promises.showings(prompt, b, now)
   prove promises.is_retired(prompt, a, now) == promises.is_retired(prompt, b, now)
   prove promises.is_earned(prompt.needs, a, now) == promises.is_earned(prompt.needs, b, now)
+}
+
+proof fn order_spends_the_same(catalog: Catalog, a: History, b: History, at: Moment) {
+  require a.events == b.events
+  claim promises.spent(catalog.budget, a, at) == promises.spent(catalog.budget, b, at)
+
+  lemmas.same_members_permute(a.events.keys(), b.events.keys())
+}
+
+proof fn order_moves_no_due_date(
+  due: Moment,
+  left: Catalog,
+  right: Catalog,
+  one: Prompt,
+  other: Prompt,
+  a: History,
+  b: History,
+  now: Moment,
+) {
+  require identical(right, Catalog { ..left, prompts: right.prompts }), has_same_ids(one, other)
+  require a.events == b.events
+  claim promises.is_due(due, left, one, a, now) == promises.is_due(due, right, other, b, now)
+
+  prove every at: Moment {
+    promises.must_wait(left, one, a, at) == promises.must_wait(right, other, b, at)
+  } by {
+    order_frees_nothing(left, one, a, b, at)
+    same_ids_are_as_free(left, right, one, other, b, at)
+  }
+
+  order_frees_nothing(left, one, a, b, now)
+  same_ids_are_as_free(left, right, one, other, b, now)
 }
 
 // Asking never takes any window over the budget, even with a clock that has jumped back.

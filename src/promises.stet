@@ -247,7 +247,7 @@ pub spec fn is_retired(prompt: Prompt, history: History, now: Moment) -> Bool {
   is_refused(prompt, history) or is_discovered(prompt, history) or is_done(prompt, history, now)
 }
 
-// No rule holds the prompt back.
+// No rule holds the prompt back, unless it's that another is saving up.
 pub spec fn is_free(catalog: Catalog, prompt: Prompt, history: History, now: Moment) -> Bool {
   not is_retired(prompt, history, now)
     and is_earned(prompt.needs, history, now)
@@ -306,7 +306,7 @@ pub spec fn is_true(
     :over_budget(cost, tolerance, until) => cost == prompt.cost
       and tolerance == budget.points - spent(budget, history, now)
       and ends_at(until, now, at => is_over_budget(budget, cost, history, at))
-    // These depend on the prompt's place in the catalog, so they're judged separately.
+    // These depend on the prompt's place in the catalog, which `are_reasons` knows.
     :saving_up(_, _) | :passed_over(_) => false
   }
 }
@@ -358,6 +358,98 @@ pub spec fn is_complete(
 
   lists_needs(reasons, prompt.needs, history, now)
     and lists_waits(reasons, catalog, prompt, history, now)
+}
+
+// The prompt isn't retired, and has had all the sessions, uses and updates that it needs.
+pub spec fn needs_only_time(prompt: Prompt, history: History, now: Moment) -> Bool {
+  needs = prompt.needs
+  not is_retired(prompt, history, now)
+    and times(:session, history, now) >= needs.sessions
+    and (needs.age is none or has_happened(:session, history, now))
+    and (every feature, needed in needs.uses { times(:used(feature), history, now) >= needed })
+    and (if needs.update is some(version) { has_happened(:updated(version), history, now) })
+}
+
+// The prompt is held back by one of the rules whose reasons have a date.
+pub spec fn must_wait(catalog: Catalog, prompt: Prompt, history: History, now: Moment) -> Bool {
+  (prompt.needs.age is some(age) and not has_age(age, history, now))
+    or is_snoozed(prompt, history, now)
+    or is_backing_off(prompt, history, now)
+    or is_too_soon(catalog, history, now)
+    or is_quiet_period(catalog, history, now)
+    or is_quiet_after_update(catalog, history, now)
+    or is_over_budget(catalog.budget, prompt.cost, history, now)
+}
+
+// The prompt is saving up now, and the last of its waits ends at `due`.
+pub spec fn is_due(
+  due: Moment,
+  catalog: Catalog,
+  prompt: Prompt,
+  history: History,
+  now: Moment,
+) -> Bool {
+  prompt.save_up
+    and needs_only_time(prompt, history, now)
+    and ends_at(due, now, at => must_wait(catalog, prompt, history, at))
+}
+
+// The saver is due then, and showing and dismissing the other prompt now would put it off.
+pub spec fn holds(
+  saver: Prompt,
+  due: Moment,
+  other: Prompt,
+  catalog: Catalog,
+  history: History,
+  now: Moment,
+) -> Bool {
+  budget = catalog.budget
+  is_back = now.micros() + budget.window.length.micros() <= due.micros()
+  taken = if is_back { 0 } else { Int(other.cost) + Int(budget.dismissal_cost) }
+  is_due(due, catalog, saver, history, now)
+    and (now.micros() + catalog.gap.length.micros() > due.micros()
+      or budget.points - spent(budget, history, due) - taken < saver.cost)
+}
+
+// Nothing holds back the prompt at this position, not even an earlier one that's saving up.
+pub spec fn may_show(catalog: Catalog, position: Int, history: History, now: Moment) -> Bool {
+  0 <= position < catalog.prompts.size
+    and is_free(catalog, catalog.prompts[position], history, now)
+    and every i in 0..position {
+      every due: Moment {
+        not holds(catalog.prompts[i], due, catalog.prompts[position], catalog, history, now)
+      }
+    }
+}
+
+// Each reason of the prompt at this position is true, and none is missing.
+pub spec fn are_reasons(
+  reasons: [Reason],
+  catalog: Catalog,
+  position: Int,
+  history: History,
+  now: Moment,
+) -> Bool {
+  if not 0 <= position < catalog.prompts.size { return false }
+  prompt = catalog.prompts[position]
+  (every reason in reasons {
+    if reason is :saving_up(id, due) {
+      any i in 0..position {
+        catalog.prompts[i].id == id
+          and holds(catalog.prompts[i], due, prompt, catalog, history, now)
+      }
+    } else {
+      is_true(reason, catalog, prompt, history, now)
+    }
+  })
+    and is_complete(reasons, catalog, prompt, history, now)
+    and (is_retired(prompt, history, now) or every i in 0..position {
+      every due: Moment {
+        if holds(catalog.prompts[i], due, prompt, catalog, history, now) {
+          reasons.has(:saving_up(catalog.prompts[i].id, due))
+        }
+      }
+    })
 }
 
 pub spec fn cost_in_window(budget: Budget, event: Event, start: Moment) -> Int {

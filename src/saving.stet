@@ -1,7 +1,8 @@
 // A prompt that's saving up holds back each later one that would put it off.
 import ./catalog { Catalog, Prompt }
-import ./history { Name }
+import ./history { History, Name }
 import ./profile { Profile }
+import ./promises
 import ./reason { Reason }
 import ./rules
 
@@ -13,33 +14,149 @@ pub type Goal {
   spare: Int,
 }
 
-// Returns all of a prompt's reasons, given the goals of the prompts before it, and adds its own
-// goal if it has one.
+spec fn Goal.is_of(self, prompt: Prompt, profile: Profile) -> Bool {
+  budget = profile.catalog.budget
+  @prompt == prompt.id
+    and promises.is_due(@due, profile.catalog, prompt, profile.history, profile.now)
+    and @spare == budget.points - promises.spent(budget, profile.history, @due) - prompt.cost
+}
+
+// The goals are just those of the prompts before this position.
+pub spec fn are_goals(goals: [Goal], position: Int, profile: Profile) -> Bool {
+  prompts = profile.catalog.prompts
+  0 <= position <= prompts.size
+    and (every goal in goals {
+      any i in 0..position { goal.is_of(prompts[i], profile) }
+    })
+    and every i in 0..position {
+      every due: Moment {
+        if promises.is_due(due, profile.catalog, prompts[i], profile.history, profile.now) {
+          any goal in goals { goal.due == due and goal.is_of(prompts[i], profile) }
+        }
+      }
+    }
+}
+
+// Returns all the reasons of the prompt at this position, given the goals of those before it, and
+// adds its own goal if it has one.
 pub fn reasons(
   catalog: Catalog,
-  prompt: Prompt,
+  position: Size,
   profile: Profile,
   edit goals: List<Goal>,
 ) -> List<Reason> {
-  proved require prompt.cost <= catalog.budget.points
-  proved require identical(profile.catalog, catalog)
+  proved require position < catalog.prompts.size
+  proved require identical(profile.catalog, catalog), are_goals(goals, position, profile)
+  claim are_goals(goals, position + 1, profile)
+  claim result.is_empty() == promises.may_show(catalog, position, profile.history, profile.now)
+  claim promises.are_reasons(result, catalog, position, profile.history, profile.now)
 
+  prompt = catalog.prompts[position]
   own = rules.obstacles(catalog, prompt, profile)
   if own is [only] and only.is_retirement() { return own }
 
-  holds = goals
-    .filter(goal => goal.is_put_off_by(prompt, catalog, profile.now))
-    .map(goal => Reason.saving_up(goal.prompt, goal.due))
-  if prompt.save_up and due_date(own) is some(due) {
-    spare = catalog.budget.tolerance_at(profile.charges, due) - prompt.cost
-    goals.push(Goal { prompt: prompt.id, due, spare })
+  held = holds(catalog, position, profile, goals)
+  if goal_of(catalog, prompt, own, profile) is some(goal) { goals.push(goal) }
+  own + held
+}
+
+fn holds(catalog: Catalog, position: Size, profile: Profile, goals: [Goal]) -> List<Reason> {
+  proved require position < catalog.prompts.size
+  proved require identical(profile.catalog, catalog), are_goals(goals, position, profile)
+  spec prompts = catalog.prompts
+  claim every reason in result {
+    reason is :saving_up(id, due) and any i in 0..position {
+      prompts[i].id == id
+        and promises.holds(
+          prompts[i],
+          due,
+          prompts[position],
+          catalog,
+          profile.history,
+          profile.now,
+        )
+    }
   }
 
-  own + holds
+  claim every i in 0..position {
+    every due: Moment {
+      if promises.holds(prompts[i], due, prompts[position], catalog, profile.history, profile.now) {
+        result.has(:saving_up(prompts[i].id, due))
+      }
+    }
+  }
+
+  goals
+    .filter(goal => goal.is_put_off_by(catalog.prompts[position], catalog, profile.now))
+    .map(goal => Reason.saving_up(goal.prompt, goal.due))
+}
+
+// `own` is what the other rules say of the prompt.
+fn goal_of(catalog: Catalog, prompt: Prompt, own: [Reason], profile: Profile) -> Goal? {
+  proved require identical(profile.catalog, catalog)
+  proved require every reason in own { profile.bears_out(reason, prompt) }
+  proved require promises.is_complete(own, catalog, prompt, profile.history, profile.now)
+  claim if result is some(goal) { goal.is_of(prompt, profile) }
+  claim every due: Moment {
+    if promises.is_due(due, catalog, prompt, profile.history, profile.now) {
+      result is some(goal) and goal.due == due
+    }
+  }
+
+  if not prompt.save_up { return none }
+  due = try due_date(own)
+  proof last_date_ends_the_wait(own, due, catalog, prompt, profile.history, profile.now)
+  spare = catalog.budget.tolerance_at(profile.charges, due) - prompt.cost
+  Goal { prompt: prompt.id, due, spare }
+}
+
+proof fn last_date_ends_the_wait(
+  own: [Reason],
+  due: Moment,
+  catalog: Catalog,
+  prompt: Prompt,
+  history: History,
+  now: Moment,
+) {
+  require every reason in own { promises.is_true(reason, catalog, prompt, history, now) }
+  require promises.is_complete(own, catalog, prompt, history, now)
+  require any reason in own { reason.until() == due }
+  require every reason in own { reason.until() is some(until) and until <= due }
+  claim promises.needs_only_time(prompt, history, now)
+  claim promises.ends_at(due, now, at => promises.must_wait(catalog, prompt, history, at))
+
+  prove not promises.is_retired(prompt, history, now)
+  prove promises.needs_only_time(prompt, history, now)
+  prove now <= due and promises.must_wait(catalog, prompt, history, now)
+  prove every later: Moment {
+    if now <= later < due { promises.must_wait(catalog, prompt, history, later) }
+  }
+
+  prove every later: Moment {
+    if due <= later and later.micros() < promises.last_micros {
+      not promises.must_wait(catalog, prompt, history, later)
+    }
+  } by {
+    prove promises.spent(catalog.budget, history, later)
+      <= promises.spent(catalog.budget, history, now)
+    prove not promises.is_over_budget(catalog.budget, prompt.cost, history, later)
+    prove not promises.is_snoozed(prompt, history, later)
+    prove not promises.is_backing_off(prompt, history, later)
+    prove not promises.is_too_soon(catalog, history, later)
+    prove not promises.is_quiet_period(catalog, history, later)
+    prove not promises.is_quiet_after_update(catalog, history, later)
+  }
 }
 
 // Returns when the last of the reasons ends, or none if there are none or one has no date.
 fn due_date(reasons: [Reason]) -> Moment? {
+  claim (result is not none)
+    == (not reasons.is_empty() and every reason in reasons { reason.until() is not none })
+  claim if result is some(due) {
+    (any reason in reasons { reason.until() == due })
+      and every reason in reasons { reason.until() is some(until) and until <= due }
+  }
+
   if reasons.any(reason => reason.until() is none) { return none }
   reasons.filter_map(reason => reason.until()).max()
 }
