@@ -107,6 +107,207 @@ pub fn dismissing_again_lengthens_the_wait(
   decide(catalog, history, now)
 }
 
+// Even if the user dismisses the prompt that `ask` shows, an earlier one that's saving up has its
+// points when it's due, and the gap is over.
+pub fn saved_points_are_there_when_due(
+  catalog: Catalog,
+  edit history: History,
+  browser: Name,
+  now: Moment,
+  position: Size,
+  due: Moment,
+) -> decision.Decision {
+  require position < catalog.prompts.size, due.micros() < promises.last_micros
+  spec linked = with_links(catalog, old history)
+  spec before = with_showings(linked, old history)
+  claim if result is :show(shown)
+      and (every i in 0..=position { catalog.prompts[i].id != shown.id })
+      and promises.is_due(due, linked, linked.prompts[position], before, now) {
+    after = with_showings(with_links(catalog, history), history)
+    not promises.is_over_budget(catalog.budget, catalog.prompts[position].cost, after, due)
+      and not promises.is_too_soon(catalog, after, due)
+  }
+
+  was = copy history
+  full = with_links(catalog, was)
+  whole = with_showings(full, was)
+  asked = ask(catalog, edit history, browser, now)
+  :show(shown) = asked else return asked
+  proof later_prompt_isnt_held(catalog, full, was, whole, shown, position, now, due)
+
+  showing = Event { at: now, browser, what: :shown(shown.showing()) }
+  dismissal = Event { at: now, browser, what: :dismissed(shown.id) }
+  history.record(dismissal)
+  prove promises.is_known(shown.id, catalog)
+  prove adds_dismissed_showing(was, history, showing, dismissal)
+
+  relinked = with_links(catalog, history)
+  later = with_showings(relinked, history)
+  proof known_id_links_nothing(catalog, full, relinked, was, history, showing, dismissal)
+  proof showing_implies_no_other(full, relinked, was, history, showing, dismissal)
+  proof nothing_else_is_new(full, relinked, was, history, whole, later, showing, dismissal)
+  proof two_more_events(catalog, whole, later, showing, dismissal, due)
+  prove if promises.is_due(due, full, full.prompts[position], whole, now) {
+    now < due and not promises.is_too_soon(catalog, whole, due)
+  }
+
+  asked
+}
+
+spec fn adds_dismissed_showing(
+  was: History,
+  now: History,
+  showing: Event,
+  dismissal: Event,
+) -> Bool {
+  showing.what is :shown(shown)
+    and dismissal == Event { ..showing, what: :dismissed(shown.prompt) }
+    and every event: Event {
+      now.events.has(event) == (was.events.has(event) or event == showing or event == dismissal)
+    }
+}
+
+proof fn known_id_links_nothing(
+  catalog: Catalog,
+  linked: Catalog,
+  relinked: Catalog,
+  was: History,
+  now: History,
+  showing: Event,
+  dismissal: Event,
+) {
+  require adds_dismissed_showing(was, now, showing, dismissal)
+  require showing.what is :shown(shown) and promises.is_known(shown.prompt, catalog)
+  require linked.prompts.size == catalog.prompts.size, relinked.prompts.size == catalog.prompts.size
+  require every i, prompt in catalog.prompts {
+    promises.is_linked(linked.prompts[i], prompt, catalog, was)
+      and promises.is_linked(relinked.prompts[i], prompt, catalog, now)
+  }
+
+  claim every i, prompt in linked.prompts { has_same_ids(prompt, relinked.prompts[i]) }
+}
+
+proof fn showing_implies_no_other(
+  linked: Catalog,
+  relinked: Catalog,
+  was: History,
+  now: History,
+  showing: Event,
+  dismissal: Event,
+) {
+  require adds_dismissed_showing(was, now, showing, dismissal)
+  require linked.prompts.size == relinked.prompts.size
+  require every i, prompt in linked.prompts { has_same_ids(prompt, relinked.prompts[i]) }
+  claim every answer in now.events {
+    every event: Event {
+      if promises.implies(answer, event, relinked, now) {
+        was.events.has(answer) and promises.implies(answer, event, linked, was)
+      }
+    }
+  }
+
+  prove every event: Event {
+    if event.what is :shown(shown) {
+      promises.is_cost_of(shown.cost, shown.prompt, linked.prompts)
+        == promises.is_cost_of(shown.cost, shown.prompt, relinked.prompts)
+    }
+  } by {
+    if event.what is :shown(shown) {
+      same_ids_cost_the_same(shown.cost, shown.prompt, linked.prompts, relinked.prompts)
+    }
+  }
+
+  prove now.events.has(showing)
+}
+
+// `whole` is the history with the showings that its answers stand for.
+spec fn is_whole(whole: History, catalog: Catalog, history: History) -> Bool {
+  every event: Event {
+    whole.events.has(event)
+      == (history.events.has(event)
+        or any answer in history.events { promises.implies(answer, event, catalog, history) })
+  }
+}
+
+proof fn nothing_else_is_new(
+  linked: Catalog,
+  relinked: Catalog,
+  was: History,
+  now: History,
+  before: History,
+  after: History,
+  showing: Event,
+  dismissal: Event,
+) {
+  require adds_dismissed_showing(was, now, showing, dismissal)
+  require every answer in now.events {
+    every event: Event {
+      if promises.implies(answer, event, relinked, now) {
+        was.events.has(answer) and promises.implies(answer, event, linked, was)
+      }
+    }
+  }
+
+  require is_whole(before, linked, was), is_whole(after, relinked, now)
+  claim every event in after.events {
+    before.events.has(event) or event == showing or event == dismissal
+  }
+}
+
+proof fn later_prompt_isnt_held(
+  catalog: Catalog,
+  linked: Catalog,
+  history: History,
+  whole: History,
+  shown: Prompt,
+  position: Size,
+  now: Moment,
+  due: Moment,
+) {
+  require position < catalog.prompts.size, linked.prompts.size == catalog.prompts.size
+  require every i, prompt in catalog.prompts {
+    promises.is_linked(linked.prompts[i], prompt, catalog, history)
+  }
+
+  require any i in 0..catalog.prompts.size {
+    identical(shown, catalog.prompts[i]) and promises.may_show(linked, i, whole, now)
+  }
+
+  claim if (every i in 0..=position { catalog.prompts[i].id != shown.id }) {
+    not promises.holds(linked.prompts[position], due, shown, linked, whole, now)
+  }
+
+  prove every i in position + 1..catalog.prompts.size {
+    if promises.may_show(linked, i, whole, now) {
+      not promises.holds(linked.prompts[position], due, linked.prompts[i], linked, whole, now)
+        and linked.prompts[i].cost == catalog.prompts[i].cost
+    }
+  }
+}
+
+proof fn two_more_events(
+  catalog: Catalog,
+  before: History,
+  after: History,
+  a: Event,
+  b: Event,
+  at: Moment,
+) {
+  require every event in after.events { before.events.has(event) or event == a or event == b }
+
+  spec budget = catalog.budget
+  claim promises.spent(budget, after, at)
+    <= promises.spent(budget, before, at)
+      + promises.owed(budget, a, at)
+      + promises.owed(budget, b, at)
+
+  lemmas.subset_sum(
+    after.events.keys(),
+    before.events.keys() + [a, b],
+    event => promises.owed(catalog.budget, event, at),
+  )
+}
+
 // The second merge leaves the history exactly as it was, so no count can change.
 pub fn merging_twice_changes_nothing(take history: History, other: History) -> ProofOnly<Bool> {
   claim result

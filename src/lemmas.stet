@@ -30,3 +30,14 @@ pub proof fn more_doublings(start: Int, few: Int, many: Int) {
   require start >= 0, 0 <= few <= many
   claim start * Int(2).power(few) <= start * Int(2).power(many)
 }
+
+pub proof fn subset_sum<T: Exact>(few: [T], many: [T], f: fn(T) -> Int) {
+  require few.all_distinct(x => x), every x in few { many.has(x) }
+  require every x in many { f(x) >= 0 }
+  claim few.sum(f) <= many.sum(f)
+
+  if few.last() is some(last) and many.find(last) is some(at) {
+    subset_sum(few[..few.size - 1], many.without(at), f)
+    sum_without(many, at, f)
+  }
+}
