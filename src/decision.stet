@@ -44,9 +44,7 @@ pub fn decide(catalog: Catalog, history: History, now: Moment) -> Decision {
   // there's none.
   claim match result {
     :show(prompt) => any i in 0..catalog.prompts.size {
-      identical(prompt, catalog.prompts[i])
-        and promises.may_show(full, i, whole, now)
-        and every earlier in 0..i { not promises.may_show(full, earlier, whole, now) }
+      identical(prompt, catalog.prompts[i]) and promises.is_chosen(full, i, whole, now)
     }
     :wait(_) => every i in 0..catalog.prompts.size { not promises.may_show(full, i, whole, now) }
   }
@@ -149,11 +147,29 @@ pub fn ask(catalog: Catalog, edit history: History, browser: Name, now: Moment) 
 
 // Lists every prompt with its reasons, even if there's one to show. Only that one has none.
 pub fn explain(catalog: Catalog, history: History, now: Moment) -> List<Waiting> {
+  spec full = with_links(catalog, history)
+  spec whole = with_showings(full, history)
+  claim result.size == catalog.prompts.size and every i, waiting in result {
+    waiting.prompt == catalog.prompts[i].id
+      and promises.explains(waiting.reasons, full, i, whole, now)
+  }
+
   linked = with_links(catalog, history)
   profile = Profile.of(linked, with_showings(linked, history), now)
   var all = List<Waiting>(), goals = List<Goal>(), chosen: Name? = none
   for i, prompt in linked.prompts {
     invariant saving.are_goals(goals, i, profile)
+    invariant all.size == i and every j, waiting in all {
+      waiting.prompt == catalog.prompts[j].id
+        and promises.explains(waiting.reasons, full, j, whole, now)
+    }
+
+    invariant match chosen {
+      some(id) => any j in 0..i {
+        full.prompts[j].id == id and promises.is_chosen(full, j, whole, now)
+      }
+      none => every j in 0..i { not promises.may_show(full, j, whole, now) }
+    }
 
     var reasons = saving.reasons(linked, i, profile, edit goals)
     if reasons.is_empty() {

@@ -422,6 +422,11 @@ pub spec fn may_show(catalog: Catalog, position: Int, history: History, now: Mom
     }
 }
 
+pub spec fn is_chosen(catalog: Catalog, position: Int, history: History, now: Moment) -> Bool {
+  may_show(catalog, position, history, now)
+    and every i in 0..position { not may_show(catalog, i, history, now) }
+}
+
 // Each reason of the prompt at this position is true, and none is missing.
 pub spec fn are_reasons(
   reasons: [Reason],
@@ -450,6 +455,25 @@ pub spec fn are_reasons(
         }
       }
     })
+}
+
+// The chosen prompt has no reason, another that could be shown was passed over for it, and the rest
+// have their own.
+pub spec fn explains(
+  reasons: [Reason],
+  catalog: Catalog,
+  position: Int,
+  history: History,
+  now: Moment,
+) -> Bool {
+  if is_chosen(catalog, position, history, now) { return reasons.is_empty() }
+  if may_show(catalog, position, history, now) {
+    return reasons is [:passed_over(id)] and any i in 0..position {
+      catalog.prompts[i].id == id and is_chosen(catalog, i, history, now)
+    }
+  }
+
+  not reasons.is_empty() and are_reasons(reasons, catalog, position, history, now)
 }
 
 pub spec fn cost_in_window(budget: Budget, event: Event, start: Moment) -> Int {
