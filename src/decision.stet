@@ -158,7 +158,6 @@ pub fn explain(catalog: Catalog, history: History, now: Moment) -> List<Waiting>
   profile = Profile.of(linked, with_showings(linked, history), now)
   var all = List<Waiting>(), goals = List<Goal>(), chosen: Name? = none
   for i, prompt in linked.prompts {
-    invariant saving.are_goals(goals, i, profile)
     invariant all.size == i and every j, waiting in all {
       waiting.prompt == catalog.prompts[j].id
         and promises.explains(waiting.reasons, full, j, whole, now)

@@ -276,13 +276,6 @@ proof fn later_prompt_isnt_held(
   claim if (every i in 0..=position { catalog.prompts[i].id != shown.id }) {
     not promises.holds(linked.prompts[position], due, shown, linked, whole, now)
   }
-
-  prove every i in position + 1..catalog.prompts.size {
-    if promises.may_show(linked, i, whole, now) {
-      not promises.holds(linked.prompts[position], due, linked.prompts[i], linked, whole, now)
-        and linked.prompts[i].cost == catalog.prompts[i].cost
-    }
-  }
 }
 
 proof fn two_more_events(

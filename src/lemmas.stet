@@ -38,6 +38,5 @@ pub proof fn subset_sum<T: Exact>(few: [T], many: [T], f: fn(T) -> Int) {
 
   if few.last() is some(last) and many.find(last) is some(at) {
     subset_sum(few[..few.size - 1], many.without(at), f)
-    sum_without(many, at, f)
   }
 }

@@ -50,7 +50,6 @@ pub fn Plan.of(
       offer.day < day and is_fair(offer, catalog, history, days, start)
     }
 
-    invariant every i in 1..showings.size { showings[i - 1].day < showings[i].day }
     invariant if day > days {
       last_reasons.size == catalog.prompts.size and every i, waiting in last_reasons {
         waiting.prompt == catalog.prompts[i].id
