@@ -259,16 +259,26 @@ answer stands for, and a prompt's ids include those that are linked to it.
 - No prompt is offered before it's earned, or after it has been accepted or shown `max_showings`
   times. Only a new version undoes those last two, and only with `again_after_update`.
 - No tip is offered for a feature that has been used.
+- No prompt is offered that would take the points or the gap that an earlier one is saving up for.
+  Even if it's dismissed at once, the earlier one has its points on its due date, and no gap is
+  running, as long as nothing more is recorded.
 
 **What's answered**
 - The prompt that's named is the first in the catalog that none of those rules holds back. The
-  answer is to wait only if there's no such prompt.
+  answer is to wait only if there's no such prompt. So saving up holds back no other prompt.
 - Each prompt is then listed. A retired one has one reason, which says why, and any other has every
   reason that applies.
 - Each reason is true, and so are its counts. Its date is exactly when that wait ends, if nothing
-  more is recorded. A wait that would end after the year 20237 is dated then.
+  more is recorded, or for saving up, when the earlier prompt is due. A wait that would end after
+  the year 20237 is dated then.
 - `decide` always ends. It can't panic unless the points spent overflow, which takes over two
   billion showings and dismissals. The other proofs are about calls that return.
+
+**Plans**
+- A plan has at most one showing a day, in order and at that day's time, and none of a prompt that
+  the history refuses by its own ids or kinds.
+- Each prompt in the catalog is either shown, or listed as never shown with a reason, and not both.
+- A plan can't change the history, which the compiler only lets it read.
 
 **Histories**
 - A merge keeps exactly the events of both histories, and a second one changes nothing at all.
@@ -282,7 +292,10 @@ answer stands for, and a prompt's ids include those that are linked to it.
 - The order of a prompt's reasons, that none is repeated, and which one is given for a prompt that's
   retired in several ways or covered by several choices. Whole decisions are compared with a slow
   model, in two orders of their events.
-- The words that a reason is put in.
+- That a plan shows just what recording, asking and answering would have, and that its reasons are
+  the last day's. It makes those very calls on its copy. Whole plans are compared with the slow
+  model, and their showings with runs of `record` and `ask`.
+- The words that a reason or a plan is put in.
 - The command: that it passes on the right browser, time and files, merges every history that it's
   given, prints the id as it is, and saves the result. It's also tried with runs at the same time,
   kills, power cuts, a failing disk, and half a million events, which take about half a second.
