@@ -1,10 +1,10 @@
 # Notes
 
 ## Open questions
-- **Should saving up also hold back a prompt that shares an id with the one that's due?** If `stars`
-  lists `rate` under `formerly`, and a later prompt is still called `rate`, then showing that one
-  snoozes `stars`, and so can put it off. The ticket names only the gap and the points, and says that
-  nothing else is held back, so it's shown. README.md already says never to reuse an id.
+- **Should a prompt that has saved up keep its points until its own place asks?** It stops saving up
+  once it's free. If `rate` comes due and the tags panel asks first, with `--only tags`, then `tags`
+  can take those points, and `rate` has to save up again. The ticket says that a candidate is named
+  even if an earlier prompt that's left out is free too, so it's shown.
 
 ## What must always hold
 1. Once I've said "never ask again", I'm never asked again, whatever is updated or merged.
@@ -17,12 +17,13 @@
 6. When I put a prompt off or dismiss it, it stays away, and its own wait doubles each time that I
    dismiss it.
 7. I'm never given a tip about a feature that I've already used.
-8. As a developer, I get one prompt to show, or a reason why each of them has to wait.
-9. The module and the command give the same answer for the same catalog, history and time.
+8. As a developer, I get one prompt to show, or a reason why each that I asked for has to wait.
+9. The module and the command give the same answer for the same catalog, history, time and ids.
 10. I'm never offered a prompt that would take the points or the gap that an earlier one is saving up
-    for, and saving up holds back no other prompt.
+    for, even if `--only` leaves that one out, and saving up holds back no other prompt.
 11. A plan shows exactly what recording those sessions, asking and answering would have shown, and
     leaves my history as it was.
+12. When I ask for certain prompts, no other prompt is offered, and no showing of another is recorded.
 
 ## Other rules
 - Two events with the same time, browser and activity are one event. Names are compared exactly.
@@ -46,6 +47,10 @@
   waits because another is saving up saves nothing.
 - A `saving up` reason gives the due date. The hold is worked out afresh for each decision, so it can
   begin at any time before that date, and start again if the prompt is shown and then snoozed.
+- Saving up doesn't hold back a later prompt just for having an id that the saving one lists under
+  `formerly`, though showing it snoozes the saving one, and so can put it off.
+- The ids of `--only` are checked after the catalog is read, and before the history is. So a catalog
+  that's refused is reported first. Of several wrong ids, the command names the first.
 - A retired prompt is given only the reason why it's retired. Any other is given every reason.
 - If several choices cover a prompt, the reason names the widest. Among kinds, that's its own, and
   then tip, survey and rating. Among ids, it's its own, then those under `formerly` in their order,

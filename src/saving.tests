@@ -116,7 +116,6 @@ test "a prompt that's due at the end of the calendar holds nothing back today" {
   expect last_reasons(with_gap([saver, tags]), history, day(200)) == []
 }
 
-// NOTES.md has this as an open question.
 test "a prompt isn't held back just for having an id that the one that's due used to have" {
   saver = after_days(Prompt { ..rate, formerly: ["tags"] }, 3)
   expect last_reasons(catalog_of([saver, tags]), history_of([(0, :session)]), day(1)) == []
