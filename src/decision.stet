@@ -12,13 +12,20 @@ import ./showings { with_showings }
 pub data Waiting { prompt: Name, reasons: List<Reason> }
 pub type Decision = show(Prompt) | wait(List<Waiting>)
 
-// Chooses the first prompt in the catalog that nothing holds back.
-pub fn decide(catalog: Catalog, history: History, now: Moment) -> Decision {
+// Chooses the first candidate in the catalog that nothing holds back. The candidates are the
+// prompts whose own ids are in `only`, or all of them if that's none.
+pub fn decide(
+  catalog: Catalog,
+  history: History,
+  now: Moment,
+  only: Set<Name>? = none,
+) -> Decision {
   // Only the total of the charges could overflow, and that takes over two billion of them.
   claim never panics except [prelude.Slice.sum]
   claim terminates
 
   claim if result is :show(prompt) { catalog.prompts.has(prompt) }
+  claim if result is :show(prompt) and only is some(ids) { ids.has(prompt.id) }
   claim if result is :show(prompt) { not promises.is_refused(prompt, history) }
   claim if result is :show(_) { not promises.is_quiet_period(catalog, history, now) }
   claim if result is :show(prompt) {
@@ -40,23 +47,20 @@ pub fn decide(catalog: Catalog, history: History, now: Moment) -> Decision {
   claim if result is :show(prompt) { promises.is_earned(prompt.needs, whole, now) }
   claim if result is :show(prompt) { not promises.is_done(prompt, whole, now) }
 
-  // The prompt that's named is the first that nothing holds back, and the answer is to wait only if
-  // there's none.
+  // The prompt that's named is the first candidate that nothing holds back, and the answer is to
+  // wait only if there's none.
   claim match result {
     :show(prompt) => any i in 0..catalog.prompts.size {
-      identical(prompt, catalog.prompts[i]) and promises.is_chosen(full, i, whole, now)
+      identical(prompt, catalog.prompts[i]) and promises.is_chosen(full, i, whole, now, only)
     }
-    :wait(_) => every i in 0..catalog.prompts.size { not promises.may_show(full, i, whole, now) }
-  }
-
-  claim if result is :wait(all) {
-    all.size == catalog.prompts.size and every i, waiting in all {
-      waiting.prompt == catalog.prompts[i].id and not waiting.reasons.is_empty()
+    :wait(_) => every i in 0..catalog.prompts.size {
+      not promises.may_offer(full, i, whole, now, only)
     }
   }
 
+  claim if result is :wait(all) { lists_candidates(all, catalog.prompts, only) }
   claim if result is :wait(all) {
-    every i, waiting in all { promises.are_reasons(waiting.reasons, full, i, whole, now) }
+    every waiting in all { has_its_reasons(waiting, full, whole, now) }
   }
 
   linked = with_links(catalog, history)
@@ -64,15 +68,14 @@ pub fn decide(catalog: Catalog, history: History, now: Moment) -> Decision {
   var all = List<Waiting>(), goals = List<Goal>()
   for i, prompt in linked.prompts {
     invariant saving.are_goals(goals, i, profile)
-    invariant all.size == i and every j, waiting in all {
-      waiting.prompt == catalog.prompts[j].id
-        and not waiting.reasons.is_empty()
-        and promises.are_reasons(waiting.reasons, full, j, whole, now)
-    }
+    invariant lists_candidates(all, catalog.prompts[..i], only)
+    invariant every waiting in all { has_its_reasons(waiting, full, whole, now) }
+    invariant every j in 0..i { not promises.may_offer(full, j, whole, now, only) }
 
-    invariant every j in 0..i { not promises.may_show(full, j, whole, now) }
-
+    // This comes first, since a prompt that's left out still saves up.
     reasons = saving.reasons(linked, i, profile, edit goals)
+    if only is some(ids) and not ids.has(prompt.id) { continue }
+
     if reasons.is_empty() {
       proof free_by_its_own_ids(catalog.prompts[i], prompt, linked, history, whole, now)
       return :show(catalog.prompts[i])
@@ -82,6 +85,19 @@ pub fn decide(catalog: Catalog, history: History, now: Moment) -> Decision {
   }
 
   :wait(all)
+}
+
+// Just the candidates are listed, in the catalog's order.
+spec fn lists_candidates(all: [Waiting], prompts: [Prompt], only: Set<Name>?) -> Bool {
+  all.map(waiting => waiting.prompt)
+    == prompts.filter(prompt => promises.is_candidate(prompt, only)).map(prompt => prompt.id)
+}
+
+spec fn has_its_reasons(waiting: Waiting, catalog: Catalog, history: History, now: Moment) -> Bool {
+  not waiting.reasons.is_empty() and any i in 0..catalog.prompts.size {
+    catalog.prompts[i].id == waiting.prompt
+      and promises.are_reasons(waiting.reasons, catalog, i, history, now)
+  }
 }
 
 // A prompt that's free with its links is free without them, since each rule then sees less.
@@ -118,8 +134,14 @@ proof fn free_by_its_own_ids(
 
 // Decides, and records the showing of the prompt that it names. Use this to show a prompt, and
 // `decide` only to look, since a showing that's neither recorded nor answered costs nothing.
-pub fn ask(catalog: Catalog, edit history: History, browser: Name, now: Moment) -> Decision {
-  claim identical(result, decide(catalog, old history, now))
+pub fn ask(
+  catalog: Catalog,
+  edit history: History,
+  browser: Name,
+  now: Moment,
+  only: Set<Name>? = none,
+) -> Decision {
+  claim identical(result, decide(catalog, old history, now, only))
   claim match result {
     :show(prompt) => history.events.keys()
       == (old history).events.keys() + [
@@ -137,7 +159,7 @@ pub fn ask(catalog: Catalog, edit history: History, browser: Name, now: Moment) 
     :wait(_) => identical(history, old history)
   }
 
-  decision = decide(catalog, history, now)
+  decision = decide(catalog, history, now, only)
   if decision is :show(prompt) {
     history.add(Event { at: now, browser, what: :shown(prompt.showing()) })
   }
@@ -165,7 +187,7 @@ pub fn explain(catalog: Catalog, history: History, now: Moment) -> List<Waiting>
 
     invariant match chosen {
       some(id) => any j in 0..i {
-        full.prompts[j].id == id and promises.is_chosen(full, j, whole, now)
+        full.prompts[j].id == id and promises.is_chosen(full, j, whole, now, none)
       }
       none => every j in 0..i { not promises.may_show(full, j, whole, now) }
     }

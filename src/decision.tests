@@ -316,3 +316,41 @@ test "asking again and again at one moment shows each prompt once, until the bud
   expect ask(catalog, edit history, "laptop", day(0)) is :wait(_)
   expect history == history_of([(0, shown("tags", 4, :tip)), (0, shown("poll", 4, :survey))])
 }
+
+test "the first candidate in the catalog is shown, though an earlier prompt is free" {
+  catalog = catalog_of([tags, poll, rate])
+  only = Set.of<Name>(["rate", "poll"])
+  var history = History.new()
+  expect ask(catalog, edit history, "laptop", day(0), only) == :show(poll)
+  expect history == history_of([(0, shown("poll", 4, :survey))])
+}
+
+test "if no candidate is free, just their reasons are given, and nothing is recorded" {
+  before = history_of([(0, :used("tags")), (0, :snoozed("rate"))])
+  var history = copy before
+  only = Set.of<Name>(["rate", "tags"])
+  expect ask(catalog_of([tags, poll, rate]), edit history, "laptop", day(1), only) == :wait([
+    Waiting { prompt: "tags", reasons: [:discovered("tags")] },
+    Waiting { prompt: "rate", reasons: [:snoozed(day(7))] },
+  ])
+  expect history == before
+}
+
+test "only a prompt's own id makes it a candidate" {
+  stars = Prompt { ..rate, id: "stars", formerly: ["rate"] }
+  expect decide(catalog_of([stars, rate]), History.new(), day(0), Set.of<Name>(["rate"]))
+    == :show(rate)
+
+  ids: List<Name> = each([], ["rate"], ["nope"])
+  expect decide(catalog_of([stars]), History.new(), day(0), Set.of(ids)) == :wait([])
+}
+
+test "a prompt that's left out still gives an answer its cost, and keeps its id from being linked" {
+  catalog = catalog_of([Prompt { ..poll, id: "stars", cost: 7 }, rate])
+  only = Set.of<Name>(["rate"])
+  expect decide(catalog, history_of([(0, :snoozed("stars"))]), day(1), only)
+    == :wait([Waiting { prompt: "rate", reasons: [:over_budget(4, 3, day(30))] }])
+
+  history = history_of([(0, shown_renamed("stars", "rate")), (0, :opted_out(:prompt("stars")))])
+  expect decide(catalog, history, day(1), only) == :show(rate)
+}

@@ -226,13 +226,14 @@ fn all_reasons(catalog: Catalog, log: [Entry], today: Int) -> List<Waiting> {
   })
 }
 
-fn expected(catalog: Catalog, log: [Entry], today: Int) -> Decision {
-  all = all_reasons(catalog, log, today)
-  if all.find_where(waiting => waiting.reasons.is_empty()) is some(i) {
-    :show(catalog.prompts[i])
-  } else {
-    :wait(all)
-  }
+fn expected(catalog: Catalog, log: [Entry], today: Int, only: Set<Name>? = none) -> Decision {
+  var all = all_reasons(catalog, log, today)
+  if only is some(ids) { all.retain(waiting => ids.has(waiting.prompt)) }
+
+  free = all.first_where(waiting => waiting.reasons.is_empty()) else return :wait(all)
+  :show(
+    catalog.prompts.first_where(prompt => prompt.id == free.prompt) else panic("not in the catalog")
+  )
 }
 
 // Prompts, features and versions share a few names, so that events often concern each other.
@@ -304,6 +305,13 @@ fn any_catalog() -> Catalog {
   }
 }
 
+fn any_candidates(catalog: Catalog) -> Set<Name>? {
+  if Sim.below(2) == 0 { return none }
+  Set.of(
+    List.filled_by(1 + Sim.below(3), _ => copy catalog.prompts[Sim.below(catalog.prompts.size)].id)
+  )
+}
+
 type Length = Int where 0 <= it <= 30
 
 fn any_log(length: Length) -> List<Entry> {
@@ -328,6 +336,8 @@ test "every day's decision is the model's, in whichever order the events came" (
   whole = with_showings(with_links(catalog, log), log)
   for today in 0..24 {
     expect decide(catalog, history, day(today)) == expected(catalog, whole, today)
+    only = any_candidates(catalog)
+    expect decide(catalog, history, day(today), only) == expected(catalog, whole, today, only)
     expect decide(catalog, backward, day(today)) == decide(catalog, history, day(today))
     expect tolerance(catalog, history, day(today)) == points_left(catalog.budget, whole, today)
   }
@@ -420,7 +430,7 @@ test "whatever is shown and dismissed, a prompt that's saving up is free when it
     }
 
     log = history.events.keys().map(event => entry_of(event))
-    :show(prompt) = ask(catalog, edit history, "laptop", at) else continue
+    :show(prompt) = ask(catalog, edit history, "laptop", at, any_candidates(catalog)) else continue
     history.record(Event { at, browser: "laptop", what: :dismissed(prompt.id) })
     for earlier in catalog.prompts {
       if earlier == prompt { break }

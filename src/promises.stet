@@ -422,9 +422,30 @@ pub spec fn may_show(catalog: Catalog, position: Int, history: History, now: Mom
     }
 }
 
-pub spec fn is_chosen(catalog: Catalog, position: Int, history: History, now: Moment) -> Bool {
-  may_show(catalog, position, history, now)
-    and every i in 0..position { not may_show(catalog, i, history, now) }
+// The caller asked for the prompt by its own id, or else for any prompt.
+pub spec fn is_candidate(prompt: Prompt, only: Set<Name>?) -> Bool {
+  if only is some(ids) { ids.has(prompt.id) }
+}
+
+pub spec fn may_offer(
+  catalog: Catalog,
+  position: Int,
+  history: History,
+  now: Moment,
+  only: Set<Name>?,
+) -> Bool {
+  may_show(catalog, position, history, now) and is_candidate(catalog.prompts[position], only)
+}
+
+pub spec fn is_chosen(
+  catalog: Catalog,
+  position: Int,
+  history: History,
+  now: Moment,
+  only: Set<Name>?,
+) -> Bool {
+  may_offer(catalog, position, history, now, only)
+    and every i in 0..position { not may_offer(catalog, i, history, now, only) }
 }
 
 // Each reason of the prompt at this position is true, and none is missing.
@@ -466,10 +487,10 @@ pub spec fn explains(
   history: History,
   now: Moment,
 ) -> Bool {
-  if is_chosen(catalog, position, history, now) { return reasons.is_empty() }
+  if is_chosen(catalog, position, history, now, none) { return reasons.is_empty() }
   if may_show(catalog, position, history, now) {
     return reasons is [:passed_over(id)] and any i in 0..position {
-      catalog.prompts[i].id == id and is_chosen(catalog, i, history, now)
+      catalog.prompts[i].id == id and is_chosen(catalog, i, history, now, none)
     }
   }
 

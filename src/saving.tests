@@ -120,3 +120,14 @@ test "a prompt isn't held back just for having an id that the one that's due use
   saver = after_days(Prompt { ..rate, formerly: ["tags"] }, 3)
   expect last_reasons(catalog_of([saver, tags]), history_of([(0, :session)]), day(1)) == []
 }
+
+test "a prompt that's left out still saves up, until it's free" {
+  catalog = with_gap([after_days(Prompt { ..rate, cost: 8 }, 14), tags])
+  history = history_of([(0, :session)])
+  only = Set.of<Name>(["tags"])
+  expect decide(catalog, history, day(14) - 1us, only)
+    == :wait([Waiting { prompt: "tags", reasons: [:saving_up("rate", day(14))] }])
+
+  // NOTES.md has this as an open question.
+  expect decide(catalog, history, day(14), only) == :show(tags)
+}
