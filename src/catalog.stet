@@ -71,5 +71,18 @@ fn has_distinct_ids(prompts: [Prompt]) -> Bool {
   Set.of(prompts.map(prompt => prompt.id)).size == prompts.size
 }
 
+// Returns the first of these ids that isn't a prompt's own, even if it's a former one.
+pub fn Catalog.first_unknown(self, ids: [Name]) -> Name? {
+  claim (result is none) == every id in ids {
+    any prompt in @prompts { prompt.id == id }
+  }
+
+  claim if result is some(id) {
+    ids.has(id) and every prompt in @prompts { prompt.id != id }
+  }
+
+  ids.first_where(id => not @prompts.any(prompt => prompt.id == id))
+}
+
 // Refuses a name that it doesn't know, since a misspelled limit would otherwise be no limit.
 pub fn Catalog.from_json(source: [u8]) -> Catalog { json.decode_strict<Catalog>(source) }

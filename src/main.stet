@@ -11,16 +11,23 @@ import ./report
 // Decides whether an extension may show a tip, a survey or a rating request.
 type Command =
   // name a prompt to show, or say why each must wait
-  | decide(catalog: cli.File, history: cli.File, When)
-  | ask(catalog: cli.File, history: cli.File, Source)  // decide, and record the showing
+  | decide(catalog: cli.File, history: cli.File, Look)
+  | ask(catalog: cli.File, history: cli.File, Ask)  // decide, and record the showing
   | plan(catalog: cli.File, history: cli.File, Preview)  // list what the coming days would show
   | record(history: cli.File, Source, Activity)  // add an event to a history
   | merge(history: cli.File, others: Files)  // add the events of other histories to the first
 
 type Files = List<cli.File> where it.size > 0
 
-data When {
-  at: Moment?,  // the time, if it isn't now
+data Look {
+  at: Moment?,       // the time, if it isn't now
+  only: List<Name>,  // a prompt to choose from, if not all of them fit
+}
+
+data Ask {
+  browser: Name,     // the browser that this happens in
+  at: Moment?,       // the time, if it isn't now
+  only: List<Name>,  // a prompt to choose from, if not all of them fit
 }
 
 data Source {
@@ -36,7 +43,12 @@ data Preview {
 }
 
 Command is cli.Cli
-When is cli.Cli { at as "--at TIME" }
+Look is cli.Cli { at as "--at TIME", only as "--only ID" }
+
+Ask is cli.Cli {
+  browser as "--browser NAME", at as "--at TIME", only as "--only ID"
+}
+
 Source is cli.Cli { browser as "--browser NAME", at as "--at TIME" }
 
 Preview is cli.Cli {
@@ -56,6 +68,15 @@ fn parse_history(file: cli.File, source: [u8]) -> History {
 
 fn read_history(file: cli.File) -> History { parse_history(file, io.read(file.path())) }
 
+// Returns none without --only, since every prompt is then a candidate.
+fn candidates(catalog: Catalog, ids: [Name]) -> Set<Name>? {
+  if catalog.first_unknown(ids) is some(id) {
+    fail cli.invalid("when-to-ask", "--only: no prompt in the catalog has the id {id}")
+  }
+
+  if ids.is_empty() { none } else { Set.of(ids) }
+}
+
 // Other runs wait meanwhile, so that none of them loses another's events.
 fn change_history(file: cli.File, change: pure fn(edit History)) {
   io.update(file.path(), saved => {
@@ -67,12 +88,13 @@ fn change_history(file: cli.File, change: pure fn(edit History)) {
 
 // Prints only after the showing is saved, so that no prompt is shown without being paid for. A
 // missing history is an error, since a mistyped name would ignore all that the user has chosen.
-fn ask(catalog: Catalog, file: cli.File, source: Source) {
+fn ask(catalog: Catalog, file: cli.File, options: Ask) {
+  only = candidates(catalog, options.only)
   var answer = ""
   io.update(file.path(), saved => {
     var history = parse_history(file, saved else fail io.error(file.path(), :missing))
-    now = source.at else Clock.now()
-    outcome = decision.ask(catalog, edit history, source.browser, now)
+    now = options.at else Clock.now()
+    outcome = decision.ask(catalog, edit history, options.browser, now, only)
     answer = report.text(outcome, decision.tolerance(catalog, history, now), catalog.budget.points)
     history.to_json().into_bytes()
   })
@@ -80,8 +102,11 @@ fn ask(catalog: Catalog, file: cli.File, source: Source) {
   io.write_stdout(answer)
 }
 
-fn decide(catalog: Catalog, history: History, now: Moment) {
-  outcome = decision.decide(catalog, history, now)
+fn decide(catalog: Catalog, file: cli.File, options: Look) {
+  only = candidates(catalog, options.only)
+  history = read_history(file)
+  now = options.at else Clock.now()
+  outcome = decision.decide(catalog, history, now, only)
   io.write_stdout(
     report.text(outcome, decision.tolerance(catalog, history, now), catalog.budget.points)
   )
@@ -95,9 +120,8 @@ fn print_plan(catalog: Catalog, history: History, preview: Preview) {
 
 fn run(command: Command) {
   match command {
-    :decide(catalog, file, when) =>
-      decide(read_catalog(catalog), read_history(file), when.at else Clock.now())
-    :ask(catalog, file, source) => ask(read_catalog(catalog), file, source)
+    :decide(catalog, file, options) => decide(read_catalog(catalog), file, options)
+    :ask(catalog, file, options) => ask(read_catalog(catalog), file, options)
     :plan(catalog, file, preview) => print_plan(read_catalog(catalog), read_history(file), preview)
     :record(file, source, what) => {
       event = Event { at: source.at else Clock.now(), browser: source.browser, what }
@@ -115,6 +139,7 @@ fn main() -> u8 {
   run(command) catch failure {
     return match failure {
       Invalid(invalid) => io.report(1, "when-to-ask: {invalid.file}: {invalid.problem}")
+      cli.Error(e) => cli.report(e)
       io.Error(e) => io.report(1, "when-to-ask: {e}")
     }
   }

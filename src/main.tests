@@ -35,6 +35,20 @@ const saving = `
   }
   `
 
+const places = `
+  {
+    "budget": { "points": 10, "window": "30d" },
+    "quiet_after_error": "3d",
+    "gap": "1d",
+    "prompts": [
+      { "id": "rate", "kind": "rating", "cost": 6, "formerly": ["stars"] },
+      { "id": "tags", "kind": "tip", "teaches": "tags", "cost": 2 },
+      { "id": "sync", "kind": "tip", "teaches": "sync", "cost": 2 },
+      { "id": "poll", "kind": "survey", "cost": 4, "needs": { "sessions": 5 } }
+    ]
+  }
+  `
+
 const laptop = history_of([(0, :session), (1, :used("search"))])
 const phone = history_of([(2, :opted_out(:kind(:rating)))], "phone")
 const tablet = history_of([(1, shown("rate", 3)), (3, :error)], "tablet")
@@ -52,6 +66,7 @@ fn with_tool(scene: fn()) {
       ("renamed", renamed),
       ("surveys", surveys),
       ("saving", saving),
+      ("places", places),
       ("empty", `{"events": []}`),
       ("laptop", laptop_json),
       ("phone", phone_json),
@@ -214,6 +229,70 @@ test "decide only looks, and ask spends the budget" with scenarios {
   })
 }
 
+test "--only names the first of those prompts that's free, or gives just their reasons"
+    with scenarios {
+  at = "--at 2027-01-02T09:00:00Z"
+  with_tool(() => {
+    expect run_command("decide places laptop {at}")
+      == CommandResult { stdout: "show rate\ntolerance: 10 of 10\n" }
+    expect run_command("decide places laptop --only sync {at}")
+      == CommandResult { stdout: "show sync\ntolerance: 10 of 10\n" }
+    expect run_command(
+      "ask places laptop --browser laptop --only sync --only poll --only tags {at}"
+    ) == CommandResult { stdout: "show tags\ntolerance: 8 of 10\n" }
+    expect saved("laptop").events.difference(laptop.events).map(event => event.what)
+      == [shown("tags", 2, :tip)]
+
+    expect run_command(
+      "decide places laptop --only poll --only tags --at 2027-01-02T10:00:00Z"
+    ).stdout.lines()
+      == [
+        "wait",
+        "  tags: snoozed until 2027-01-09T09:00:00.000Z",
+        "  tags: too soon after the last prompt until 2027-01-03T09:00:00.000Z",
+        "  poll: not earned: 1 of 5 sessions",
+        "  poll: too soon after the last prompt until 2027-01-03T09:00:00.000Z",
+        "tolerance: 8 of 10",
+      ]
+    expect run_command("ask places laptop --browser laptop --at 2027-01-03T09:00:00Z")
+      == CommandResult { stdout: "show rate\ntolerance: 2 of 10\n" }
+  })
+}
+
+test "an id that's given twice counts once, and no other prompt stands in for it" with scenarios {
+  with_tool(() => {
+    expect run_command("record laptop --browser laptop used tags") == CommandResult {}
+    before = read_file("laptop")
+    expect run_command("ask places laptop --browser laptop --only tags --only tags")
+      == CommandResult {
+        stdout: "wait\n  tags: the user has already discovered tags\ntolerance: 10 of 10\n",
+      }
+
+    expect read_file("laptop") == before
+  })
+}
+
+test "an id that isn't a prompt's own is a wrong command line, whatever the history"
+    with scenarios {
+  command = each("decide", "ask --browser laptop")
+  file = each("empty", "torn", "gone")
+  (options, id): (Str, Str) = each(
+    ("--only sync --only nope", "nope"),
+    ("--only stars", "stars"),
+    ("--only Tags --only nope", "Tags"),
+  )
+
+  with_tool(() => {
+    before = read_file(file)
+    expect run_command("{command} places {file} {options}") == CommandResult {
+      exit_code: 2,
+      stderr: "when-to-ask: --only: no prompt in the catalog has the id {id} (see --help)\n",
+    }
+
+    expect read_file(file) == before
+  })
+}
+
 test "without --at, the clock gives the time" with scenarios {
   with_tool(() => {
     expect run_command("record laptop --browser laptop error") == CommandResult {}
@@ -286,6 +365,10 @@ test "a wrong command line exits with 2" with scenarios {
     "record laptop --browser a --at soon error",
     "record laptop --browser a shown --prompt stars --cost 2 --formerly rate",
     "record laptop --browser a shown --prompt stars --cost 2 --kind rating",
+    "record laptop --browser a --only rate session",
+    "decide prompts laptop --only",
+    "decide prompts laptop --only=",
+    "plan prompts laptop --browser a --days 1 --only rate",
     "plan prompts laptop --days 1",
     "plan prompts laptop --browser a",
     "plan prompts laptop --browser a --days 1 --answer ignored",
@@ -361,6 +444,8 @@ table Change | arguments: Str {
   error      | "record laptop --browser laptop --at 1970-01-05T00:00:00Z error"
   opt_out    | "record laptop --browser laptop --at 1970-01-05T00:00:00Z opted-out everything"
   ask        | "ask prompts laptop --browser laptop --at 1970-01-05T00:00:00Z"
+  ask_tags   | "ask places laptop --browser laptop --at 1970-01-05T00:00:00Z --only tags"
+  ask_sync   | "ask places laptop --browser laptop --at 1970-01-05T00:00:00Z --only sync"
   merge      | "merge laptop phone"
   merge_two  | "merge laptop tablet phone"
 }
