@@ -10,7 +10,7 @@ import ./plan { Days, Offer, Plan, Response }
 pub data Answer {
   // The id of the prompt to show, or null if each has to wait.
   show: Name?,
-  // If there's none to show, each prompt in the catalog's order.
+  // If there's none to show, each candidate in the catalog's order.
   waiting: List<Waiting>,
   // The points that are left of the budget. It's negative if the budget is overdrawn.
   tolerance: Int,
@@ -31,6 +31,9 @@ pub data Reason {
   // When the wait ends, if the words give a date.
   until: Moment?,
 }
+
+// The ids of the prompts to choose from, in any order.
+pub type Ids = List<Name> where not it.is_empty(), "can't be empty"
 
 // What was refused, with where and why.
 pub type Invalid = catalog(Text) | history(Text) | activity(Text)
@@ -57,19 +60,28 @@ export fn History.from_json(source: Str) -> History fails Invalid uses nothing {
 export fn History.to_json(self) -> Text { @log.to_json() }
 
 // Names a prompt to show, or says why each has to wait. It only looks, so use `ask` to show one.
-export fn History.decide(self, catalog_json: Str, now: Moment) -> Answer fails Invalid
-    uses nothing {
+// With `only`, just those prompts are candidates.
+export fn History.decide(self, catalog_json: Str, now: Moment, only: Ids? = none) -> Answer
+    fails Invalid uses nothing {
+  require has_only_own_ids(only, catalog_json), "each id has to be a prompt's own in the catalog"
+
   catalog = read_catalog(catalog_json)
-  @answer(decision.decide(catalog, @log, now), catalog, now)
+  @answer(decision.decide(catalog, @log, now, only.map(ids => Set.of(ids))), catalog, now)
 }
 
 // Decides, and records the showing. Save the history before you show the prompt.
-export fn History.ask(edit self, catalog_json: Str, browser: Name, now: Moment) -> Answer
-    fails Invalid uses nothing {
+export fn History.ask(
+  edit self,
+  catalog_json: Str,
+  browser: Name,
+  now: Moment,
+  only: Ids? = none,
+) -> Answer fails Invalid uses nothing {
+  require has_only_own_ids(only, catalog_json), "each id has to be a prompt's own in the catalog"
   claim if fails { identical(self, old self) }
 
   catalog = read_catalog(catalog_json)
-  outcome = decision.ask(catalog, edit @log, browser, now)
+  outcome = decision.ask(catalog, edit @log, browser, now, only.map(ids => Set.of(ids)))
   @answer(outcome, catalog, now)
 }
 
@@ -105,6 +117,14 @@ export fn History.merge(edit self, other_json: Str) fails Invalid uses nothing {
 
 fn read_catalog(source: Str) -> Catalog {
   Catalog.from_json(source) catch e { fail Invalid.catalog("{e}") }
+}
+
+// Only a `require` can throw InvalidArgument, so this reads the catalog before the call does. One
+// that can't be read is left for the call to report.
+fn has_only_own_ids(only: Ids?, catalog_json: Str) -> Bool {
+  ids = only else return true
+  catalog = Catalog.from_json(catalog_json) catch _ { return true }
+  catalog.first_unknown(ids) is none
 }
 
 fn History.answer(self, outcome: Decision, catalog: Catalog, now: Moment) -> Answer {

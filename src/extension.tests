@@ -24,6 +24,24 @@ test "decide only looks, and ask spends the budget" {
   expect history.log == history_of([(0, examples.shown("rate", 3, :rating))])
 }
 
+test "decide and ask choose from just the ids that they're given" {
+  var history = History.from_json(history_of([(0, :used("a\tb"))]).to_json())
+  offer = Answer { show: "poll", waiting: [], tolerance: 5, budget: 5 }
+  expect history.decide(prompts, day(1), ["poll", "rate"]) == Answer { ..offer, show: "rate" }
+  expect history.decide(prompts, day(1), ["poll"]) == offer
+  expect history.ask(prompts, "laptop", day(1), ["poll"]) == Answer { ..offer, tolerance: 4 }
+
+  snoozed = Reason { words: "snoozed until 1970-01-09T00:00:00.000Z", until: day(8) }
+  expect history.ask(prompts, "laptop", day(2), ["poll", "poll"]) == Answer {
+    show: none,
+    waiting: [Waiting { prompt: "poll", reasons: [snoozed] }],
+    tolerance: 4,
+    budget: 5,
+  }
+
+  expect history.log == history_of([(0, :used("a\tb")), (1, examples.shown("poll", 1, :survey))])
+}
+
 test "a plan is data, and leaves the history as it was" {
   history = History.from_json(history_of([(0, :used("a\tb"))]).to_json())
   first = Offer { day: 1, at: day(1), prompt: "rate" }
@@ -83,6 +101,7 @@ test "what's refused says what's wrong, and changes nothing" {
   expect History.from_json("\{") fails Invalid.history("must be JSON, but ends too soon")
   expect history.merge("\{") fails Invalid.history(_)
   expect history.decide("\{", day(0)) fails Invalid.catalog(_)
+  expect history.decide("\{", day(0), ["rate"]) fails Invalid.catalog(_)
   expect history.plan("\{", "laptop", 1, day(0)) fails Invalid.catalog(_)
   expect history.ask(
     prompts.replace(`"cost": 3`, `"cost": 6`),

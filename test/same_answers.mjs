@@ -4,7 +4,7 @@
 import assert from "node:assert/strict";
 import { spawnSync } from "node:child_process";
 import fs from "node:fs";
-import { Invalid, InvalidArgument, read, runModule } from "./helpers/module.mjs";
+import { History, Invalid, InvalidArgument, read, runModule } from "./helpers/module.mjs";
 
 const histories = ["laptop", "phone"];
 const write = (file, value) => fs.writeFileSync(file, JSON.stringify(value));
@@ -82,7 +82,11 @@ for (const [line, bad] of [
   [`ask bad laptop --browser a ${at}`, { ...shared, prompts: [rate, rate] }],
   [`ask bad laptop --browser a ${at}`, { ...shared, prompts: [{ ...rate, formely: [] }] }],
   [`decide bad laptop ${at}`, { ...shared, prompts: [{ ...rate, id: "a\tb" }] }],
+  [`decide bad laptop --only nope ${at}`, { ...shared, prompts: [rate, rate] }],
   [`decide first bad ${at}`, {}],
+  [`decide first laptop --only rate ${at}`, {}],
+  [`ask first laptop --browser a --only stars --only nope ${at}`, {}],
+  [`ask first laptop --browser a --only= ${at}`, {}],
   ["merge laptop bad", withEvent({ at: 1798761600 })],
   ["merge laptop bad", withEvent({ what: { shown: { prompt: "a", cost: 1, note: 1 } } })],
   [`ask first laptop --browser= ${at}`, {}],
@@ -99,6 +103,15 @@ for (const [line, bad] of [
 ]) {
   write("bad", bad);
   assert.ok(both(line) instanceof Error, line);
+}
+
+// Wrong ids are an invalid argument, and leave the history as it was and still open.
+const history = new History();
+const now = new Date(0);
+for (const only of [[], ["rate"], ["stars", "nope"], [""], [1], "stars"]) {
+  assert.throws(() => history.decide(read("first"), now, only), InvalidArgument);
+  assert.throws(() => history.ask(read("first"), "a", now, only), InvalidArgument);
+  assert.equal(history.toJson(), '{"events":[]}');
 }
 
 // Drawn users, whose browsers have different catalogs and clocks. The seed is fixed.
@@ -132,6 +145,11 @@ const anyActivity = () => oneOf(
   oneOf("session", "session", `opted-out kind ${anyKind()}`),
 );
 
+function anyOnly(file) {
+  const ids = JSON.parse(read(`${file}-catalog`)).prompts.map(({ id }) => id);
+  return Array.from({ length: 1 + below(3) }, () => `--only ${oneOf(...ids)}`).join(" ");
+}
+
 for (let user = 0; user < 25; user++) {
   for (const file of histories) {
     write(file, { events: [] });
@@ -139,12 +157,14 @@ for (let user = 0; user < 25; user++) {
     write(`${file}-catalog`, { ...shared, quiet_after_update: "1h", gap: "1d", prompts });
   }
 
-  for (let step = 0; step < 30; step++) {
+  for (let step = 0; step < 42; step++) {
     const [file, other] = oneOf(histories, histories.toReversed());
     const time = new Date(Date.UTC(2027, 0, 2 * step) + below(5e8)).toISOString();
     const line = oneOf(
       `decide ${file}-catalog ${other} --at ${time}`,
       `ask ${file}-catalog ${file} --browser ${file} --at ${time}`,
+      `decide ${file}-catalog ${other} --at ${time} ${anyOnly(file)}`,
+      `ask ${file}-catalog ${file} --browser ${file} --at ${time} ${anyOnly(file)}`,
       `record ${file} --browser ${file} --at ${time} ${anyActivity()}`,
       `record ${file} --browser ${file} --at ${time} ${anyActivity()}`,
       `merge ${file} ${other}`,

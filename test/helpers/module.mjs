@@ -47,13 +47,14 @@ function activity([name, ...values], { prompt, cost }) {
 export function runModule(args) {
   const text = { type: "string" };
   const options = { browser: text, at: text, prompt: text, cost: text, days: text, answer: text };
+  options.only = { ...text, multiple: true };
   const { values, positionals } = parseArgs({ args, options, allowPositionals: true });
   const command = positionals.shift();
   const catalog = ["decide", "ask", "plan"].includes(command) ? read(positionals.shift()) : null;
   const [file, ...rest] = positionals;
   const history = fs.existsSync(file) ? History.fromJson(read(file)) : new History();
   const at = new Date(values.at);
-  if (command === "decide") return print(history.decide(catalog, at));
+  if (command === "decide") return print(history.decide(catalog, at, values.only));
 
   if (command === "plan") {
     const [days, before] = [Number(values.days), history.toJson()];
@@ -63,7 +64,7 @@ export function runModule(args) {
   }
 
   let output = "";
-  if (command === "ask") output = print(history.ask(catalog, values.browser, at));
+  if (command === "ask") output = print(history.ask(catalog, values.browser, at, values.only));
   if (command === "record") history.record(activity(rest, values), values.browser, at);
   if (command === "merge") for (const other of rest) history.merge(read(other));
   fs.writeFileSync(file, history.toJson());
