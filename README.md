@@ -56,6 +56,31 @@ It holds back each later prompt that, if shown and dismissed now, would start a 
 the due date, or leave too few points on that date. Above, `tags` and its dismissal would take 3 of
 the 8 points, and `rate` needs 6. Earlier prompts are never held, and saving up spends nothing.
 
+## Asking for certain prompts
+
+Not every prompt fits every place. Keep one catalog, and give `decide` or `ask` the option `--only ID`
+for each prompt that the place can show. The first of them in the catalog that's free is named, even
+if one that's left out comes earlier, as `tags-tip` does here:
+
+    $ when-to-ask decide examples/prompts.json examples/laptop.json --only release-survey --only rate-us --at 2027-01-16T09:00:00Z
+    show rate-us
+    tolerance: 8 of 10
+
+If none is free, the answer has the reasons of just those prompts, and `ask` records nothing:
+
+    $ when-to-ask decide examples/saving.json examples/laptop.json --only tags --only sync --at 2027-01-10T09:00:00Z
+    wait
+      tags: saving up for rate until 2027-01-15T09:00:00.000Z
+      sync: not earned: 2 of 3 sessions
+      sync: saving up for rate until 2027-01-15T09:00:00.000Z
+    tolerance: 8 of 10
+
+The rest of the catalog still counts, so `rate` saves up though it's left out. That ends once it's
+free, and a prompt that you ask for can then take its points.
+
+The order of the ids doesn't matter, and one that's given twice counts once. Each has to be a prompt's
+own id in the catalog. Any other, even a former id, is a wrong command line, and no file is changed.
+
 ## Previewing a catalog
 
     when-to-ask plan CATALOG HISTORY --browser NAME --days N [--at TIME] [--answer ANSWER]
@@ -100,7 +125,7 @@ const now = new Date("2027-01-20T09:00:00Z");
 
 const laptop = new History(); // Or History.fromJson(saved).
 laptop.record("session", "laptop", now);
-const answer = laptop.ask(catalog, "laptop", now);
+const answer = laptop.ask(catalog, "laptop", now, ["rate-us"]); // Without the list, any prompt.
 console.log(answer.show, answer.tolerance); // Save laptop.toJson() before you show the prompt.
 laptop.record({ snoozed: answer.show }, "laptop", now);
 
@@ -133,13 +158,15 @@ history: must be JSON, but ends too soon
 
 - Catalogs and histories are JSON text, as the command reads it, and a time is a `Date`. `record`
   takes a value from the table of `what`, below.
-- `decide` and `ask` return `{ show, waiting, tolerance, budget }`. `show` is the prompt's id, or
-  null if `waiting` has each prompt's reasons. A reason's `until` is a `Date`, or null if it has none.
+- `decide(catalog, now, only)` and `ask(catalog, browser, now, only)` take the ids of `--only` as a
+  list, which can be left out.
+- They return `{ show, waiting, tolerance, budget }`. `show` is the prompt's id, or null if `waiting`
+  has the reasons of each that was asked for. A reason's `until` is a `Date`, or null if it has none.
 - `plan(catalog, browser, days, start, answer)` returns `{ showings, neverShown }`, and `answer` can
   be left out. `neverShown` has the form of `waiting`, and being passed over is a reason in it.
 - A catalog, a history or an activity that's refused throws `Invalid`. An empty browser name, a
-  plan's wrong days or answer, or an argument of the wrong type throws `InvalidArgument`. Neither
-  changes the history.
+  plan's wrong days or answer, an empty list of ids, an id that the command would refuse, or an
+  argument of the wrong type throws `InvalidArgument`. Neither changes the history.
 - The module can't lock your storage, as the command locks its file. So have one script, such as the
   background worker, own the history. Two copies that each `ask` can each spend the budget.
 
@@ -167,7 +194,9 @@ fn main() {
 }
 ```
 
-There are also `decision.decide`, `decision.tolerance`, `History.merge` and `Plan.of`.
+There are also `decision.decide`, `decision.tolerance`, `History.merge` and `Plan.of`. `ask` and
+`decide` take an optional Set of ids last. There, an id that isn't a prompt's own just matches
+nothing, and `Catalog.first_unknown` finds one.
 
 ## The catalog
 

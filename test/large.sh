@@ -42,6 +42,13 @@ test "$(grep -c 'backing off' decided)" = 199
 grep -qx '  p7: the user chose never to see p7 again' decided
 grep -qx 'tolerance: 1000 of 6000' decided
 
+# Asking for every prompt, from the last to the first, is the same as not choosing.
+only=$(seq -f '--only p%g' 199 -1 0)
+"$PROGRAM" ask prompts.json laptop.json --browser laptop --at 2027-01-02T00:00:00Z $only > asked
+cmp decided asked
+"$PROGRAM" decide prompts.json laptop.json --at 2027-01-02T00:00:00Z --only p199 > last
+grep -e '^wait' -e '^  p199:' -e '^tolerance' decided | cmp - last
+
 # Every prompt saves up. Each is backing off for far longer than a window, so none holds another.
 sed 's/"cost":1,/"cost":1,"save_up":true,/g' prompts.json > saving.json
 cp laptop.json before.json

@@ -14,6 +14,10 @@ cp "$examples/laptop.json" history.json
   "$PROGRAM" record history.json --browser laptop --at 2027-01-20T09:01:00Z dismissed rate-us
   "$PROGRAM" decide "$catalog" history.json --at 2027-02-10T09:00:00Z
   "$PROGRAM" decide "$examples/saving.json" "$examples/laptop.json" --at 2027-01-10T09:00:00Z
+  "$PROGRAM" decide "$catalog" "$examples/laptop.json" --only release-survey --only rate-us \
+    --at 2027-01-16T09:00:00Z
+  "$PROGRAM" decide "$examples/saving.json" "$examples/laptop.json" --only tags --only sync \
+    --at 2027-01-10T09:00:00Z
   "$PROGRAM" plan "$examples/saving.json" "$examples/new-user.json" --browser laptop --days 15 \
     --at 2027-01-01T09:00:00Z
 } > out
@@ -38,6 +42,13 @@ wait
   rate: not earned: the user is too new until 2027-01-15T09:00:00.000Z
   poll: not earned: 2 of 20 sessions
   poll: saving up for rate until 2027-01-15T09:00:00.000Z
+  tags: saving up for rate until 2027-01-15T09:00:00.000Z
+  sync: not earned: 2 of 3 sessions
+  sync: saving up for rate until 2027-01-15T09:00:00.000Z
+tolerance: 8 of 10
+show rate-us
+tolerance: 8 of 10
+wait
   tags: saving up for rate until 2027-01-15T09:00:00.000Z
   sync: not earned: 2 of 3 sessions
   sync: saving up for rate until 2027-01-15T09:00:00.000Z
