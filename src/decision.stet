@@ -72,6 +72,8 @@ pub fn decide(
     invariant every waiting in all { has_its_reasons(waiting, full, whole, now) }
     invariant every j in 0..i { not promises.may_offer(full, j, whole, now, only) }
 
+    prove promises.is_linked(prompt, catalog.prompts[i], catalog, history)
+
     // This comes first, since a prompt that's left out still saves up.
     reasons = saving.reasons(linked, i, profile, edit goals)
     if only is some(ids) and not ids.has(prompt.id) { continue }

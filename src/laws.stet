@@ -7,7 +7,7 @@ import ./links { with_links }
 import ./promises
 import ./showings { with_showings }
 
-pub type Change = record(Event) | merge(History) | ask(Catalog, Name, Moment)
+pub type Change = record(Event) | merge(History) | ask(Catalog, Name, Moment, Set<Name>?)
 
 fn apply(edit history: History, change: Change) {
   claim every event in (old history).events { history.events.has(event) }
@@ -15,7 +15,7 @@ fn apply(edit history: History, change: Change) {
   match change {
     :record(event) => history.record(event)
     :merge(other) => history.merge(other)
-    :ask(catalog, browser, now) => _ = ask(catalog, edit history, browser, now)
+    :ask(catalog, browser, now, only) => _ = ask(catalog, edit history, browser, now, only)
   }
 }
 
@@ -27,6 +27,7 @@ pub fn never_means_never(
   changes: [Change],
   catalog: Catalog,
   now: Moment,
+  only: Set<Name>?,
 ) -> decision.Decision {
   claim if choice.what is :opted_out(scope) and result is :show(prompt) {
     not promises.covers(scope, prompt)
@@ -39,7 +40,7 @@ pub fn never_means_never(
     apply(edit history, change)
   }
 
-  decide(catalog, history, now)
+  decide(catalog, history, now, only)
 }
 
 // Once the user refuses a prompt that `ask` showed, no browser that has merged that history offers
@@ -49,11 +50,13 @@ pub fn refusal_holds_in_every_catalog(
   laptop_catalog: Catalog,
   browser: Name,
   asked_at: Moment,
+  asked_for: Set<Name>?,
   choice: Event,
   take phone: History,
   phone_catalog: Catalog,
   changes: [Change],
   now: Moment,
+  only: Set<Name>?,
 ) -> (decision.Decision, decision.Decision) {
   claim if result is (:show(shown), :show(offered))
       and choice.what is :opted_out(scope)
@@ -61,7 +64,7 @@ pub fn refusal_holds_in_every_catalog(
     not promises.is_same_prompt(offered, phone_catalog, shown)
   }
 
-  asked = ask(laptop_catalog, edit laptop, browser, asked_at)
+  asked = ask(laptop_catalog, edit laptop, browser, asked_at, asked_for)
   laptop.record(choice)
   phone.merge(laptop)
   for change in changes {
@@ -84,7 +87,7 @@ pub fn refusal_holds_in_every_catalog(
     }
   }
 
-  (asked, decide(phone_catalog, phone, now))
+  (asked, decide(phone_catalog, phone, now, only))
 }
 
 // After one more dismissal, a prompt stays away twice as long as it had to after the one before,
@@ -94,6 +97,7 @@ pub fn dismissing_again_lengthens_the_wait(
   dismissal: Event,
   catalog: Catalog,
   now: Moment,
+  only: Set<Name>?,
 ) -> decision.Decision {
   require not history.events.has(dismissal)
   claim if result is :show(prompt)
@@ -104,16 +108,17 @@ pub fn dismissing_again_lengthens_the_wait(
   }
 
   history.record(dismissal)
-  decide(catalog, history, now)
+  decide(catalog, history, now, only)
 }
 
 // Even if the user dismisses the prompt that `ask` shows, an earlier one that's saving up has its
-// points when it's due, and the gap is over.
+// points when it's due, and the gap is over. It needn't be among those that were asked for.
 pub fn saved_points_are_there_when_due(
   catalog: Catalog,
   edit history: History,
   browser: Name,
   now: Moment,
+  only: Set<Name>?,
   position: Size,
   due: Moment,
 ) -> decision.Decision {
@@ -131,7 +136,7 @@ pub fn saved_points_are_there_when_due(
   was = copy history
   full = with_links(catalog, was)
   whole = with_showings(full, was)
-  asked = ask(catalog, edit history, browser, now)
+  asked = ask(catalog, edit history, browser, now, only)
   :show(shown) = asked else return asked
   proof later_prompt_isnt_held(catalog, full, was, whole, shown, position, now, due)
 
@@ -317,6 +322,7 @@ pub fn merge_order_is_ignored(
   laptop: History,
   phone: History,
   now: Moment,
+  only: Set<Name>?,
 ) -> (decision.Decision, decision.Decision) {
   claim match result {
     (:show(first), :show(second)) => first == second
@@ -377,7 +383,7 @@ pub fn merge_order_is_ignored(
     promises.may_show(left, i, a, now) == promises.may_show(right, i, b, now)
   }
 
-  (decide(catalog, one, now), decide(catalog, other, now))
+  (decide(catalog, one, now, only), decide(catalog, other, now, only))
 }
 
 // The prompts differ at most in the order of their former ids.
@@ -481,11 +487,27 @@ pub fn asking_never_overspends(
   edit history: History,
   browser: Name,
   now: Moment,
+  only: Set<Name>?,
   start: Moment,
 ) {
   claim if promises.window_fits(catalog.budget, old history, start) {
     promises.window_fits(catalog.budget, history, start)
   }
 
-  _ = ask(catalog, edit history, browser, now)
+  _ = ask(catalog, edit history, browser, now, only)
+}
+
+// A place that asks for certain prompts adds nothing to the history but a showing of one of them.
+pub fn asking_for_some_records_no_other(
+  catalog: Catalog,
+  edit history: History,
+  browser: Name,
+  now: Moment,
+  ids: Set<Name>,
+) {
+  claim every event in history.events {
+    (old history).events.has(event) or (event.what is :shown(showing) and ids.has(showing.prompt))
+  }
+
+  _ = ask(catalog, edit history, browser, now, ids)
 }
