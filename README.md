@@ -266,11 +266,12 @@ Give each browser its own name. [NOTES.md](NOTES.md) has the finer rules and the
 
 ## What's proved, and what's tested
 
-These are proved of the library, for every catalog, history and time. Their terms are defined on the
-raw events in [src/promises.stet](src/promises.stet). A showing is one that's recorded, or one that an
-answer stands for, and a prompt's ids include those that are linked to it.
+These are proved of the library, for every catalog, history, time and choice of prompts. Their terms
+are defined on the raw events in [src/promises.stet](src/promises.stet). A showing is one that's
+recorded, or one that an answer stands for, and a prompt's ids include those that are linked to it.
 
 **What's never offered**
+- If certain prompts are asked for, no other is offered, and `ask` records no showing of another.
 - After a choice never to be asked, no prompt that it covers is offered, whatever is later recorded,
   merged or asked. It covers a prompt by its ids, by its kind, and by the kinds of its saved showings.
 - Once a prompt that `ask` showed is refused, by that id or that kind, no browser that has merged the
@@ -288,15 +289,16 @@ answer stands for, and a prompt's ids include those that are linked to it.
 - No prompt is offered before it's earned, or after it has been accepted or shown `max_showings`
   times. Only a new version undoes those last two, and only with `again_after_update`.
 - No tip is offered for a feature that has been used.
-- No prompt is offered that would take the points or the gap that an earlier one is saving up for.
-  Even if it's dismissed at once, the earlier one has its points on its due date, and no gap is
-  running, as long as nothing more is recorded.
+- No prompt is offered that would take the points or the gap that an earlier one is saving up for,
+  whether or not that one was asked for. Even if it's dismissed at once, the earlier one has its
+  points on its due date, and no gap is running, as long as nothing more is recorded.
 
 **What's answered**
-- The prompt that's named is the first in the catalog that none of those rules holds back. The
-  answer is to wait only if there's no such prompt. So saving up holds back no other prompt.
-- Each prompt is then listed. A retired one has one reason, which says why, and any other has every
-  reason that applies.
+- The prompt that's named is the first in the catalog that was asked for, and that none of those
+  rules holds back. Without a choice of prompts, all are asked for. The answer is to wait only if
+  there's no such prompt. So saving up holds back no other prompt.
+- Just the prompts that were asked for are then listed, in the catalog's order. A retired one has one
+  reason, which says why, and any other has every reason that applies.
 - Each reason is true, and so are its counts. Its date is exactly when that wait ends, if nothing
   more is recorded, or for saving up, when the earlier prompt is due. A wait that would end after
   the year 20237 is dated then.
@@ -311,7 +313,8 @@ answer stands for, and a prompt's ids include those that are linked to it.
 
 **Histories**
 - A merge keeps exactly the events of both histories, and a second one changes nothing at all.
-- Two browsers that have merged each other's events offer the same prompt, or both wait.
+- Two browsers that have merged each other's events, and that ask for the same prompts, offer the
+  same one or both wait.
 - Writing a history as JSON and reading it back keeps exactly its events.
 - A call of the module that fails with `Invalid` leaves its history as it was.
 
@@ -324,6 +327,7 @@ answer stands for, and a prompt's ids include those that are linked to it.
 - That a plan shows just what recording, asking and answering would have, and that its reasons are
   the last day's. It makes those very calls on its copy. Whole plans are compared with the slow
   model, and their showings with runs of `record` and `ask`.
+- That the command and the module pass on the ids that they're given, and refuse the wrong ones.
 - The words that a reason or a plan is put in.
 - The command: that it passes on the right browser, time and files, merges every history that it's
   given, prints the id as it is, and saves the result. It's also tried with runs at the same time,
