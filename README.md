@@ -267,38 +267,45 @@ Give each browser its own name. [NOTES.md](NOTES.md) has the finer rules and the
 ## What's proved, and what's tested
 
 These are proved of the library, for every catalog, history, time and choice of prompts. Their terms
-are defined on the raw events in [src/promises.stet](src/promises.stet). A showing is one that's
-recorded, or one that an answer stands for, and a prompt's ids include those that are linked to it.
+are defined on the raw events in [src/promises.stet](src/promises.stet).
+
+The rules go by the history and the catalog that they're given (see [The history](#the-history)):
+- A showing counts only if it's recorded, or an answer stands for it. An answer does that only if its
+  browser has no recorded showing of that id by then. So adding an old showing can lower the count.
+- A prompt's ids are its own, its former ones, and those that are linked to it. What the user said
+  under any other id doesn't count.
 
 **What's never offered**
 - If certain prompts are asked for, no other is offered, and `ask` records no showing of another.
 - After a choice never to be asked, no prompt that it covers is offered, whatever is later recorded,
   merged or asked. It covers a prompt by its ids, by its kind, and by the kinds of its saved showings.
-- Once a prompt that `ask` showed is refused, by that id or that kind, no browser that has merged the
-  history offers it, whatever kind its catalog gives it. That catalog has to have the prompt under
-  the id that was shown, or list that id as former, or else lack it and use one of its former ids.
+- If `ask` shows a prompt and the user refuses that id or that kind, no browser that has merged the
+  history offers it, whatever kind its catalog gives it. There, the id that was shown has to be one
+  of the prompt's ids: its own, a former one or a linked one.
 - No prompt is offered in the quiet after any error or update in the history, or within the gap
   after any showing.
 - The tolerance is exactly the budget less what has been spent since one window ago, and no prompt
-  is offered that costs more. `ask` records each showing, with the catalog's kind and former ids,
-  and never takes the recorded showings of any window over the budget. That's of one history:
-  browsers that haven't merged can each spend it.
+  is offered that costs more.
+- `ask` records each showing, with the catalog's kind and former ids, and never takes the recorded
+  showings of any window over the budget. A dismissal can still overdraw it, and browsers that
+  haven't merged can each spend it.
 - No prompt is offered within its snooze of being shown, put off or dismissed, or within its backoff
   of any dismissal. Each further dismissal exactly doubles the longer of the two, up to some 36,000
   years. A wait for the gap or the budget can hide that (see NOTES.md).
 - No prompt is offered before it's earned, or after it has been accepted or shown `max_showings`
-  times. Only a new version undoes those last two, and only with `again_after_update`.
+  times. With `again_after_update`, those last two count from the latest new version.
 - No tip is offered for a feature that has been used.
 - No prompt is offered that would take the points or the gap that an earlier one is saving up for,
   whether or not that one was asked for. Even if it's dismissed at once, the earlier one has its
-  points on its due date, and no gap is running, as long as nothing more is recorded.
+  points on its due date, and no gap is running, as long as nothing more is recorded. That doesn't
+  promise that it's shown: once it's free, an `ask` that leaves it out can spend those points, each
+  time that it comes due.
 
 **What's answered**
-- The prompt that's named is the first in the catalog that was asked for, and that none of those
-  rules holds back. Without a choice of prompts, all are asked for. The answer is to wait only if
-  there's no such prompt. So saving up holds back no other prompt.
-- Just the prompts that were asked for are then listed, in the catalog's order. A retired one has one
-  reason, which says why, and any other has every reason that applies.
+- Of the prompts that were asked for, the first in the catalog that's free is named. Without a choice
+  of prompts, all are asked for. Only the rules above hold a prompt back.
+- If none is free, the answer is to wait, and lists just those prompts, in the catalog's order. A
+  retired one has one reason, which says why, and any other has every reason that applies.
 - Each reason is true, and so are its counts. Its date is exactly when that wait ends, if nothing
   more is recorded, or for saving up, when the earlier prompt is due. A wait that would end after
   the year 20237 is dated then.
@@ -313,8 +320,8 @@ recorded, or one that an answer stands for, and a prompt's ids include those tha
 
 **Histories**
 - A merge keeps exactly the events of both histories, and a second one changes nothing at all.
-- Two browsers that have merged each other's events, and that ask for the same prompts, offer the
-  same one or both wait.
+- The order of merging doesn't change what's offered. Two browsers that have merged each other's
+  events offer the same prompt or both wait, given the same catalog, time and choice of prompts.
 - Writing a history as JSON and reading it back keeps exactly its events.
 - A call of the module that fails with `Invalid` leaves its history as it was.
 
