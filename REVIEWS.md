@@ -57,3 +57,54 @@ These follow the tickets or the notes, but could hurt. The worst is first.
    phone then updates to 1.9, and the survey is offered again.
 6. **A long plan on a long history is slow.** On 50,000 events, 365 days take 3 s (12 s in Node), and 3650
    take 35 s.
+
+## 2027-01-07, a second look, at 5153789
+No new bug, and seven more things for the owner to decide. The code is as it was for the review above,
+so its findings are still open.
+
+**Tried**, where that review didn't look:
+- The released module with none of Node's own globals, and no `eval` or Wasm. It gave Node's answers, plans
+  and JSON for 500 random cases with accents, emoji and long ids. Without Node's `Buffer`, half a million
+  events still take about a second to read. There was no real browser to try.
+- The module with extreme dates, fractions of a millisecond, byte-order marks, half a surrogate pair, names
+  such as `__proto__`, circular and deep activities, and arguments and answers that are changed afterward.
+- Ids that look like options or lists, arguments that aren't UTF-8, time zones, and a plan past the last date.
+- A history that's a folder, a device, private or hard-linked, a full disk for the output, and two histories
+  that merge each other while both are recorded to.
+- Refusals between three versions of a catalog, in both directions. Prompts that split, or list each other
+  as former. No prompts, no points, the largest costs, and 70 dismissals.
+- Catalogs of 1,000 prompts that all save up, or have 5,000 former or linked ids. None took 2 s.
+
+### For the owner to decide
+The worst is first. Unless it says otherwise, the budget is 10 points in `30d`, the quiet after an error is
+`3d`, and `rate` is a rating that costs 4.
+
+1. **A mistyped "never again" succeeds, and does nothing.** After `ask` shows `rate`,
+   `record … opted-out prompt Rate` exits with 0, and `rate` is offered a week later. So does the right id
+   with a mistyped file name, which starts a new history. NOTES.md allows both. Should either warn?
+2. **`6m` is six minutes, though a developer may mean months.** With a `window` of `1m`, a `snooze` of `3m`
+   and a `backoff` of `6m`, `plan --answer dismissed` shows `rate` on days 1, 2 and 3. `6M`, `6mo` and
+   `6 months` are refused with "such as 90m, 36h or 14d", which invites `6m`. Neither that message nor
+   README.md spells out the unit.
+3. **The module takes a time in seconds, and then keeps no quiet.** After
+   `record("error", "laptop", new Date(1798761600))`, `decide` at 2027-01-01T00:01:00Z shows `rate`, a minute
+   after the error that was meant. JSON and `--at` refuse that number, but this is saved as text in 1970, so
+   no later read catches it. One such session, or one at `new Date(null)`, also meets an `age` for good.
+4. **One dismissal that's reported twice counts twice, for good.** After a single `ask`, run
+   `record … dismissed rate` three times without `--at`, as a retry would. The backoff is 56 days and not
+   14. It's the same in the module for times a millisecond apart, and each pays the `dismissal_cost`.
+   Should a showing have at most one dismissal?
+5. **An answer can be charged as a showing that never happened.** Each of these follows README.md's rule:
+   - `ask` shows `rate`, an update renames it `stars`, and the answer is recorded as `snoozed stars`. With
+     `max_showings` of 2, it's retired as `shown 2 times`, and the tolerance is 2 and not 6.
+   - With no recorded showings, one dialog records `dismissed`, and `opted-out prompt` a millisecond later.
+     At a cost of 6, the tolerance is -2 and not 4.
+   - Turning off six unseen tips of cost 2 on a settings page silences every other prompt for 30 days.
+6. **A browser that hasn't updated can use up the survey on a new release.** Take a survey with
+   `again_after_update` and `max_showings` of 1, which the user accepted under 1.0. The laptop updates to
+   2.0. The phone merges that, and `ask` shows the survey there, still under 1.0. After a merge back, the
+   laptop says `it has already been shown 1 time`.
+7. **The module's `until` can be up to a millisecond early.** The command's clock records microseconds. For
+   an error at `08:00:00.123456Z`, `until` reads `08:00:00.123Z`, with the rest in a `micros` property that
+   the types don't give. `decide` at `until` shows `rate`, but at `new Date(until.getTime())` it still waits.
+   So a caller that stores the time for an alarm, and asks with that time, gets no prompt.
