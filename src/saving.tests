@@ -1,7 +1,7 @@
 import ./catalog { Needs }
 import ./decision { Decision, Waiting, ask, decide, tolerance }
 import ./examples { catalog_of, day, history_of, prompt_of, shown }
-import ./history { Activity, History, Showing }
+import ./history { Activity, Event, History, Showing }
 import ./span { Span }
 
 const rate = Prompt { ..prompt_of("rate", :rating), cost: 6, save_up: true }
@@ -130,4 +130,20 @@ test "a prompt that's left out still saves up, until it's free" {
 
   // NOTES.md has this as an open question.
   expect decide(catalog, history, day(14), only) == :show(tags)
+}
+
+test "a rating request that has saved up is on time, though the tips' place asks first each day" {
+  first = after_days(rate, 14)
+  tips = List.filled_by(12, i => Prompt { ..prompt_of("tip{i}", :tip), cost: 2 })
+  catalog = each(catalog_of([first] + tips), with_gap([first] + tips))
+  var history = History.new(), days_shown = List<Int>()
+  for number in 1..=15 {
+    history.record(Event { at: day(number), browser: "laptop", what: :session })
+    _ = ask(catalog, edit history, "laptop", day(number), Set.of(tips.map(tip => tip.id)))
+    if ask(catalog, edit history, "laptop", day(number) + 15m, Set.of([first.id])) is :show(_) {
+      days_shown.push(number)
+    }
+  }
+
+  expect days_shown == [15]
 }
