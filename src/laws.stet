@@ -112,7 +112,8 @@ pub fn dismissing_again_lengthens_the_wait(
 }
 
 // Even if the user dismisses the prompt that `ask` shows, an earlier one that's saving up has its
-// points when it's due, and the gap is over. It needn't be among those that were asked for.
+// points when it's due, and the gap is over. One that's already free has its points from now on. It
+// needn't be among those that were asked for.
 pub fn saved_points_are_there_when_due(
   catalog: Catalog,
   edit history: History,
@@ -131,6 +132,15 @@ pub fn saved_points_are_there_when_due(
     after = with_showings(with_links(catalog, history), history)
     not promises.is_over_budget(catalog.budget, catalog.prompts[position].cost, after, due)
       and not promises.is_too_soon(catalog, after, due)
+  }
+
+  claim if result is :show(shown)
+      and (every i in 0..=position { catalog.prompts[i].id != shown.id })
+      and catalog.prompts[position].save_up
+      and promises.may_show(linked, position, before, now)
+      and now <= due {
+    after = with_showings(with_links(catalog, history), history)
+    not promises.is_over_budget(catalog.budget, catalog.prompts[position].cost, after, due)
   }
 
   was = copy history

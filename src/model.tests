@@ -440,6 +440,29 @@ test "whatever is shown and dismissed, a prompt that's saving up is free when it
   }
 }
 
+test "whichever place asks first, it leaves the points of an earlier prompt that has saved up" (
+  length: Length,
+) {
+  catalog = any_catalog()
+  var history = History.new()
+  for today in 0..length {
+    at = day(today)
+    for what in [Activity.session, :used(any_name())] {
+      history.record(Event { at, browser: "laptop", what })
+    }
+
+    before = copy history
+    :show(prompt) = ask(catalog, edit history, "laptop", at, any_candidates(catalog)) else continue
+    history.record(Event { at, browser: "laptop", what: :dismissed(prompt.id) })
+    for earlier in catalog.prompts {
+      if earlier == prompt { break }
+      if earlier.save_up and decide(catalog, before, at, Set.of([earlier.id])) is :show(_) {
+        expect tolerance(catalog, history, at) >= earlier.cost
+      }
+    }
+  }
+}
+
 fn renamed(prompt: Prompt) -> Prompt {
   Prompt { ..prompt, id: "new-{prompt.id}", formerly: [prompt.id] + prompt.formerly }
 }
