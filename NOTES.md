@@ -1,10 +1,7 @@
 # Notes
 
 ## Open questions
-- **Should a prompt that has saved up keep its points until its own place asks?** It stops saving up
-  once it's free. If `rate` comes due and the tags panel asks first, with `--only tags`, then `tags`
-  can take those points, and `rate` has to save up again. The ticket says that a candidate is named
-  even if an earlier prompt that's left out is free too, so it's shown.
+None.
 
 ## What must always hold
 1. Once I've said "never ask again", I'm never asked again, whatever is updated or merged.
@@ -20,7 +17,8 @@
 8. As a developer, I get one prompt to show, or a reason why each that I asked for has to wait.
 9. The module and the command give the same answer for the same catalog, history, time and ids.
 10. I'm never offered a prompt that would take the points or the gap that an earlier one is saving up
-    for, even if `--only` leaves that one out, and saving up holds back no other prompt.
+    for, or the points that it's keeping, whichever place asks first. Neither holds back any other
+    prompt.
 11. A plan shows exactly what recording those sessions, asking and answering would have shown, and
     leaves my history as it was.
 12. When I ask for certain prompts, no other prompt is offered, and no showing of another is recorded.
@@ -44,7 +42,10 @@
 - If the first prompt costs too much, a later and cheaper one can be chosen, unless the first is
   saving up and that would put it off.
 - Each prompt saves up by itself: two that are due together don't add up their costs. One that only
-  waits because another is saving up saves nothing.
+  waits because another is saving up saves nothing, and keeps nothing. One that only waits because
+  another keeps its points keeps its own too, and those don't add up either.
+- A prompt has one `saving up` or `keeping points` reason for each prompt that holds it. They come
+  after its other reasons, in the catalog's order. A plan never gives `keeping points`.
 - A `saving up` reason gives the due date. The hold is worked out afresh for each decision, so it can
   begin at any time before that date, and start again if the prompt is shown and then snoozed.
 - Saving up doesn't hold back a later prompt just for having an id that the saving one lists under

@@ -75,8 +75,17 @@ If none is free, the answer has the reasons of just those prompts, and `ask` rec
       sync: saving up for rate until 2027-01-15T09:00:00.000Z
     tolerance: 8 of 10
 
-The rest of the catalog still counts, so `rate` saves up though it's left out. That ends once it's
-free, and a prompt that you ask for can then take its points.
+The rest of the catalog still counts, so `rate` saves up though it's left out. Once it's free, it
+*keeps its points* until its own place asks:
+
+    $ when-to-ask decide examples/saving.json examples/laptop.json --only tags --at 2027-01-15T09:00:00Z
+    wait
+      tags: keeping points for rate
+    tolerance: 8 of 10
+
+It holds back each later prompt that, if shown and dismissed now, would leave the tolerance below its
+cost. It doesn't hold the gap, or any earlier prompt. **Those points stay unspent if that prompt's
+place never asks.**
 
 The order of the ids doesn't matter, and one that's given twice counts once. Each has to be a prompt's
 own id in the catalog. Any other, even a former id, is a wrong command line, and no file is changed.
@@ -297,13 +306,15 @@ The rules go by the history and the catalog that they're given (see [The history
 - No tip is offered for a feature that has been used.
 - No prompt is offered that would take the points or the gap that an earlier one is saving up for,
   whether or not that one was asked for. Even if it's dismissed at once, the earlier one has its
-  points on its due date, and no gap is running, as long as nothing more is recorded. That doesn't
-  promise that it's shown: once it's free, an `ask` that leaves it out can spend those points, each
-  time that it comes due.
+  points on its due date, and no gap is running, as long as nothing more is recorded.
+- No prompt is offered that would take the points that an earlier one is keeping. Even if it's
+  dismissed at once, enough are left for that one. That doesn't promise that it's shown: a later
+  prompt can still start a gap, and an earlier one can spend the points.
 
 **What's answered**
 - Of the prompts that were asked for, the first in the catalog that's free is named. Without a choice
-  of prompts, all are asked for. Only the rules above hold a prompt back.
+  of prompts, all are asked for, and kept points don't change which is named. Only the rules above
+  hold a prompt back.
 - If none is free, the answer is to wait, and lists just those prompts, in the catalog's order. A
   retired one has one reason, which says why, and any other has every reason that applies.
 - Each reason is true, and so are its counts. Its date is exactly when that wait ends, if nothing

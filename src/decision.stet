@@ -58,6 +58,18 @@ pub fn decide(
     }
   }
 
+  // Kept points change no answer if every prompt is asked for.
+  claim if only is none {
+    match result {
+      :show(prompt) => any i in 0..catalog.prompts.size {
+        identical(prompt, catalog.prompts[i])
+          and promises.may_show(full, i, whole, now)
+          and every j in 0..i { not promises.may_show(full, j, whole, now) }
+      }
+      :wait(_) => every i in 0..catalog.prompts.size { not promises.may_show(full, i, whole, now) }
+    }
+  }
+
   claim if result is :wait(all) { lists_candidates(all, catalog.prompts, only) }
   claim if result is :wait(all) {
     every waiting in all { has_its_reasons(waiting, full, whole, now) }
@@ -71,10 +83,13 @@ pub fn decide(
     invariant lists_candidates(all, catalog.prompts[..i], only)
     invariant every waiting in all { has_its_reasons(waiting, full, whole, now) }
     invariant every j in 0..i { not promises.may_offer(full, j, whole, now, only) }
+    invariant if only is none {
+      every j in 0..i { not promises.may_show(full, j, whole, now) }
+    }
 
     prove promises.is_linked(prompt, catalog.prompts[i], catalog, history)
 
-    // This comes first, since a prompt that's left out still saves up.
+    // This comes first, since a prompt that's left out still saves up, or keeps its points.
     reasons = saving.reasons(linked, i, profile, edit goals)
     if only is some(ids) and not ids.has(prompt.id) { continue }
 
@@ -99,6 +114,8 @@ spec fn has_its_reasons(waiting: Waiting, catalog: Catalog, history: History, no
   not waiting.reasons.is_empty() and any i in 0..catalog.prompts.size {
     catalog.prompts[i].id == waiting.prompt
       and promises.are_reasons(waiting.reasons, catalog, i, history, now)
+      and (promises.is_retired(catalog.prompts[i], history, now)
+        or promises.lists_keepers(waiting.reasons, catalog, i, history, now))
   }
 }
 
@@ -194,15 +211,50 @@ pub fn explain(catalog: Catalog, history: History, now: Moment) -> List<Waiting>
       none => every j in 0..i { not promises.may_show(full, j, whole, now) }
     }
 
-    var reasons = saving.reasons(linked, i, profile, edit goals)
+    // Every prompt is asked for, so one that keeps its points is shown before any that it holds.
+    found = saving.reasons(linked, i, profile, edit goals)
+    var reasons = found.filter(reason => reason is not :keeping_points(_))
+    proof keepers_can_be_left_out(found, reasons, full, i, whole, now)
+    prove reasons.is_empty() == promises.may_show(full, i, whole, now)
+    prove promises.are_reasons(reasons, full, i, whole, now)
+    prove every reason in reasons { reason is not :keeping_points(_) }
+    prove promises.is_chosen(full, i, whole, now, none) == (reasons.is_empty() and chosen is none)
     if reasons.is_empty() {
       if chosen is some(id) { reasons.push(:passed_over(id)) } else { chosen = prompt.id }
     }
 
+    prove promises.explains(reasons, full, i, whole, now)
     all.push(Waiting { prompt: prompt.id, reasons })
   }
 
   all
+}
+
+proof fn keepers_can_be_left_out(
+  found: [Reason],
+  rest: [Reason],
+  catalog: Catalog,
+  position: Int,
+  history: History,
+  now: Moment,
+) {
+  require identical(rest, found.filter(reason => reason is not :keeping_points(_)))
+  require promises.are_reasons(found, catalog, position, history, now)
+  claim promises.are_reasons(rest, catalog, position, history, now)
+  claim rest.is_empty() == found.all(reason => reason is :keeping_points(_))
+
+  prompt = catalog.prompts[position]
+  prove every reason: Reason {
+    rest.has(reason) == (found.has(reason) and reason is not :keeping_points(_))
+  }
+
+  if promises.is_retired(prompt, history, now) {
+    prove rest == found
+  } else {
+    prove every reason in found { reason is :keeping_points(_) or rest.has(reason) }
+    prove promises.lists_needs(rest, prompt.needs, history, now)
+    prove promises.lists_waits(rest, catalog, prompt, history, now)
+  }
 }
 
 // Returns the points that are left of the annoyance budget, which are negative if it's overdrawn.

@@ -87,6 +87,7 @@ test "any reason is worded as the command prints it, and dated as its words are"
       | :discovered(_)
       | :needs_uses(_, _, _)
       | :needs_update(_)
+      | :keeping_points(_)
       | :passed_over(_) {
     expect given.until is none
   } else {

@@ -166,6 +166,10 @@ pub fn saved_points_are_there_when_due(
     now < due and not promises.is_too_soon(catalog, whole, due)
   }
 
+  prove if now <= due {
+    promises.spent(catalog.budget, whole, due) <= promises.spent(catalog.budget, whole, now)
+  }
+
   asked
 }
 
@@ -285,11 +289,12 @@ proof fn later_prompt_isnt_held(
   }
 
   require any i in 0..catalog.prompts.size {
-    identical(shown, catalog.prompts[i]) and promises.may_show(linked, i, whole, now)
+    identical(shown, catalog.prompts[i]) and promises.is_clear(linked, i, whole, now)
   }
 
   claim if (every i in 0..=position { catalog.prompts[i].id != shown.id }) {
     not promises.holds(linked.prompts[position], due, shown, linked, whole, now)
+      and not promises.keeps_from(linked, position, shown, whole, now)
   }
 }
 
@@ -391,6 +396,10 @@ pub fn merge_order_is_ignored(
 
   prove every i in 0..left.prompts.size {
     promises.may_show(left, i, a, now) == promises.may_show(right, i, b, now)
+  }
+
+  prove every i in 0..left.prompts.size {
+    promises.is_clear(left, i, a, now) == promises.is_clear(right, i, b, now)
   }
 
   (decide(catalog, one, now, only), decide(catalog, other, now, only))

@@ -189,7 +189,13 @@ fn due_day(catalog: Catalog, prompt: Prompt, log: [Entry], today: Int) -> Int? {
 }
 
 // Shows and dismisses the prompt, and looks at what that leaves for each earlier one.
-fn holds(catalog: Catalog, position: Int, log: [Entry], today: Int) -> List<Reason> {
+fn holds(
+  catalog: Catalog,
+  position: Int,
+  log: [Entry],
+  today: Int,
+  keepers: [Name],
+) -> List<Reason> {
   prompt = catalog.prompts[position]
   after = log + [shown(prompt.id, prompt.cost), :dismissed(prompt.id)].map(what => Entry {
     day: today,
@@ -199,6 +205,10 @@ fn holds(catalog: Catalog, position: Int, log: [Entry], today: Int) -> List<Reas
 
   var reasons = List<Reason>()
   for earlier in catalog.prompts[..position] {
+    if keepers.has(earlier.id) and points_left(catalog.budget, after, today) < earlier.cost {
+      reasons.push(:keeping_points(earlier.id))
+    }
+
     due = due_day(catalog, earlier, log, today) else continue
     if today + days_in(catalog.gap) > due
         or points_left(catalog.budget, after, due) < earlier.cost {
@@ -209,7 +219,8 @@ fn holds(catalog: Catalog, position: Int, log: [Entry], today: Int) -> List<Reas
   reasons
 }
 
-fn all_reasons(catalog: Catalog, log: [Entry], today: Int) -> List<Waiting> {
+// `keepers` has the ids of the prompts that keep their points.
+fn all_reasons(catalog: Catalog, log: [Entry], today: Int, keepers: [Name] = []) -> List<Waiting> {
   linked = with_links(catalog, log)
   List.filled_by(linked.prompts.size, i => {
     prompt = linked.prompts[i]
@@ -220,7 +231,7 @@ fn all_reasons(catalog: Catalog, log: [Entry], today: Int) -> List<Waiting> {
       } else {
         unearned(prompt.needs, log, today)
           + waits(catalog, prompt, log, today)
-          + holds(linked, i, log, today)
+          + holds(linked, i, log, today, keepers)
       },
     }
   })
@@ -228,7 +239,13 @@ fn all_reasons(catalog: Catalog, log: [Entry], today: Int) -> List<Waiting> {
 
 fn expected(catalog: Catalog, log: [Entry], today: Int, only: Set<Name>? = none) -> Decision {
   var all = all_reasons(catalog, log, today)
-  if only is some(ids) { all.retain(waiting => ids.has(waiting.prompt)) }
+  if only is some(ids) {
+    keepers = catalog.prompts.filter(
+      prompt => prompt.save_up and all.has(Waiting { prompt: prompt.id, reasons: [] })
+    )
+    all = all_reasons(catalog, log, today, keepers.map(prompt => prompt.id))
+    all.retain(waiting => ids.has(waiting.prompt))
+  }
 
   free = all.first_where(waiting => waiting.reasons.is_empty()) else return :wait(all)
   :show(
@@ -443,7 +460,10 @@ test "whatever is shown and dismissed, a prompt that's saving up is free when it
 test "whichever place asks first, it leaves the points of an earlier prompt that has saved up" (
   length: Length,
 ) {
-  catalog = any_catalog()
+  // Two drawn prompts are seldom free at once, unless they need nothing.
+  drawn = any_catalog()
+  eager = drawn.prompts.map(prompt => Prompt { ..prompt, needs: Needs {}, save_up: true })
+  catalog = each(drawn, Catalog { ..drawn, prompts: eager })
   var history = History.new()
   for today in 0..length {
     at = day(today)

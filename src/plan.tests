@@ -42,6 +42,18 @@ test "the reasons are those from before the last day's showing, wherever the pro
   ]
 }
 
+test "a plan gives no reason of kept points" {
+  catalog = catalog_of([
+    Prompt { ..rate, save_up: true },
+    poll,
+    Prompt { ..poll, id: "quiz", needs: Needs { sessions: 2 } },
+  ])
+  expect Plan.of(catalog, History.new(), "laptop", 1, day(0), none).never_shown == [
+    Waiting { prompt: "poll", reasons: [:passed_over("rate")] },
+    Waiting { prompt: "quiz", reasons: [:needs_sessions(1, 2)] },
+  ]
+}
+
 test "a prompt that only the history has shown is listed as never shown" {
   history = history_of([(0, shown("rate")), (0, :accepted("rate"))])
   expect Plan.of(catalog_of([rate]), history, "laptop", 3, day(9), none)

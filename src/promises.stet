@@ -307,7 +307,7 @@ pub spec fn is_true(
       and tolerance == budget.points - spent(budget, history, now)
       and ends_at(until, now, at => is_over_budget(budget, cost, history, at))
     // These depend on the prompt's place in the catalog, which `are_reasons` knows.
-    :saving_up(_, _) | :passed_over(_) => false
+    :saving_up(_, _) | :keeping_points(_) | :passed_over(_) => false
   }
 }
 
@@ -411,7 +411,8 @@ pub spec fn holds(
       or budget.points - spent(budget, history, due) - taken < saver.cost)
 }
 
-// Nothing holds back the prompt at this position, not even an earlier one that's saving up.
+// Nothing holds back the prompt at this position, not even an earlier one that's saving up, unless
+// it's that another keeps its points.
 pub spec fn may_show(catalog: Catalog, position: Int, history: History, now: Moment) -> Bool {
   0 <= position < catalog.prompts.size
     and is_free(catalog, catalog.prompts[position], history, now)
@@ -420,6 +421,32 @@ pub spec fn may_show(catalog: Catalog, position: Int, history: History, now: Mom
         not holds(catalog.prompts[i], due, catalog.prompts[position], catalog, history, now)
       }
     }
+}
+
+pub spec fn is_keeping(catalog: Catalog, position: Int, history: History, now: Moment) -> Bool {
+  may_show(catalog, position, history, now) and catalog.prompts[position].save_up
+}
+
+// The prompt at this position keeps its points, and showing and dismissing the other one now would
+// leave it too few.
+pub spec fn keeps_from(
+  catalog: Catalog,
+  position: Int,
+  other: Prompt,
+  history: History,
+  now: Moment,
+) -> Bool {
+  budget = catalog.budget
+  is_keeping(catalog, position, history, now)
+    and budget.points - spent(budget, history, now) - other.cost - budget.dismissal_cost
+      < catalog.prompts[position].cost
+}
+
+// Nothing at all holds back the prompt at this position.
+pub spec fn is_clear(catalog: Catalog, position: Int, history: History, now: Moment) -> Bool {
+  may_show(catalog, position, history, now) and every i in 0..position {
+    not keeps_from(catalog, i, catalog.prompts[position], history, now)
+  }
 }
 
 // The caller asked for the prompt by its own id, or else for any prompt.
@@ -434,7 +461,7 @@ pub spec fn may_offer(
   now: Moment,
   only: Set<Name>?,
 ) -> Bool {
-  may_show(catalog, position, history, now) and is_candidate(catalog.prompts[position], only)
+  is_clear(catalog, position, history, now) and is_candidate(catalog.prompts[position], only)
 }
 
 pub spec fn is_chosen(
@@ -448,7 +475,42 @@ pub spec fn is_chosen(
     and every i in 0..position { not may_offer(catalog, i, history, now, only) }
 }
 
-// Each reason of the prompt at this position is true, and none is missing.
+// The reason names an earlier prompt that does hold back the one at this position.
+pub spec fn is_hold(
+  reason: Reason,
+  catalog: Catalog,
+  position: Int,
+  history: History,
+  now: Moment,
+) -> Bool {
+  prompts = catalog.prompts
+  0 <= position < prompts.size and any i in 0..position {
+    match reason {
+      :saving_up(id, due) =>
+        prompts[i].id == id and holds(prompts[i], due, prompts[position], catalog, history, now)
+      :keeping_points(id) =>
+        prompts[i].id == id and keeps_from(catalog, i, prompts[position], history, now)
+      else => false
+    }
+  }
+}
+
+// Each earlier prompt that keeps its points from the one at this position is among the reasons.
+pub spec fn lists_keepers(
+  reasons: [Reason],
+  catalog: Catalog,
+  position: Int,
+  history: History,
+  now: Moment,
+) -> Bool {
+  0 <= position < catalog.prompts.size and every i in 0..position {
+    if keeps_from(catalog, i, catalog.prompts[position], history, now) {
+      reasons.has(:keeping_points(catalog.prompts[i].id))
+    }
+  }
+}
+
+// Each reason of the prompt at this position is true, and none is missing but for kept points.
 pub spec fn are_reasons(
   reasons: [Reason],
   catalog: Catalog,
@@ -459,14 +521,8 @@ pub spec fn are_reasons(
   if not 0 <= position < catalog.prompts.size { return false }
   prompt = catalog.prompts[position]
   (every reason in reasons {
-    if reason is :saving_up(id, due) {
-      any i in 0..position {
-        catalog.prompts[i].id == id
-          and holds(catalog.prompts[i], due, prompt, catalog, history, now)
-      }
-    } else {
-      is_true(reason, catalog, prompt, history, now)
-    }
+    is_true(reason, catalog, prompt, history, now)
+      or is_hold(reason, catalog, position, history, now)
   })
     and is_complete(reasons, catalog, prompt, history, now)
     and (is_retired(prompt, history, now) or every i in 0..position {
@@ -479,7 +535,7 @@ pub spec fn are_reasons(
 }
 
 // The chosen prompt has no reason, another that could be shown was passed over for it, and the rest
-// have their own.
+// have their own. Kept points play no part.
 pub spec fn explains(
   reasons: [Reason],
   catalog: Catalog,
@@ -494,7 +550,9 @@ pub spec fn explains(
     }
   }
 
-  not reasons.is_empty() and are_reasons(reasons, catalog, position, history, now)
+  not reasons.is_empty()
+    and are_reasons(reasons, catalog, position, history, now)
+    and every reason in reasons { reason is not :keeping_points(_) }
 }
 
 pub spec fn cost_in_window(budget: Budget, event: Event, start: Moment) -> Int {

@@ -18,6 +18,7 @@ pub type Reason =
   | quiet_after_update(until: Moment)
   | over_budget(cost: Points, tolerance: Int, until: Moment)
   | saving_up(prompt: Name, until: Moment)
+  | keeping_points(prompt: Name)
   // Nothing holds it back, but an earlier prompt is shown. A decision to wait never has this.
   | passed_over(chosen: Name)
 
@@ -40,6 +41,7 @@ pub fn Reason.until(self) -> Moment? {
       | :needs_first_session
       | :needs_uses(_, _, _)
       | :needs_update(_)
+      | :keeping_points(_)
       | :passed_over(_) => none
   }
 }
@@ -71,6 +73,7 @@ pub Reason is Shown {
       :over_budget(cost, tolerance, until) =>
         "over budget until {until}: it costs {cost}, and the tolerance is {tolerance}"
       :saving_up(prompt, until) => "saving up for {prompt} until {until}"
+      :keeping_points(prompt) => "keeping points for {prompt}"
       :passed_over(chosen) => "passed over for {chosen}"
     }
   }

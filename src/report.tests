@@ -27,6 +27,7 @@ test "each reason is put in words" {
     (:quiet_after_update(day(1)), "quiet after an update {until}"),
     (:over_budget(4, -2, day(1)), "over budget {until}: it costs 4, and the tolerance is -2"),
     (:saving_up("poll", day(1)), "saving up for poll {until}"),
+    (:keeping_points("poll"), "keeping points for poll"),
     (:passed_over("poll"), "passed over for poll"),
   )
 

@@ -1,4 +1,5 @@
-// A prompt that's saving up holds back each later one that would put it off.
+// A prompt that's saving up holds back each later one that would put it off. Once it's free, it
+// keeps its points from them until it's shown.
 import ./catalog { Catalog, Prompt }
 import ./history { History, Name }
 import ./profile { Profile }
@@ -6,19 +7,23 @@ import ./promises
 import ./reason { Reason }
 import ./rules
 
-// A prompt that's saving up.
+// A prompt that's saving up, or keeping its points.
 pub type Goal {
   prompt: Name,
-  due: Moment,
+  // It's none if the prompt is already free.
+  due: Moment?,
   // The points that will be left once it's paid for, if nothing is spent meanwhile.
   spare: Int,
 }
 
 spec fn Goal.is_of(self, prompt: Prompt, profile: Profile) -> Bool {
   budget = profile.catalog.budget
+  spent = promises.spent(budget, profile.history, @due else profile.now)
   @prompt == prompt.id
-    and promises.is_due(@due, profile.catalog, prompt, profile.history, profile.now)
-    and @spare == budget.points - promises.spent(budget, profile.history, @due) - prompt.cost
+    and @spare == budget.points - spent - prompt.cost
+    and if @due is some(due) {
+      promises.is_due(due, profile.catalog, prompt, profile.history, profile.now)
+    }
 }
 
 // The goals are just those of the prompts before this position.
@@ -26,13 +31,22 @@ pub spec fn are_goals(goals: [Goal], position: Int, profile: Profile) -> Bool {
   prompts = profile.catalog.prompts
   0 <= position <= prompts.size
     and (every goal in goals {
-      any i in 0..position { goal.is_of(prompts[i], profile) }
+      any i in 0..position {
+        goal.is_of(prompts[i], profile)
+          and (goal.due is not none
+            or promises.is_keeping(profile.catalog, i, profile.history, profile.now))
+      }
     })
-    and every i in 0..position {
+    and (every i in 0..position {
       every due: Moment {
         if promises.is_due(due, profile.catalog, prompts[i], profile.history, profile.now) {
           any goal in goals { goal.due == due and goal.is_of(prompts[i], profile) }
         }
+      }
+    })
+    and every i in 0..position {
+      if promises.is_keeping(profile.catalog, i, profile.history, profile.now) {
+        any goal in goals { goal.due is none and goal.is_of(prompts[i], profile) }
       }
     }
 }
@@ -48,16 +62,25 @@ pub fn reasons(
   proved require position < catalog.prompts.size
   proved require identical(profile.catalog, catalog), are_goals(goals, position, profile)
   claim are_goals(goals, position + 1, profile)
-  claim result.is_empty() == promises.may_show(catalog, position, profile.history, profile.now)
+  claim result.is_empty() == promises.is_clear(catalog, position, profile.history, profile.now)
+  claim result.all(reason => reason is :keeping_points(_))
+    == promises.may_show(catalog, position, profile.history, profile.now)
   claim promises.are_reasons(result, catalog, position, profile.history, profile.now)
+  claim promises.is_retired(catalog.prompts[position], profile.history, profile.now)
+    or promises.lists_keepers(result, catalog, position, profile.history, profile.now)
 
   prompt = catalog.prompts[position]
   own = rules.obstacles(catalog, prompt, profile)
   if own is [only] and only.is_retirement() { return own }
 
-  held = holds(catalog, position, profile, goals)
-  if goal_of(catalog, prompt, own, profile) is some(goal) { goals.push(goal) }
-  own + held
+  all = own + holds(catalog, position, profile, goals)
+  if prompt.save_up and all.all(reason => reason is :keeping_points(_)) {
+    goals.push(Goal { prompt: prompt.id, due: none, spare: profile.tolerance - prompt.cost })
+  } else if goal_of(catalog, prompt, own, profile) is some(goal) {
+    goals.push(goal)
+  }
+
+  all
 }
 
 fn holds(catalog: Catalog, position: Size, profile: Profile, goals: [Goal]) -> List<Reason> {
@@ -65,17 +88,7 @@ fn holds(catalog: Catalog, position: Size, profile: Profile, goals: [Goal]) -> L
   proved require identical(profile.catalog, catalog), are_goals(goals, position, profile)
   spec prompts = catalog.prompts
   claim every reason in result {
-    reason is :saving_up(id, due) and any i in 0..position {
-      prompts[i].id == id
-        and promises.holds(
-          prompts[i],
-          due,
-          prompts[position],
-          catalog,
-          profile.history,
-          profile.now,
-        )
-    }
+    promises.is_hold(reason, catalog, position, profile.history, profile.now)
   }
 
   claim every i in 0..position {
@@ -86,17 +99,23 @@ fn holds(catalog: Catalog, position: Size, profile: Profile, goals: [Goal]) -> L
     }
   }
 
+  claim promises.lists_keepers(result, catalog, position, profile.history, profile.now)
+
   goals
     .filter(goal => goal.is_put_off_by(catalog.prompts[position], catalog, profile.now))
-    .map(goal => Reason.saving_up(goal.prompt, goal.due))
+    .map(goal => goal.reason())
 }
 
-// `own` is what the other rules say of the prompt.
+fn Goal.reason(self) -> Reason {
+  if @due is some(due) { :saving_up(@prompt, due) } else { :keeping_points(@prompt) }
+}
+
+// Returns the goal of a prompt that's saving up. `own` is what the other rules say of it.
 fn goal_of(catalog: Catalog, prompt: Prompt, own: [Reason], profile: Profile) -> Goal? {
   proved require identical(profile.catalog, catalog)
   proved require every reason in own { profile.bears_out(reason, prompt) }
   proved require promises.is_complete(own, catalog, prompt, profile.history, profile.now)
-  claim if result is some(goal) { goal.is_of(prompt, profile) }
+  claim if result is some(goal) { goal.due is not none and goal.is_of(prompt, profile) }
   claim every due: Moment {
     if promises.is_due(due, catalog, prompt, profile.history, profile.now) {
       result is some(goal) and goal.due == due
@@ -164,11 +183,9 @@ fn due_date(reasons: [Reason]) -> Moment? {
 // Supposes the worst, which is that the prompt is dismissed as soon as it's shown.
 fn Goal.is_put_off_by(self, prompt: Prompt, catalog: Catalog, now: Moment) -> Bool {
   budget = catalog.budget
-  taken = if budget.window.is_running(now, @due) {
-    Int(prompt.cost) + budget.dismissal_cost
-  } else {
-    0
-  }
+  cost = Int(prompt.cost) + budget.dismissal_cost
+  due = @due else return cost > @spare
 
-  catalog.gap.is_running(now, @due) or taken > @spare
+  taken = if budget.window.is_running(now, due) { cost } else { 0 }
+  catalog.gap.is_running(now, due) or taken > @spare
 }

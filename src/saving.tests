@@ -121,15 +121,58 @@ test "a prompt isn't held back just for having an id that the one that's due use
   expect last_reasons(catalog_of([saver, tags]), history_of([(0, :session)]), day(1)) == []
 }
 
-test "a prompt that's left out still saves up, until it's free" {
+test "a prompt that's left out still saves up, and then keeps its points" {
   catalog = with_gap([after_days(Prompt { ..rate, cost: 8 }, 14), tags])
   history = history_of([(0, :session)])
   only = Set.of<Name>(["tags"])
   expect decide(catalog, history, day(14) - 1us, only)
     == :wait([Waiting { prompt: "tags", reasons: [:saving_up("rate", day(14))] }])
+  expect decide(catalog, history, each(day(14), day(9999)), only)
+    == :wait([Waiting { prompt: "tags", reasons: [:keeping_points("rate")] }])
+}
 
-  // NOTES.md has this as an open question.
-  expect decide(catalog, history, day(14), only) == :show(tags)
+test "a tip may take the gap, and the points that a free prompt can spare" {
+  saver = after_days(rate, 14)
+  catalog = with_gap([saver, tags, sync])
+  var history = history_of([(0, :session), (3, shown("welcome", 2))])
+  expect ask(catalog, edit history, "laptop", day(14), Set.of([tags.id]))
+    == :wait([Waiting { prompt: "tags", reasons: [:keeping_points("rate")] }])
+  expect ask(catalog, edit history, "laptop", day(14), Set.of([tags.id, sync.id])) == :show(sync)
+  expect tolerance(catalog, history, day(14)) == 7
+  expect ask(catalog, edit history, "laptop", day(15), Set.of([saver.id])) == :show(saver)
+  expect tolerance(catalog, history, day(15)) == 1
+}
+
+test "kept points are named among the saved ones, and hold no earlier or retired prompt" {
+  news = Prompt { ..prompt_of("news", :tip), cost: 3, needs: Needs { sessions: 3 } }
+  catalog = with_gap([
+    news,
+    after_days(rate, 14),
+    after_days(Prompt { ..poll, cost: 5 }, 21),
+    Prompt { ..tags, cost: 3, needs: Needs { sessions: 2 } },
+    Prompt { ..sync, cost: 3 },
+  ])
+  history = history_of([(0, :session), (3, shown("welcome", 2)), (4, :used("sync"))])
+  expect decide(catalog, history, day(14), Set.of([news.id, tags.id, sync.id])) == :wait([
+    Waiting { prompt: "news", reasons: [:needs_sessions(1, 3)] },
+    Waiting {
+      prompt: "tags",
+      reasons: [:needs_sessions(1, 2), :keeping_points("rate"), :saving_up("poll", day(21))],
+    },
+    Waiting { prompt: "sync", reasons: [:discovered("sync")] },
+  ])
+}
+
+test "a prompt keeps its points while another keeps its own, but not while another saves up" {
+  dear = Prompt { ..poll, cost: 10 }
+  history = history_of([(0, :session)])
+  only = Set.of([tags.id])
+  expect decide(catalog_of([Prompt { ..rate, cost: 8 }, dear, tags]), history, day(1), only)
+    == :wait([
+      Waiting { prompt: "tags", reasons: [:keeping_points("rate"), :keeping_points("poll")] },
+    ])
+  expect decide(catalog_of([after_days(rate, 20), dear, tags]), history, day(1), only)
+    == :show(tags)
 }
 
 test "a rating request that has saved up is on time, though the tips' place asks first each day" {

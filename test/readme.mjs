@@ -14,7 +14,7 @@ assert.equal(execFileSync(process.execPath, node, { encoding: "utf8" }), printed
 fs.cpSync(`${root}/examples`, "examples", { recursive: true });
 fs.copyFileSync("examples/laptop.json", "tmp/history.json");
 const steps = [...readme.matchAll(/^ {4}\$ when-to-ask (.*)\n((?: {4}[^$].*\n)*)/gm)];
-assert.equal(steps.length, 9);
+assert.equal(steps.length, 10);
 for (const [, line, output] of steps) {
   assert.equal(runModule(line.split(" ")), output.replace(/^ {4}/gm, ""), line);
 }

@@ -18,6 +18,8 @@ cp "$examples/laptop.json" history.json
     --at 2027-01-16T09:00:00Z
   "$PROGRAM" decide "$examples/saving.json" "$examples/laptop.json" --only tags --only sync \
     --at 2027-01-10T09:00:00Z
+  "$PROGRAM" decide "$examples/saving.json" "$examples/laptop.json" --only tags \
+    --at 2027-01-15T09:00:00Z
   "$PROGRAM" plan "$examples/saving.json" "$examples/new-user.json" --browser laptop --days 15 \
     --at 2027-01-01T09:00:00Z
 } > out
@@ -52,6 +54,9 @@ wait
   tags: saving up for rate until 2027-01-15T09:00:00.000Z
   sync: not earned: 2 of 3 sessions
   sync: saving up for rate until 2027-01-15T09:00:00.000Z
+tolerance: 8 of 10
+wait
+  tags: keeping points for rate
 tolerance: 8 of 10
 day 2: tags
 day 15: rate
