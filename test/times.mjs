@@ -1,7 +1,7 @@
 #!/usr/bin/env node
 // Tries the times that go into the module.
 import assert from "node:assert/strict";
-import { History, InvalidArgument } from "./helpers/module.mjs";
+import { History, InvalidArgument, read } from "./helpers/module.mjs";
 
 const isEarly = (error) => error instanceof InvalidArgument && /milliseconds/.test(error.message);
 
@@ -9,3 +9,42 @@ const isEarly = (error) => error instanceof InvalidArgument && /milliseconds/.te
 const history = new History();
 assert.throws(() => history.record("error", "laptop", new Date(1798761600)), isEarly);
 assert.equal(history.toJson(), '{"events":[]}');
+
+const catalog = JSON.stringify({
+  budget: { points: 10, window: "30d" },
+  quiet_after_error: "3d",
+  prompts: [{ id: "rate", kind: "rating", cost: 4 }],
+});
+
+// These are all of the calls that take a time.
+const calls = {
+  decide: (history, at) => history.decide(catalog, at),
+  ask: (history, at) => history.ask(catalog, "laptop", at),
+  plan: (history, at) => history.plan(catalog, "laptop", 2, at),
+  record: (history, at) => history.record("error", "laptop", at),
+};
+const declared = read("tmp/js/index.d.ts").matchAll(/(\w+)\([^\n]*: (?:Date|Time)\b/g);
+assert.deepEqual([...declared].map(([, name]) => name), Object.keys(calls));
+
+let seed = 1;
+const below = (n) => (seed = (seed * 48271) % 2147483647) % n;
+
+// Each takes just the times that a history takes as a number. So any real time is taken in
+// milliseconds, and refused in seconds.
+const earliest = Date.parse("1973-03-03T09:46:40Z");
+const real = Array.from({ length: 100 }, () => earliest + below(1e9) * below(9e4));
+const wrong = [earliest - 1, 0, -1, -earliest, ...real.map((ms) => Math.floor(ms / 1000))];
+const saved = (at) => JSON.stringify({ events: [{ at, browser: "phone", what: "session" }] });
+for (const call of Object.values(calls)) {
+  for (const ms of [earliest, ...real]) call(History.fromJson(saved(ms)), new Date(ms));
+
+  for (const ms of wrong) {
+    assert.throws(() => History.fromJson(saved(ms)), /milliseconds/);
+
+    // As text, it's still taken inside a history.
+    const history = History.fromJson(saved(new Date(ms)));
+    const before = history.toJson();
+    assert.throws(() => call(history, new Date(ms)), isEarly);
+    assert.equal(history.toJson(), before);
+  }
+}
