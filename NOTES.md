@@ -15,7 +15,8 @@ None.
    dismiss it.
 7. I'm never given a tip about a feature that I've already used.
 8. As a developer, I get one prompt to show, or a reason why each that I asked for has to wait.
-9. The module and the command give the same answer for the same catalog, history, time and ids.
+9. The module and the command give the same answer for the same catalog, history, time and ids,
+   unless the module refuses that time as one in seconds.
 10. I'm never offered a prompt that would take the points or the gap that an earlier one is saving up
     for, or the points that it's keeping, whichever place asks first. Neither holds back any other
     prompt.
@@ -65,7 +66,9 @@ None.
   snooze or a backoff of `0s`. Any id can be listed under `formerly`.
 - A history with anything unknown in it is refused, and is left as it is. So an older build may
   refuse a newer one's history.
-- Seconds are told from milliseconds by their date: a time before 3 March 1973 has to be text.
+- Seconds are told from milliseconds by their date: in a history, a time before
+  1973-03-03T09:46:40Z has to be text. The module's calls refuse such a time, but the command's
+  `--at` takes it as text.
 - The command's `record` and `merge` create the history that they write to. For `decide`, `ask` and
   `plan`, a missing one is an error. Nothing is ever dropped from a history.
 - A plan keeps the history's events that are dated after its first day, and they count as they would

@@ -176,6 +176,8 @@ history: must be JSON, but ends too soon
 - A catalog, a history or an activity that's refused throws `Invalid`. An empty browser name, a
   plan's wrong days or answer, an empty list of ids, an id that the command would refuse, or an
   argument of the wrong type throws `InvalidArgument`. Neither changes the history.
+- A time before 1973-03-03T09:46:40Z throws `InvalidArgument` too, since that's where a `Date` falls
+  if it's made from seconds and not milliseconds.
 - The module can't lock your storage, as the command locks its file. So have one script, such as the
   background worker, own the history. Two copies that each `ask` can each spend the budget.
 
@@ -350,6 +352,6 @@ The rules go by the history and the catalog that they're given (see [The history
 - The command: that it passes on the right browser, time and files, merges every history that it's
   given, prints the id as it is, and saves the result. It's also tried with runs at the same time,
   kills, power cuts, a failing disk, and half a million events, which take about half a second.
-- The module: that it gives the command's answers, saves the same JSON and refuses the same input.
-  The generated JavaScript is tested in Node, and hasn't been run in a browser. Timed by hand, half
-  a million events take about a second to read, and another to decide.
+- The module: that it gives the command's answers, saves the same JSON and refuses the same input,
+  and also a time in seconds. The generated JavaScript is tested in Node, and hasn't been run in a
+  browser. Timed by hand, half a million events take about a second to read, and another to decide.

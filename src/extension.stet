@@ -35,6 +35,11 @@ pub data Reason {
 // The ids of the prompts to choose from, in any order.
 pub type Ids = List<Name> where not it.is_empty(), "can't be empty"
 
+// A Date that was made from seconds falls before March 1973, where it would end every wait early.
+pub type Time = Moment
+  where it >= events.earliest_number,
+    "is before 1973-03-03T09:46:40Z, but a Date counts milliseconds and not seconds"
+
 // What was refused, with where and why.
 pub type Invalid = catalog(Text) | history(Text) | activity(Text)
 
@@ -61,7 +66,7 @@ export fn History.to_json(self) -> Text { @log.to_json() }
 
 // Names a prompt to show, or says why each has to wait. It only looks, so use `ask` to show one.
 // With `only`, just those prompts are candidates.
-export fn History.decide(self, catalog_json: Str, now: Moment, only: Ids? = none) -> Answer
+export fn History.decide(self, catalog_json: Str, now: Time, only: Ids? = none) -> Answer
     fails Invalid uses nothing {
   require has_only_own_ids(only, catalog_json), "each id has to be a prompt's own in the catalog"
 
@@ -74,7 +79,7 @@ export fn History.ask(
   edit self,
   catalog_json: Str,
   browser: Name,
-  now: Moment,
+  now: Time,
   only: Ids? = none,
 ) -> Answer fails Invalid uses nothing {
   require has_only_own_ids(only, catalog_json), "each id has to be a prompt's own in the catalog"
@@ -92,7 +97,7 @@ export fn History.plan(
   catalog_json: Str,
   browser: Name,
   days: Days,
-  start: Moment,
+  start: Time,
   answer: Response? = none,
 ) -> Preview fails Invalid uses nothing {
   plan = Plan.of(read_catalog(catalog_json), @log, browser, days, start, answer)
@@ -100,7 +105,7 @@ export fn History.plan(
 }
 
 // Adds an event. `what` is as in a history's JSON, such as "session" or { used: "tags" }.
-export fn History.record(edit self, what: json.RawJson, browser: Name, at: Moment) fails Invalid
+export fn History.record(edit self, what: json.RawJson, browser: Name, at: Time) fails Invalid
     uses nothing {
   claim if fails { identical(self, old self) }
 

@@ -1,4 +1,4 @@
-import ./examples { day, history_of }
+import ./examples
 import ./reason
 import ./report
 
@@ -12,6 +12,15 @@ const prompts = `
     ]
   }
   `
+
+// The module takes no time in 1970, so day 0 is 1 January 2027 here.
+const first_day = 20_819
+
+fn day(number: Int) -> Moment { examples.day(first_day + number) }
+
+fn history_of(log: [(Int, Activity)], browser: Name = "laptop") -> events.History {
+  examples.history_of(log.map(((number, what)) => (first_day + number, what)), browser)
+}
 
 fn raw(source: Str) -> json.RawJson { json.RawJson.read_json(source) else panic("not JSON") }
 
@@ -31,7 +40,7 @@ test "decide and ask choose from just the ids that they're given" {
   expect history.decide(prompts, day(1), ["poll"]) == offer
   expect history.ask(prompts, "laptop", day(1), ["poll"]) == Answer { ..offer, tolerance: 4 }
 
-  snoozed = Reason { words: "snoozed until 1970-01-09T00:00:00.000Z", until: day(8) }
+  snoozed = Reason { words: "snoozed until 2027-01-09T00:00:00.000Z", until: day(8) }
   expect history.ask(prompts, "laptop", day(2), ["poll", "poll"]) == Answer {
     show: none,
     waiting: [Waiting { prompt: "poll", reasons: [snoozed] }],
@@ -62,7 +71,7 @@ test "each reason has the command's words, and its date" {
   history.merge(history_of([(1, :error)], "phone").to_json())
   expect history.log.events.size == 2
 
-  quiet = Reason { words: "quiet after an error until 1970-01-04T00:00:00.000Z", until: day(3) }
+  quiet = Reason { words: "quiet after an error until 2027-01-04T00:00:00.000Z", until: day(3) }
   unearned = Reason { words: "not earned: 0 of 1 uses of a\u{FFFD}b", until: none }
   expect History.from_json(history.to_json()).decide(prompts, day(2)) == Answer {
     show: none,

@@ -129,7 +129,7 @@ pub fn History.to_json(self) -> Text { json.encode(SavedHistory { events: @event
 
 // A time that's written as a number counts milliseconds. One that was meant as seconds then falls
 // before this, in March 1973, for any year up to 5138.
-const earliest_number = Moment.from_ms(100_000_000_000)
+pub const earliest_number = Moment.from_ms(100_000_000_000)
 
 fn refuse_seconds(source: [u8], events: [Event]) {
   document = json.parse(source)

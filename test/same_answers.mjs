@@ -107,7 +107,7 @@ for (const [line, bad] of [
 
 // Wrong ids are an invalid argument, and leave the history as it was and still open.
 const history = new History();
-const now = new Date(0);
+const now = new Date("2027-06-01T00:00:00Z");
 for (const only of [[], ["rate"], ["stars", "nope"], [""], [1], "stars"]) {
   assert.throws(() => history.decide(read("first"), now, only), InvalidArgument);
   assert.throws(() => history.ask(read("first"), "a", now, only), InvalidArgument);

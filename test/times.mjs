@@ -23,7 +23,7 @@ const calls = {
   plan: (history, at) => history.plan(catalog, "laptop", 2, at),
   record: (history, at) => history.record("error", "laptop", at),
 };
-const declared = read("tmp/js/index.d.ts").matchAll(/(\w+)\([^\n]*: (?:Date|Time)\b/g);
+const declared = read("tmp/js/index.d.ts").matchAll(/(\w+)\([^\n]*: Date\b/g);
 assert.deepEqual([...declared].map(([, name]) => name), Object.keys(calls));
 
 let seed = 1;
