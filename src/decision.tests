@@ -354,3 +354,15 @@ test "a prompt that's left out still gives an answer its cost, and keeps its id 
   history = history_of([(0, shown_renamed("stars", "rate")), (0, :opted_out(:prompt("stars")))])
   expect decide(catalog, history, day(1), only) == :show(rate)
 }
+
+test "an answer after a rename isn't a second showing, unless it's from another browser" {
+  stars = Prompt { ..rate, id: "stars", formerly: ["rate"], max_showings: 2 }
+  (browser, expected, left): (Name, List<Reason>, Int) =
+    each(("laptop", [], 6), ("phone", [:shown_enough(2)], 2))
+
+  var history = History.new()
+  expect ask(catalog_of([rate]), edit history, "laptop", day(0)) == :show(rate)
+  history.record(Event { at: day(0) + 1m, browser, what: :snoozed("stars") })
+  expect reasons(stars, history, day(8)) == expected
+  expect tolerance(catalog_of([stars]), history, day(8)) == left
+}
