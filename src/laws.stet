@@ -321,6 +321,30 @@ proof fn two_more_events(
   )
 }
 
+// Once a browser has recorded a showing, its answer brings no other showing with it, under
+// whichever of the prompt's ids each of them was recorded.
+pub fn answering_adds_no_showing(
+  catalog: Catalog,
+  edit history: History,
+  showing: Event,
+  answer: Event,
+) {
+  require history.events.has(showing), showing.browser == answer.browser, showing.at <= answer.at
+  require answer.what.answered() is not none
+  spec linked = with_links(catalog, old history)
+  spec before = with_showings(linked, old history)
+  claim if showing.what is :shown(shown)
+      and answer.what.answered() is some(id)
+      and any prompt in linked.prompts {
+        promises.goes_by(prompt, shown.prompt) and promises.goes_by(prompt, id)
+      } {
+    after = with_showings(with_links(catalog, history), history)
+    every event in after.events { before.events.has(event) or event == answer }
+  }
+
+  history.record(answer)
+}
+
 // The second merge leaves the history exactly as it was, so no count can change.
 pub fn merging_twice_changes_nothing(take history: History, other: History) -> ProofOnly<Bool> {
   claim result

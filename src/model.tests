@@ -526,6 +526,32 @@ test "a browser with the old ids treats the user just as the one with the new id
   }
 }
 
+test "an answer costs no second showing, under whichever of the prompt's ids it's recorded" (
+  length: Length,
+) {
+  catalog = any_catalog()
+  log = any_log(length)
+  history = History.of(events_of(log))
+  prompts = with_links(catalog, log).prompts
+  for entry in log {
+    :shown(showing) = entry.what else continue
+    for prompt in prompts {
+      ids = [prompt.id] + prompt.formerly
+      if not ids.has(showing.prompt) { continue }
+
+      for id in ids {
+        at = day(entry.day + Sim.below(3))
+        answer = Event { at, browser: entry.browser, what: any_answer(id) }
+        is_charged = answer.what is :dismissed(_) and not history.events.has(answer)
+        var answered = copy history
+        answered.record(answer)
+        expect tolerance(catalog, history, at) - tolerance(catalog, answered, at)
+          == if is_charged { Int(catalog.budget.dismissal_cost) } else { 0 }
+      }
+    }
+  }
+}
+
 test "a prompt that was shown and refused stays refused, whatever another catalog makes of it" (
   length: Length,
 ) {

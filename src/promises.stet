@@ -11,7 +11,7 @@ spec fn is_within(span: Span, event: Event, now: Moment) -> Bool {
   span.length > 0s and now.micros() < event.at.micros() + span.length.micros()
 }
 
-spec fn goes_by(prompt: Prompt, name: Name) -> Bool {
+pub spec fn goes_by(prompt: Prompt, name: Name) -> Bool {
   prompt.id == name or prompt.formerly.has(name)
 }
 
