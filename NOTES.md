@@ -31,8 +31,10 @@ None.
 - An event that's dated after now holds prompts back at once, and its wait runs from its own date.
   It earns a prompt only when that date has come. So an error that's dated a year ahead silences
   every prompt for that year, and one from a clock that's behind ends its quiet that much early.
-- Any answer to one prompt stands for a showing, even a "never again" that came from a settings
+- Any answer to one prompt can stand for a showing, even a "never again" that came from a settings
   page. Opting out of a kind or of everything names no prompt, and costs nothing.
+- If several prompts share an id, a showing of any of them is enough for an answer under that id to
+  stand for none. A showing of one doesn't do that for an answer under an id that only another has.
 - A backoff runs beside the gap and the budget. So with the default backoff, a prompt that takes most
   of a `30d` budget is back 30 days after both its first and its second dismissal.
 - A recorded showing costs what the prompt cost then, even if it has since left the catalog. One that

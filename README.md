@@ -249,7 +249,8 @@ See [examples/laptop.json](examples/laptop.json). Each event has a time, a brows
 
 Showings can be left out. An answer to a prompt (`accepted`, `snoozed`, `dismissed` or
 `opted-out prompt`) then counts as a showing too, at the cost that the catalog gives. That stops once
-the same browser has recorded a showing of that id, so from then on record them all, as `ask` does.
+the same browser has recorded a showing of that id, or of another id of the same prompt: its own, a
+former one or a linked one. So from then on record them all, as `ask` does.
 
 `ask` also saves the prompt's kind with each showing, and its former ids if the catalog gives any:
 `{"shown": {"prompt": "stars", "cost": 2, "kind": "rating", "formerly": ["rate"]}}`. Both are
@@ -282,7 +283,8 @@ are defined on the raw events in [src/promises.stet](src/promises.stet).
 
 The rules go by the history and the catalog that they're given (see [The history](#the-history)):
 - A showing counts only if it's recorded, or an answer stands for it. An answer does that only if its
-  browser has no recorded showing of that id by then. So adding an old showing can lower the count.
+  browser has no recorded showing by then of that id, or of another id of the same prompt. So adding
+  an old showing can lower the count.
 - A prompt's ids are its own, its former ones, and those that are linked to it. What the user said
   under any other id doesn't count.
 
@@ -333,6 +335,8 @@ The rules go by the history and the catalog that they're given (see [The history
 
 **Histories**
 - A merge keeps exactly the events of both histories, and a second one changes nothing at all.
+- Once a browser has recorded a showing, its answer from then on adds no other, under whichever of the
+  prompt's ids each was recorded.
 - The order of merging doesn't change what's offered. Two browsers that have merged each other's
   events offer the same prompt or both wait, given the same catalog, time and choice of prompts.
 - Writing a history as JSON and reading it back keeps exactly its events.

@@ -366,3 +366,27 @@ test "an answer after a rename isn't a second showing, unless it's from another 
   expect reasons(stars, history, day(8)) == expected
   expect tolerance(catalog_of([stars]), history, day(8)) == left
 }
+
+test "an answer goes with an earlier showing under any id of its prompt, and of no other" {
+  catalog = catalog_of([
+    Prompt { ..rate, formerly: ["thumbs", "old"] },
+    Prompt { ..poll, formerly: ["old"] },
+  ])
+  (showing, answered, left): ((Int, Activity), Name, Int) = each(
+    ((0, shown("rate", 2)), "thumbs", 8),
+    ((1, shown("old", 2)), "thumbs", 8),
+    ((0, shown_renamed("stars", "rate")), "thumbs", 8),
+    ((0, shown("poll", 2)), "old", 8),
+    ((0, shown("poll", 2)), "rate", 4),
+    ((2, shown("thumbs", 2)), "rate", 4),
+  )
+
+  expect tolerance(catalog, history_of([showing, (1, :snoozed(answered))]), day(3)) == left
+}
+
+test "never again holds under another id than was shown, though it stands for no showing" {
+  stars = Prompt { ..rate, id: "stars", formerly: ["rate"] }
+  history = history_of([(0, shown("rate", 4, :rating)), (1, :opted_out(:prompt("stars")))])
+  expect reasons(stars, history, day(99)) == [:opted_out(:prompt("stars"))]
+  expect tolerance(catalog_of([stars]), history, day(2)) == 6
+}

@@ -225,17 +225,7 @@ proof fn showing_implies_no_other(
     }
   }
 
-  prove every event: Event {
-    if event.what is :shown(shown) {
-      promises.is_cost_of(shown.cost, shown.prompt, linked.prompts)
-        == promises.is_cost_of(shown.cost, shown.prompt, relinked.prompts)
-    }
-  } by {
-    if event.what is :shown(shown) {
-      same_ids_cost_the_same(shown.cost, shown.prompt, linked.prompts, relinked.prompts)
-    }
-  }
-
+  more_events_imply_no_more(linked, relinked, was, now)
   prove now.events.has(showing)
 }
 
@@ -342,7 +332,81 @@ pub fn answering_adds_no_showing(
     every event in after.events { before.events.has(event) or event == answer }
   }
 
+  was = copy history
+  full = with_links(catalog, was)
+  whole = with_showings(full, was)
   history.record(answer)
+  relinked = with_links(catalog, history)
+  later = with_showings(relinked, history)
+  prove every event: Event {
+    history.events.has(event) == (was.events.has(event) or event == answer)
+  }
+
+  prove every former: Name {
+    every name: Name {
+      promises.was_renamed(former, name, was) == promises.was_renamed(former, name, history)
+    }
+  }
+
+  prove every i, prompt in full.prompts { has_same_ids(prompt, relinked.prompts[i]) }
+  proof same_ids_name_the_same(full.prompts, relinked.prompts)
+  prove if showing.what is :shown(shown)
+      and answer.what.answered() is some(id)
+      and promises.name_one_prompt(shown.prompt, id, full.prompts) {
+    promises.follows_showing(answer, id, relinked.prompts, history)
+  }
+
+  proof only_the_answer_is_new(full, relinked, was, history, whole, later, answer)
+}
+
+proof fn only_the_answer_is_new(
+  linked: Catalog,
+  relinked: Catalog,
+  was: History,
+  now: History,
+  before: History,
+  after: History,
+  answer: Event,
+) {
+  require every event: Event {
+    now.events.has(event) == (was.events.has(event) or event == answer)
+  }
+
+  require linked.prompts.size == relinked.prompts.size
+  require every i, prompt in linked.prompts { has_same_ids(prompt, relinked.prompts[i]) }
+  require is_whole(before, linked, was), is_whole(after, relinked, now)
+  claim if answer.what.answered() is some(id)
+      and promises.follows_showing(answer, id, relinked.prompts, now) {
+    every event in after.events { before.events.has(event) or event == answer }
+  }
+
+  more_events_imply_no_more(linked, relinked, was, now)
+}
+
+// An answer stands for a showing in a longer history only if it does in the shorter one.
+proof fn more_events_imply_no_more(linked: Catalog, relinked: Catalog, was: History, now: History) {
+  require every event in was.events { now.events.has(event) }
+  require linked.prompts.size == relinked.prompts.size
+  require every i, prompt in linked.prompts { has_same_ids(prompt, relinked.prompts[i]) }
+  claim every answer: Event {
+    every event: Event {
+      if promises.implies(answer, event, relinked, now) {
+        promises.implies(answer, event, linked, was)
+      }
+    }
+  }
+
+  same_ids_name_the_same(linked.prompts, relinked.prompts)
+  prove every event: Event {
+    if event.what is :shown(shown) {
+      promises.is_cost_of(shown.cost, shown.prompt, linked.prompts)
+        == promises.is_cost_of(shown.cost, shown.prompt, relinked.prompts)
+    }
+  } by {
+    if event.what is :shown(shown) {
+      same_ids_cost_the_same(shown.cost, shown.prompt, linked.prompts, relinked.prompts)
+    }
+  }
 }
 
 // The second merge leaves the history exactly as it was, so no count can change.
@@ -384,6 +448,7 @@ pub fn merge_order_is_ignored(
   prove every i, prompt in left.prompts { has_same_ids(prompt, right.prompts[i]) }
   a = with_showings(left, one)
   b = with_showings(right, other)
+  proof same_ids_name_the_same(left.prompts, right.prompts)
   prove every answer: Event {
     every event: Event {
       promises.implies(answer, event, left, one) == promises.implies(answer, event, right, other)
@@ -438,6 +503,15 @@ spec fn has_same_ids(a: Prompt, b: Prompt) -> Bool {
 proof fn same_ids_cost_the_same(cost: Points, name: Name, a: [Prompt], b: [Prompt]) {
   require a.size == b.size and every i, prompt in a { has_same_ids(prompt, b[i]) }
   claim promises.is_cost_of(cost, name, a) == promises.is_cost_of(cost, name, b)
+}
+
+proof fn same_ids_name_the_same(a: [Prompt], b: [Prompt]) {
+  require a.size == b.size and every i, prompt in a { has_same_ids(prompt, b[i]) }
+  claim every one: Name {
+    every other: Name {
+      promises.name_one_prompt(one, other, a) == promises.name_one_prompt(one, other, b)
+    }
+  }
 }
 
 proof fn same_ids_are_as_free(

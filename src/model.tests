@@ -136,7 +136,7 @@ fn waits(catalog: Catalog, prompt: Prompt, log: [Entry], today: Int) -> List<Rea
   reasons
 }
 
-// An answer stands for a showing, unless its browser had recorded one of that prompt.
+// An answer stands for a showing, unless its browser had recorded one under any id of that prompt.
 fn with_showings(catalog: Catalog, log: [Entry]) -> List<Entry> {
   var whole = copy log
   for entry in log {
@@ -146,8 +146,9 @@ fn with_showings(catalog: Catalog, log: [Entry]) -> List<Entry> {
     }
 
     earlier = log.filter(other => other.browser == entry.browser and other.day <= entry.day)
-    if earlier.any(other => other.what is :shown(showing) and showing.prompt == id) { continue }
     prompts = catalog.prompts.filter(prompt => prompt.id == id or prompt.formerly.has(id))
+    ids = [id] + prompts.flat_map(prompt => [prompt.id] + prompt.formerly)
+    if earlier.any(other => other.what is :shown(showing) and ids.has(showing.prompt)) { continue }
     whole.push_unique(Entry {
       ..entry,
       what: shown(id, prompts.map(prompt => prompt.cost).max() else 0),

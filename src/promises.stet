@@ -69,13 +69,32 @@ pub spec fn is_showing(event: Event, name: Name, browser: Name) -> Bool {
   event.what is :shown(showing) and showing.prompt == name and event.browser == browser
 }
 
+// The names are the same, or one prompt goes by both.
+pub spec fn name_one_prompt(a: Name, b: Name, prompts: [Prompt]) -> Bool {
+  a == b or any prompt in prompts { goes_by(prompt, a) and goes_by(prompt, b) }
+}
+
+// By the time of the answer, its browser had recorded a showing under this name, or under another
+// of the same prompt.
+pub spec fn follows_showing(
+  answer: Event,
+  name: Name,
+  prompts: [Prompt],
+  history: History,
+) -> Bool {
+  any other in history.events {
+    other.what is :shown(showing)
+      and other.browser == answer.browser
+      and other.at <= answer.at
+      and name_one_prompt(showing.prompt, name, prompts)
+  }
+}
+
 // The answer has no showing of its own, and the event is the one that it stands for.
 pub spec fn implies(answer: Event, event: Event, catalog: Catalog, history: History) -> Bool {
   :shown(showing) = event.what else return false
   answer.what is :accepted(name) | :snoozed(name) | :dismissed(name) | :opted_out(:prompt(name))
-    and not (any other in history.events {
-      is_showing(other, name, answer.browser) and other.at <= answer.at
-    })
+    and not follows_showing(answer, name, catalog.prompts, history)
     and event.at == answer.at
     and event.browser == answer.browser
     and showing.prompt == name

@@ -4,7 +4,7 @@ import ./catalog { Catalog, Prompt }
 import ./history { Event, History, Name, Points, Showing }
 import ./promises
 
-// Adds a showing for each answer that has none before it in its browser.
+// Adds a showing for each answer that has none of its prompt before it in its browser.
 pub fn with_showings(catalog: Catalog, history: History) -> History {
   claim every event: Event {
     result.events.has(event)
@@ -39,7 +39,7 @@ pub fn with_showings(catalog: Catalog, history: History) -> History {
     }
 
     id = answer.what.answered() else continue
-    if first_shown.get((answer.browser, id)) is some(at) and at <= answer.at { continue }
+    if follows_showing(answer, id, catalog.prompts, first_shown) { continue }
 
     cost = cost_of(id, catalog.prompts)
     showing = Event { ..answer, what: :shown(Showing { prompt: id, cost }) }
@@ -53,6 +53,33 @@ pub fn with_showings(catalog: Catalog, history: History) -> History {
   whole
 }
 
+// The showing may have any id of a prompt that has this one.
+fn follows_showing(answer: Event, id: Name, prompts: [Prompt], first_shown: FirstShowings) -> Bool {
+  claim every history: History {
+    if are_first_showings(first_shown, history.events.keys()) {
+      result == promises.follows_showing(answer, id, prompts, history)
+    }
+  }
+
+  was_shown_before(answer, id, first_shown)
+    or prompts.any(
+      prompt => prompt.is_named(id)
+        and (was_shown_before(answer, prompt.id, first_shown)
+          or prompt.formerly.any(former => was_shown_before(answer, former, first_shown)))
+    )
+}
+
+fn was_shown_before(answer: Event, id: Name, first_shown: FirstShowings) -> Bool {
+  first_shown.get((answer.browser, id)) is some(at) and at <= answer.at
+}
+
+// When each browser first showed each id.
+type FirstShowings = Map<(Name, Name), Moment>
+
+spec fn are_first_showings(first: FirstShowings, events: [Event]) -> Bool {
+  every key: (Name, Name) { is_first_showing(first.get(key), key.0, key.1, events) }
+}
+
 // `first` is when the browser first showed the prompt, or none if it hasn't.
 spec fn is_first_showing(first: Moment?, browser: Name, id: Name, events: [Event]) -> Bool {
   (if first is some(at) {
@@ -63,17 +90,12 @@ spec fn is_first_showing(first: Moment?, browser: Name, id: Name, events: [Event
     }
 }
 
-// Returns when each browser first showed each prompt.
-fn first_showings(history: History) -> Map<(Name, Name), Moment> {
-  claim every key: (Name, Name) {
-    is_first_showing(result.get(key), key.0, key.1, history.events.keys())
-  }
+fn first_showings(history: History) -> FirstShowings {
+  claim are_first_showings(result, history.events.keys())
 
   var first = Map<(Name, Name), Moment>()
   for done, event in history.events {
-    invariant every key: (Name, Name) {
-      is_first_showing(first.get(key), key.0, key.1, history.events.keys()[..done])
-    }
+    invariant are_first_showings(first, history.events.keys()[..done])
 
     :shown(showing) = event.what else continue
     edit at = first.get_or_insert((event.browser, showing.prompt), event.at)
