@@ -123,3 +123,26 @@ test "what's refused says what's wrong, and changes nothing" {
   )
   expect history.to_json() == before
 }
+
+test "a showing that's told again with less of what ask saved is paid for once" {
+  catalog = `
+    {
+      "budget": { "points": 10, "window": "30d" },
+      "quiet_after_error": "3d",
+      "prompts": [
+        { "id": "stars", "formerly": ["rate"], "kind": "rating", "cost": 4, "max_showings": 2 }
+      ]
+    }
+    `
+
+  var history = History.new()
+  expect history.ask(catalog, "laptop", day(0)).show == "stars"
+  if each(false, true) {
+    history.merge(history_of([(0, examples.shown("stars", 4))]).to_json())
+  } else {
+    history.record(raw(`{"shown":{"prompt":"stars","cost":4,"kind":"rating"}}`), "laptop", day(0))
+  }
+
+  expect history.decide(catalog, day(8))
+    == Answer { show: "stars", waiting: [], tolerance: 6, budget: 10 }
+}
