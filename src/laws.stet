@@ -1,6 +1,6 @@
 // Rules that span several calls. Nothing runs these functions: they're here to be proved.
 import ./catalog { Catalog, Prompt }
-import ./decision { ask, decide }
+import ./decision { ask, decide, tolerance }
 import ./history { Activity, Event, History, Name, Points, Scope }
 import ./lemmas
 import ./links { with_links }
@@ -407,6 +407,31 @@ proof fn more_events_imply_no_more(linked: Catalog, relinked: Catalog, was: Hist
       same_ids_cost_the_same(shown.cost, shown.prompt, linked.prompts, relinked.prompts)
     }
   }
+}
+
+// Another copy of a showing spends no points, and counts against no prompt. The copy may have any
+// kind, but no new former id, since a new link can change what an answer costs.
+pub fn a_copy_counts_for_nothing(
+  catalog: Catalog,
+  edit history: History,
+  saved: Event,
+  again: Event,
+  now: Moment,
+) {
+  require history.events.has(saved), again.at == saved.at, again.browser == saved.browser
+  require saved.what is :shown(first)
+    and again.what is :shown(second)
+    and second.prompt == first.prompt
+    and second.cost == first.cost
+    and every former in second.formerly { first.formerly.has(former) }
+  spec before = with_showings(with_links(catalog, old history), old history)
+  claim tolerance(catalog, history, now) == tolerance(catalog, old history, now)
+  claim every prompt: Prompt {
+    promises.showings(prompt, with_showings(with_links(catalog, history), history), now)
+      == promises.showings(prompt, before, now)
+  }
+
+  history.add(again)
 }
 
 // The second merge leaves the history exactly as it was, so no count can change.

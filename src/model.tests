@@ -553,6 +553,44 @@ test "an answer costs no second showing, under whichever of the prompt's ids it'
   }
 }
 
+// Returns copies of a showing that each have only a part of what it says, and all of it between
+// them.
+fn in_parts(showing: Showing) -> List<Showing> {
+  bare = Showing { prompt: showing.prompt, cost: showing.cost }
+  [bare, Showing { ..bare, kind: showing.kind }]
+    + showing.formerly.map(former => Showing { ..bare, formerly: [former] })
+}
+
+test "a showing counts the same when it's told in parts, however they arrive" (length: Length) {
+  catalog = any_catalog()
+  events = events_of(any_log(length))
+  var parts = List<Event>()
+  for event in events {
+    activities = if event.what is :shown(showing) {
+      in_parts(showing).map(part => Activity.shown(part))
+    } else {
+      [event.what]
+    }
+
+    for what in activities {
+      parts.insert(Sim.below(parts.size + 1), Event { ..event, what })
+    }
+  }
+
+  var told = History.new()
+  for part in parts {
+    if Sim.below(2) == 0 { told.record(part) } else { told.merge(History.of([part])) }
+  }
+
+  once = History.of(events)
+  for history in [told, History.from_json(History.of(parts + events).to_json())] {
+    for today in 0..24 by 3 {
+      expect decide(catalog, history, day(today)) == decide(catalog, once, day(today))
+      expect tolerance(catalog, history, day(today)) == tolerance(catalog, once, day(today))
+    }
+  }
+}
+
 test "a prompt that was shown and refused stays refused, whatever another catalog makes of it" (
   length: Length,
 ) {
