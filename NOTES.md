@@ -23,10 +23,13 @@ None.
 11. A plan shows exactly what recording those sessions, asking and answering would have shown, and
     leaves my history as it was.
 12. When I ask for certain prompts, no other prompt is offered, and no showing of another is recorded.
+13. A recorded showing is paid for and counted once, however often it's recorded or merged, and under
+    whichever of its ids that browser answers it.
 
 ## Other rules
 - Two events with the same time, browser and activity are one event. Names are compared exactly.
-  Recording a showing that `ask` has saved adds nothing, though it lacks the kind and former ids.
+  Recording a showing that `ask` has saved, with only its id and cost, adds nothing. Any other copy of
+  a showing is saved beside the first, though it isn't counted.
 - A wait is over at the very moment that its reason names.
 - An event that's dated after now holds prompts back at once, and its wait runs from its own date.
   It earns a prompt only when that date has come. So an error that's dated a year ahead silences

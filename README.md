@@ -262,6 +262,9 @@ optional. They carry the user's answers to other catalogs:
 - **Another kind.** An opt-out by kind covers the prompts of that kind, and any prompt that has a
   showing of that kind, under any of its ids and at any date.
 
+Showings with the same time, browser, id and cost count once in every rule, whether they were recorded,
+merged or already saved. Each kind and former id on any of the copies applies.
+
 **Without such a showing, nothing links the ids or the kinds.** So a choice that was made on a
 settings page, or after a showing that was saved without those fields, only covers a prompt by the
 ids and the kind in the catalog that's in use. Links aren't chained, so list all of a prompt's
@@ -285,6 +288,7 @@ The rules go by the history and the catalog that they're given (see [The history
 - A showing counts only if it's recorded, or an answer stands for it. An answer does that only if its
   browser has no recorded showing by then of that id, or of another id of the same prompt. So adding
   an old showing can lower the count.
+- Showings with the same time, browser, id and cost count as one, with all their kinds and former ids.
 - A prompt's ids are its own, its former ones, and those that are linked to it. What the user said
   under any other id doesn't count.
 
@@ -335,6 +339,8 @@ The rules go by the history and the catalog that they're given (see [The history
 
 **Histories**
 - A merge keeps exactly the events of both histories, and a second one changes nothing at all.
+- Another copy of a showing changes neither the tolerance nor any prompt's count of showings, unless it
+  lists a former id that the first lacks, which can add a link.
 - Once a browser has recorded a showing, its answer from then on adds no other, under whichever of the
   prompt's ids each was recorded.
 - The order of merging doesn't change what's offered. Two browsers that have merged each other's

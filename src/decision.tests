@@ -390,3 +390,38 @@ test "never again holds under another id than was shown, though it stands for no
   expect reasons(stars, history, day(99)) == [:opted_out(:prompt("stars"))]
   expect tolerance(catalog_of([stars]), history, day(2)) == 6
 }
+
+test "the kinds and former ids of every copy of a showing apply, in either order of merging" {
+  (prompt, scope): (Prompt, Scope) = each(
+    (Prompt { ..poll, id: "stars" }, :kind(:rating)),
+    (Prompt { ..poll, id: "stars" }, :kind(:tip)),
+    (Prompt { ..poll, id: "thumbs" }, :kind(:rating)),
+    (rate, :prompt("stars")),
+    (Prompt { ..rate, id: "thumbs" }, :prompt("stars")),
+  )
+
+  copies: List<Activity> = [
+    shown("stars", 2),
+    shown_renamed("stars", "rate"),
+    :shown(Showing { prompt: "stars", cost: 2, kind: :tip, formerly: ["thumbs"] }),
+  ]
+  var history = history_of([(1, :opted_out(scope))])
+  for what in each(copies, copies.reversed()) { history.merge(history_of([(0, what)])) }
+  expect reasons(prompt, history, day(9)) == [:opted_out(scope)]
+  expect tolerance(catalog_of([prompt]), history, day(9)) == 8
+}
+
+test "showings that differ in their time, browser, id or cost each count" {
+  (other, left): (Event, Int) = each(
+    (Event { at: day(0) + 1us, browser: "laptop", what: shown("rate", 2) }, 6),
+    (Event { at: day(0), browser: "phone", what: shown("rate", 2) }, 6),
+    (Event { at: day(0), browser: "laptop", what: shown("thumbs", 2) }, 6),
+    (Event { at: day(0), browser: "laptop", what: shown("rate", 3) }, 5),
+  )
+
+  prompt = Prompt { ..rate, formerly: ["thumbs"], max_showings: 2 }
+  var history = history_of([(0, shown("rate", 2, :rating))])
+  history.merge(History.of([other]))
+  expect reasons(prompt, history, day(9)) == [:shown_enough(2)]
+  expect tolerance(catalog_of([prompt]), history, day(9)) == left
+}

@@ -1,6 +1,7 @@
 // What a user has done, in any number of browsers. A history only ever grows.
 import cli
 import json { Json }
+import ./promises
 
 // Names a prompt, a feature, a version or a browser. Names are compared exactly.
 pub type Name = Text where not it.is_empty(), "can't be empty"
@@ -68,6 +69,13 @@ pub fn Activity.opt_out(self) -> Scope? {
 // An event has no id besides its fields, so two histories can't disagree about one.
 pub data Event { at: Moment, browser: Name, what: Activity }
 
+// Leaves out a showing's kind and former ids, which are all that its copies can differ in.
+fn Event.bare(self) -> Event {
+  :shown(showing) = @what else return self
+  Event { ..self, what: :shown(Showing { prompt: showing.prompt, cost: showing.cost }) }
+}
+
+// It keeps every copy of a showing, since each may have a kind or a former id that the others lack.
 pub type History { pub readonly events: Set<Event> = Set() }
 
 pub fn History.new() -> History { History {} }
@@ -93,9 +101,7 @@ pub fn History.record(edit self, event: Event) {
 }
 
 fn Event.repeats(self, saved: Event) -> Bool {
-  saved.what is :shown(showing)
-    and self
-      == Event { ..saved, what: :shown(Showing { prompt: showing.prompt, cost: showing.cost }) }
+  saved.what is :shown(_) and saved.at == @at and self == saved.bare()
 }
 
 // For a showing that the library has made itself, which needs no search.
@@ -118,6 +124,21 @@ pub fn History.merge(edit self, other: History) {
   for event in other.events {
     if not @events.has(event) { @events.add(event) }
   }
+}
+
+// Returns every showing of a prompt, and every answer to one. Count these and not the events, since
+// each showing is here once, however many copies it has.
+pub fn History.encounters(self) -> List<Event> {
+  claim result == promises.encounters(self)
+
+  var found = Set<Event>()
+  for done, event in @events {
+    invariant found.keys() == promises.encounters_in(@events.keys()[..done])
+
+    if event.what.prompt() is not none { found.add(event.bare()) }
+  }
+
+  found.keys()
 }
 
 // A list and not a Set, so that an event that's written twice is read, and counts once.

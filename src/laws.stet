@@ -304,9 +304,12 @@ proof fn two_more_events(
       + promises.owed(budget, a, at)
       + promises.owed(budget, b, at)
 
+  more =
+    promises.encounters(before) + [promises.counted_as(a) else a, promises.counted_as(b) else b]
+  prove every once in promises.encounters(after) { more.has(once) }
   lemmas.subset_sum(
-    after.events.keys(),
-    before.events.keys() + [a, b],
+    promises.encounters(after),
+    more,
     event => promises.owed(catalog.budget, event, at),
   )
 }
@@ -431,7 +434,146 @@ pub fn a_copy_counts_for_nothing(
       == promises.showings(prompt, before, now)
   }
 
+  was = copy history
+  full = with_links(catalog, was)
+  whole = with_showings(full, was)
   history.add(again)
+  relinked = with_links(catalog, history)
+  later = with_showings(relinked, history)
+  prove adds_copy(was, history, saved, again)
+  prove every former: Name {
+    every name: Name {
+      promises.was_renamed(former, name, was) == promises.was_renamed(former, name, history)
+    }
+  }
+
+  prove every i, prompt in full.prompts { has_same_ids(prompt, relinked.prompts[i]) }
+  proof copy_implies_the_same(full, relinked, was, history, saved, again)
+  proof copy_is_all_thats_new(full, relinked, was, history, whole, later, saved, again)
+  prove every prompt: Prompt {
+    promises.showings(prompt, later, now) == promises.showings(prompt, whole, now)
+  } by {
+    copy_is_counted_once(catalog, prompt, whole, later, saved, again, now)
+  }
+
+  proof copy_spends_nothing(catalog, whole, later, saved, again, now)
+}
+
+spec fn adds_copy(was: History, now: History, saved: Event, again: Event) -> Bool {
+  was.events.has(saved)
+    and saved.what is :shown(_)
+    and again.what is :shown(_)
+    and promises.counted_as(again) == promises.counted_as(saved)
+    and every event: Event {
+      now.events.has(event) == (was.events.has(event) or event == again)
+    }
+}
+
+proof fn copy_implies_the_same(
+  linked: Catalog,
+  relinked: Catalog,
+  was: History,
+  now: History,
+  saved: Event,
+  again: Event,
+) {
+  require adds_copy(was, now, saved, again)
+  require linked.prompts.size == relinked.prompts.size
+  require every i, prompt in linked.prompts { has_same_ids(prompt, relinked.prompts[i]) }
+  claim every answer: Event {
+    every event: Event {
+      promises.implies(answer, event, relinked, now) == promises.implies(answer, event, linked, was)
+    }
+  }
+
+  same_ids_name_the_same(linked.prompts, relinked.prompts)
+  prove every answer: Event {
+    every name: Name {
+      promises.follows_showing(answer, name, relinked.prompts, now)
+        == promises.follows_showing(answer, name, linked.prompts, was)
+    }
+  }
+
+  prove every event: Event {
+    if event.what is :shown(shown) {
+      promises.is_cost_of(shown.cost, shown.prompt, linked.prompts)
+        == promises.is_cost_of(shown.cost, shown.prompt, relinked.prompts)
+    }
+  } by {
+    if event.what is :shown(shown) {
+      same_ids_cost_the_same(shown.cost, shown.prompt, linked.prompts, relinked.prompts)
+    }
+  }
+}
+
+proof fn copy_is_all_thats_new(
+  linked: Catalog,
+  relinked: Catalog,
+  was: History,
+  now: History,
+  before: History,
+  after: History,
+  saved: Event,
+  again: Event,
+) {
+  require adds_copy(was, now, saved, again)
+  require every answer: Event {
+    every event: Event {
+      promises.implies(answer, event, relinked, now) == promises.implies(answer, event, linked, was)
+    }
+  }
+
+  require is_whole(before, linked, was), is_whole(after, relinked, now)
+  claim adds_copy(before, after, saved, again)
+}
+
+proof fn copy_spends_nothing(
+  catalog: Catalog,
+  a: History,
+  b: History,
+  saved: Event,
+  again: Event,
+  now: Moment,
+) {
+  require adds_copy(a, b, saved, again)
+  claim is_permutation(promises.encounters(a), promises.encounters(b))
+  claim promises.spent(catalog.budget, a, now) == promises.spent(catalog.budget, b, now)
+
+  prove every event in a.events { b.events.has(event) }
+  prove every once: Event {
+    (any event in a.events { promises.counted_as(event) == once })
+      == any event in b.events { promises.counted_as(event) == once }
+  }
+
+  lemmas.same_encounters(a, b)
+}
+
+proof fn copy_is_counted_once(
+  catalog: Catalog,
+  prompt: Prompt,
+  a: History,
+  b: History,
+  saved: Event,
+  again: Event,
+  now: Moment,
+) {
+  require adds_copy(a, b, saved, again)
+  claim promises.showings(prompt, a, now) == promises.showings(prompt, b, now)
+
+  copy_spends_nothing(catalog, a, b, saved, again, now)
+  prove every event: Event {
+    promises.is_new_version(event, a) == promises.is_new_version(event, b)
+  }
+
+  prove every event: Event {
+    promises.is_forgotten(prompt, event, a, now) == promises.is_forgotten(prompt, event, b, now)
+  }
+
+  count_same(
+    promises.encounters(a),
+    event => promises.counts_as_showing(prompt, event, a, now),
+    event => promises.counts_as_showing(prompt, event, b, now),
+  )
 }
 
 // The second merge leaves the history exactly as it was, so no count can change.
@@ -570,6 +712,7 @@ proof fn order_frees_nothing(
   claim promises.needs_only_time(prompt, a, now) == promises.needs_only_time(prompt, b, now)
 
   lemmas.same_members_permute(a.events.keys(), b.events.keys())
+  lemmas.same_members_permute(promises.encounters(a), promises.encounters(b))
   prove promises.spent(catalog.budget, a, now) == promises.spent(catalog.budget, b, now)
   prove promises.dismissals(prompt, a) == promises.dismissals(prompt, b)
   prove every what: Activity { promises.times(what, a, now) == promises.times(what, b, now) }
@@ -582,7 +725,7 @@ proof fn order_frees_nothing(
   }
 
   count_same(
-    a.events.keys(),
+    promises.encounters(a),
     event => promises.counts_as_showing(prompt, event, a, now),
     event => promises.counts_as_showing(prompt, event, b, now),
   )
@@ -595,7 +738,7 @@ proof fn order_spends_the_same(catalog: Catalog, a: History, b: History, at: Mom
   require a.events == b.events
   claim promises.spent(catalog.budget, a, at) == promises.spent(catalog.budget, b, at)
 
-  lemmas.same_members_permute(a.events.keys(), b.events.keys())
+  lemmas.same_members_permute(promises.encounters(a), promises.encounters(b))
 }
 
 proof fn order_moves_no_due_date(

@@ -1,4 +1,7 @@
-// Facts about lists and numbers that the proofs use.
+// Facts about lists, numbers and histories that the proofs use.
+import ./catalog { Prompt }
+import ./history { Event, History }
+import ./promises
 
 pub proof fn filter_twice<T: Exact>(
   xs: [T],
@@ -39,4 +42,60 @@ pub proof fn subset_sum<T: Exact>(few: [T], many: [T], f: fn(T) -> Int) {
   if few.last() is some(last) and many.find(last) is some(at) {
     subset_sum(few[..few.size - 1], many.without(at), f)
   }
+}
+
+pub proof fn copies_snooze_alike(
+  prompt: Prompt,
+  encounters: [Event],
+  history: History,
+  at: Moment,
+) {
+  require identical(
+    encounters,
+    promises.encounters(history).filter(event => promises.concerns(prompt, event)),
+  )
+  claim promises.is_snoozed(prompt, history, at) == any event in encounters {
+    event.what is :shown(_) | :snoozed(_)
+      and at.micros() < event.at.micros() + prompt.snooze.length.micros()
+  }
+
+  prove every event in history.events {
+    if promises.concerns(prompt, event) {
+      promises.counted_as(event) is some(once)
+        and promises.encounters(history).has(once)
+        and promises.concerns(prompt, once)
+        and encounters.has(once)
+    }
+  }
+
+  prove every once in encounters {
+    promises.concerns(prompt, once)
+      and any event in history.events { promises.counted_as(event) == once }
+  }
+}
+
+pub proof fn dismissals_have_no_copies(prompt: Prompt, events: [Event]) {
+  require events.all_distinct(event => event)
+  claim identical(
+    promises.encounters_in(events).filter(event => promises.is_dismissal(prompt, event)),
+    events.filter(event => promises.is_dismissal(prompt, event)),
+  )
+
+  if events.last() is some(last) {
+    before = events[..events.size - 1]
+    dismissals_have_no_copies(prompt, before)
+    prove not before.has(last)
+    prove if last.what is :dismissed(_) { not promises.encounters_in(before).has(last) }
+  }
+}
+
+pub proof fn same_encounters(a: History, b: History) {
+  require every once: Event {
+    (any event in a.events { promises.counted_as(event) == once })
+      == any event in b.events { promises.counted_as(event) == once }
+  }
+
+  claim is_permutation(promises.encounters(a), promises.encounters(b))
+
+  same_members_permute(promises.encounters(a), promises.encounters(b))
 }

@@ -30,14 +30,22 @@ fn free_day(starts: [Int], length: Int, today: Int) -> Moment? {
   if free > today { day(free) } else { none }
 }
 
-fn points_left(budget: Budget, log: [Entry], today: Int) -> Int {
-  var left = Int(budget.points)
-  for entry in log.filter(entry => today - entry.day < days_in(budget.window)) {
-    if entry.what is :shown(showing) { left -= showing.cost }
-    if entry.what is :dismissed(_) { left -= budget.dismissal_cost }
+// Showings with the same day, browser, id and cost count once.
+fn showings_in(log: [Entry]) -> List<(Int, Name, Name, u32)> {
+  var showings = List<(Int, Name, Name, u32)>()
+  for entry in log {
+    :shown(showing) = entry.what else continue
+    showings.push_unique((entry.day, entry.browser, showing.prompt, showing.cost))
   }
 
-  left
+  showings
+}
+
+fn points_left(budget: Budget, log: [Entry], today: Int) -> Int {
+  recent = log.filter(entry => today - entry.day < days_in(budget.window))
+  Int(budget.points)
+    - showings_in(recent).sum(((_, _, _, cost)) => Int(cost))
+    - recent.count(entry => entry.what is :dismissed(_)) * budget.dismissal_cost
 }
 
 fn retirement(prompt: Prompt, log: [Entry], today: Int) -> Reason? {
@@ -66,7 +74,7 @@ fn retirement(prompt: Prompt, log: [Entry], today: Int) -> Reason? {
   )
   if remembered.any(entry => entry.what is :accepted(id) and ids.has(id)) { return :accepted }
 
-  times = remembered.count(entry => entry.what is :shown(showing) and ids.has(showing.prompt))
+  times = showings_in(remembered).count(((_, _, id, _)) => ids.has(id))
   if times >= prompt.max_showings { :shown_enough(times) } else { none }
 }
 
@@ -189,7 +197,8 @@ fn due_day(catalog: Catalog, prompt: Prompt, log: [Entry], today: Int) -> Int? {
   if due > today { due } else { none }
 }
 
-// Shows and dismisses the prompt, and looks at what that leaves for each earlier one.
+// Shows and dismisses the prompt in a new browser, and looks at what that leaves for each earlier
+// one.
 fn holds(
   catalog: Catalog,
   position: Int,
@@ -200,7 +209,7 @@ fn holds(
   prompt = catalog.prompts[position]
   after = log + [shown(prompt.id, prompt.cost), :dismissed(prompt.id)].map(what => Entry {
     day: today,
-    browser: "laptop",
+    browser: "new",
     what,
   })
 
@@ -335,7 +344,12 @@ type Length = Int where 0 <= it <= 30
 fn any_log(length: Length) -> List<Entry> {
   var log = List<Entry>()
   for _ in 0..length {
-    log.push_unique(Entry { day: Sim.below(12), browser: any_name(), what: any_activity() })
+    entry = Entry { day: Sim.below(12), browser: any_name(), what: any_activity() }
+    log.push_unique(entry)
+    if entry.what is :shown(showing) and Sim.below(3) == 0 {
+      again = Showing { ..any_showing(), prompt: showing.prompt, cost: showing.cost }
+      log.push_unique(Entry { ..entry, what: :shown(again) })
+    }
   }
 
   log

@@ -3,7 +3,6 @@
 import ./budget { Charge }
 import ./catalog { Catalog, Prompt }
 import ./history { Activity, Event, History, Kind, Name, Scope }
-import ./lemmas
 import ./promises
 import ./reason { Reason }
 
@@ -77,7 +76,7 @@ pub type Profile {
   pub readonly last_error: Moment?,
   pub readonly last_update: Moment?,
   pub readonly last_showing: Moment?,
-  // Every showing of a prompt, and every answer to one.
+  // Every showing of a prompt, and every answer to one, each once.
   encounters: List<Event>,
   pub readonly charges: List<Charge>,
   pub readonly tolerance: Int,
@@ -93,17 +92,15 @@ pub type Profile {
   claim is_latest(@last_error, @history.events.keys(), what => what is :error)
   claim is_latest(@last_update, @history.events.keys(), what => what is :updated(_))
   claim is_latest(@last_showing, @history.events.keys(), what => what is :shown(_))
-  claim @catalog.budget.are_charges(@charges, @history.events.keys(), @now)
+  claim @catalog.budget.are_charges(@charges, promises.encounters(@history), @now)
   claim @charges.sum(charge => Int(charge.cost)) == promises.spent(@catalog.budget, @history, @now)
   claim @tolerance == @catalog.budget.points - promises.spent(@catalog.budget, @history, @now)
-  claim identical(
-    @encounters,
-    @history.events.keys().filter(event => event.what.prompt() is not none),
-  )
+  claim identical(@encounters, promises.encounters(@history))
 
 pub fn Profile.of(catalog: Catalog, history: History, now: Moment) -> Profile {
   events = history.events.keys()
-  charges = catalog.budget.charges(events, now)
+  encounters = history.encounters()
+  charges = catalog.budget.charges(encounters, now)
   Profile {
     history: proof_only(history),
     catalog: proof_only(catalog),
@@ -115,7 +112,7 @@ pub fn Profile.of(catalog: Catalog, history: History, now: Moment) -> Profile {
     last_error: latest(events, what => what is :error),
     last_update: latest(events, what => what is :updated(_)),
     last_showing: latest(events, what => what is :shown(_)),
-    encounters: events.filter(event => event.what.prompt() is not none),
+    encounters,
     tolerance: catalog.budget.tolerance(charges),
     charges,
   }
@@ -142,12 +139,6 @@ pub fn Profile.last_new_version(self) -> Moment? {
 pub fn Profile.encounters_with(self, prompt: Prompt) -> List<Event> {
   claim @are_encounters(prompt, result)
 
-  proof lemmas.filter_twice(
-    @history.events.keys(),
-    event => event.what.prompt() is not none,
-    event => event.what.prompt() is some(id) and prompt.is_named(id),
-    event => promises.concerns(prompt, event),
-  )
   @encounters.filter(event => event.what.prompt() is some(id) and prompt.is_named(id))
 }
 
@@ -158,7 +149,7 @@ pub fn Profile.was_shown_as(self, prompt: Prompt, kind: Kind) -> Bool {
 }
 
 pub spec fn Profile.are_encounters(self, prompt: Prompt, events: [Event]) -> Bool {
-  identical(events, @history.events.keys().filter(event => promises.concerns(prompt, event)))
+  identical(events, promises.encounters(@history).filter(event => promises.concerns(prompt, event)))
 }
 
 pub spec fn Profile.bears_out(self, reason: Reason, prompt: Prompt) -> Bool {

@@ -2,7 +2,7 @@
 // code that they judge, so that a slip there can't change both.
 import ./budget { Budget }
 import ./catalog { Catalog, Needs, Prompt }
-import ./history { Event, Activity, History, Kind, Name, Points, Scope }
+import ./history { Event, Activity, History, Kind, Name, Points, Scope, Showing }
 import ./reason { Reason }
 import ./span { Span }
 
@@ -131,6 +131,34 @@ pub spec fn is_too_soon(catalog: Catalog, history: History, now: Moment) -> Bool
   }
 }
 
+// What a showing or an answer is counted as. Showings with the same time, browser, id and cost are
+// counted as the same one.
+pub spec fn counted_as(event: Event) -> Event? {
+  match event.what {
+    :shown(showing) => Event {
+      at: event.at,
+      browser: event.browser,
+      what: :shown(Showing { prompt: showing.prompt, cost: showing.cost }),
+    }
+    :accepted(_) | :snoozed(_) | :dismissed(_) => event
+    else => none
+  }
+}
+
+pub spec fn encounters_in(events: [Event]) -> [Event] {
+  claim result.all_distinct(event => event)
+  claim every once: Event {
+    result.has(once) == any event in events { counted_as(event) == once }
+  }
+
+  last = events.last() else return []
+  before = encounters_in(events[..events.size - 1])
+  if counted_as(last) is some(once) and not before.has(once) { before + [once] } else { before }
+}
+
+// The showings and the answers, each once.
+pub spec fn encounters(history: History) -> [Event] { encounters_in(history.events.keys()) }
+
 pub spec fn owed(budget: Budget, event: Event, now: Moment) -> Int {
   if not is_within(budget.window, event, now) { return 0 }
   match event.what {
@@ -141,7 +169,7 @@ pub spec fn owed(budget: Budget, event: Event, now: Moment) -> Int {
 }
 
 pub spec fn spent(budget: Budget, history: History, now: Moment) -> Int {
-  history.events.keys().sum(event => owed(budget, event, now))
+  encounters(history).sum(event => owed(budget, event, now))
 }
 
 pub spec fn is_over_budget(budget: Budget, cost: Points, history: History, now: Moment) -> Bool {
@@ -255,7 +283,7 @@ pub spec fn counts_as_showing(prompt: Prompt, event: Event, history: History, no
 }
 
 pub spec fn showings(prompt: Prompt, history: History, now: Moment) -> Int {
-  history.events.keys().count(event => counts_as_showing(prompt, event, history, now))
+  encounters(history).count(event => counts_as_showing(prompt, event, history, now))
 }
 
 pub spec fn is_done(prompt: Prompt, history: History, now: Moment) -> Bool {
@@ -585,5 +613,5 @@ pub spec fn cost_in_window(budget: Budget, event: Event, start: Moment) -> Int {
 
 // The prompts that were shown in the window that begins at `start` cost no more than the budget.
 pub spec fn window_fits(budget: Budget, history: History, start: Moment) -> Bool {
-  history.events.keys().sum(event => cost_in_window(budget, event, start)) <= budget.points
+  encounters(history).sum(event => cost_in_window(budget, event, start)) <= budget.points
 }

@@ -80,7 +80,7 @@ fn completion(prompt: Prompt, encounters: [Event], profile: Profile) -> Reason? 
 
   counted = encounters.filter(event => fresh_start is not some(start) or event.at >= start)
   proof lemmas.filter_twice(
-    profile.history.events.keys(),
+    promises.encounters(profile.history),
     event => promises.concerns(prompt, event),
     event => fresh_start is not some(start) or event.at >= start,
     event => promises.concerns(prompt, event)
@@ -90,7 +90,7 @@ fn completion(prompt: Prompt, encounters: [Event], profile: Profile) -> Reason? 
 
   showings = counted.count(event => event.what is :shown(_))
   proof lemmas.count_filtered(
-    profile.history.events.keys(),
+    promises.encounters(profile.history),
     event => promises.concerns(prompt, event)
       and not promises.is_forgotten(prompt, event, profile.history, profile.now),
     event => event.what is :shown(_),
@@ -152,6 +152,13 @@ fn snooze(prompt: Prompt, encounters: [Event], profile: Profile) -> Reason? {
   claim if result is some(reason) { profile.bears_out(reason, prompt) }
 
   start = latest(encounters, what => what is :shown(_) | :snoozed(_))
+  prove every at: Moment {
+    promises.is_snoozed(prompt, profile.history, at)
+      == (start is some(began) and at.micros() < began.micros() + prompt.snooze.length.micros())
+  } by {
+    lemmas.copies_snooze_alike(prompt, encounters, profile.history, at)
+  }
+
   :snoozed(try prompt.snooze.pending_end(start, profile.now))
 }
 
@@ -162,10 +169,15 @@ fn backoff(prompt: Prompt, encounters: [Event], profile: Profile) -> Reason? {
 
   dismissals = encounters.filter(event => event.what is :dismissed(_))
   proof lemmas.filter_twice(
-    profile.history.events.keys(),
+    promises.encounters(profile.history),
     event => promises.concerns(prompt, event),
     event => event.what is :dismissed(_),
     event => promises.is_dismissal(prompt, event),
+  )
+  proof lemmas.dismissals_have_no_copies(prompt, profile.history.events.keys())
+  prove identical(
+    dismissals,
+    profile.history.events.keys().filter(event => promises.is_dismissal(prompt, event)),
   )
   prove dismissals.size == promises.dismissals(prompt, profile.history)
   last = try dismissals.map(event => event.at).max()
