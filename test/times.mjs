@@ -1,5 +1,5 @@
 #!/usr/bin/env node
-// Tries the times that go into the module.
+// Tries the times that go into the module, and those that come out.
 import assert from "node:assert/strict";
 import { History, InvalidArgument, read } from "./helpers/module.mjs";
 
@@ -48,3 +48,11 @@ for (const call of Object.values(calls)) {
     assert.equal(history.toJson(), before);
   }
 }
+
+// The command's clock records microseconds, and an alarm keeps only milliseconds.
+const error = { at: "2027-01-01T08:00:00.123456Z", browser: "laptop", what: "error" };
+const quiet = History.fromJson(JSON.stringify({ events: [error] }));
+const [reason] = quiet.decide(catalog, new Date("2027-01-02T00:00:00Z")).waiting[0].reasons;
+assert.equal(reason.until.toISOString(), "2027-01-04T08:00:00.124Z");
+assert.equal(reason.words, "quiet after an error until 2027-01-04T08:00:00.123456Z");
+assert.equal(quiet.decide(catalog, new Date(reason.until.getTime())).show, "rate");
