@@ -6,6 +6,7 @@ import ./catalog { Catalog }
 import ./decision { Decision }
 import ./history as events { Activity, Event, Name }
 import ./plan { Days, Offer, Plan, Response }
+import ./promises
 
 pub data Answer {
   // The id of the prompt to show, or null if each has to wait.
@@ -141,7 +142,20 @@ fn History.answer(self, outcome: Decision, catalog: Catalog, now: Moment) -> Ans
   }
 }
 
+// A Date holds only milliseconds, so an alarm is for the first whole one at which the wait is over.
+// The last Moment has none after it.
+spec fn is_alarm_for(alarm: Moment?, end: Moment?) -> Bool {
+  exact = end else return alarm is none
+  alarm is some(at)
+    and at.micros() % 1000 == 0
+    and at.micros() < exact.micros() + 1000
+    and (at >= exact or at.micros() + 1000 > promises.last_micros)
+}
+
 fn in_words(waiting: decision.Waiting) -> Waiting {
+  claim result.reasons.size == waiting.reasons.size
+    and every i, reason in waiting.reasons { is_alarm_for(result.reasons[i].until, reason.until()) }
+
   Waiting {
     prompt: waiting.prompt,
     reasons: waiting.reasons.map(reason => Reason {

@@ -56,3 +56,37 @@ const [reason] = quiet.decide(catalog, new Date("2027-01-02T00:00:00Z")).waiting
 assert.equal(reason.until.toISOString(), "2027-01-04T08:00:00.124Z");
 assert.equal(reason.words, "quiet after an error until 2027-01-04T08:00:00.123456Z");
 assert.equal(quiet.decide(catalog, new Date(reason.until.getTime())).show, "rate");
+
+// Whatever a wait is for, and whichever call names it, it's over at the stored time and not before.
+for (let round = 0; round < 100; round++) {
+  const micros = String(round === 0 ? 0 : below(1e6)).padStart(6, "0");
+  const event = (what) => ({ at: `2027-01-01T08:00:00.${micros}Z`, browser: "laptop", what });
+  const shown = { shown: { prompt: "rate", cost: 7 } };
+  const events = ["session", "error", { updated: "2" }, shown, { dismissed: "rate" }].map(event);
+  const waits = JSON.stringify({
+    ...JSON.parse(catalog),
+    quiet_after_update: "2d",
+    gap: "4d",
+    prompts: [
+      { id: "rate", kind: "rating", cost: 4, needs: { age: "5d" }, save_up: true },
+      { id: "poll", kind: "survey", cost: 7 },
+    ],
+  });
+  const history = History.fromJson(JSON.stringify({ events }));
+  const reasonsIn = (waiting) => waiting.flatMap(({ reasons }) => reasons);
+  const appliesAt = (words, ms) => reasonsIn(history.decide(waits, new Date(ms)).waiting)
+    .some((other) => other.words === words);
+
+  const now = new Date("2027-01-02T00:00:00Z");
+  for (const waiting of [
+    history.decide(waits, now).waiting,
+    history.ask(waits, "laptop", now).waiting,
+    history.plan(waits, "laptop", 1, now).neverShown,
+  ]) {
+    assert.equal(reasonsIn(waiting).length, 12);
+    for (const { words, until } of reasonsIn(waiting)) {
+      assert.equal(until.micros, undefined, words);
+      assert.ok(appliesAt(words, until.getTime() - 1) && !appliesAt(words, until.getTime()), words);
+    }
+  }
+}
