@@ -31,6 +31,8 @@ None.
   Recording a showing that `ask` has saved, with only its id and cost, adds nothing. Any other copy of
   a showing is saved beside the first, though it isn't counted.
 - A wait is over at the very moment that its reason names.
+- The library's last time is +020237-04-25T10:45:03.423488Z, which can't be rounded up. A wait that's
+  dated then has an `until` of 10:45:03.423Z in the module.
 - An event that's dated after now holds prompts back at once, and its wait runs from its own date.
   It earns a prompt only when that date has come. So an error that's dated a year ahead silences
   every prompt for that year, and one from a clock that's behind ends its quiet that much early.

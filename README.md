@@ -171,6 +171,7 @@ history: must be JSON, but ends too soon
   list, which can be left out.
 - They return `{ show, waiting, tolerance, budget }`. `show` is the prompt's id, or null if `waiting`
   has the reasons of each that was asked for. A reason's `until` is a `Date`, or null if it has none.
+  It's rounded up to a whole millisecond, so you can store it for an alarm. The words keep the exact time.
 - `plan(catalog, browser, days, start, answer)` returns `{ showings, neverShown }`, and `answer` can
   be left out. `neverShown` has the form of `waiting`, and being passed over is a reason in it.
 - A catalog, a history or an activity that's refused throws `Invalid`. An empty browser name, a
@@ -328,6 +329,8 @@ The rules go by the history and the catalog that they're given (see [The history
 - Each reason is true, and so are its counts. Its date is exactly when that wait ends, if nothing
   more is recorded, or for saving up, when the earlier prompt is due. A wait that would end after
   the year 20237 is dated then.
+- The module's `until` is that date rounded up to a whole millisecond, unless it's past the last whole
+  one that the library has (see NOTES.md).
 - `decide` always ends. It can't panic unless the points spent overflow, which takes over two
   billion showings and dismissals. The other proofs are about calls that return.
 

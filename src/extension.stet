@@ -29,7 +29,7 @@ pub data Waiting { prompt: Name, reasons: List<Reason> }
 pub data Reason {
   // As the command prints it.
   words: Text,
-  // When the wait ends, if the words give a date.
+  // When the wait ends, rounded up to a whole millisecond, if the words give a date.
   until: Moment?,
 }
 
@@ -160,7 +160,10 @@ fn in_words(waiting: decision.Waiting) -> Waiting {
     prompt: waiting.prompt,
     reasons: waiting.reasons.map(reason => Reason {
       words: printf.replace_control_chars("{reason}"),
-      until: reason.until(),
+      until: reason.until().map(end => to_whole_ms(end)),
     }),
   }
 }
+
+// Rounding up stops at the last Moment, which isn't a whole millisecond.
+fn to_whole_ms(end: Moment) -> Moment { end.round_up(1ms).round_down(1ms) }

@@ -22,6 +22,8 @@ fn history_of(log: [(Int, Activity)], browser: Name = "laptop") -> events.Histor
   examples.history_of(log.map(((number, what)) => (first_day + number, what)), browser)
 }
 
+const last_ms = (1 << 59) / 1000
+
 fn raw(source: Str) -> json.RawJson { json.RawJson.read_json(source) else panic("not JSON") }
 
 test "decide only looks, and ask spends the budget" {
@@ -100,9 +102,17 @@ test "any reason is worded as the command prints it, and dated as its words are"
       | :passed_over(_) {
     expect given.until is none
   } else {
-    expect (given.until is some(at) and given.words.contains("until {at}"))
+    expect (why.until() is some(at) and given.words.contains("until {at}"))
       == given.words.contains("until")
+    expect given.until
+      == why.until().map(at => Moment.from_ms(min(at.micros().ceil_div(1000), last_ms)))
   }
+}
+
+test "a wait that outlasts the calendar is dated at its last whole millisecond" {
+  history = History.from_json(history_of([(0, :error)]).to_json())
+  answer = history.decide(prompts.replace(`"2d"`, `"30000y"`), day(1))
+  expect answer.waiting[0].reasons[0].until == Moment.from_ms(last_ms)
 }
 
 test "what's refused says what's wrong, and changes nothing" {
