@@ -201,6 +201,37 @@ test "recording the showing that ask saved doesn't count it again" with scenario
   })
 }
 
+test "merged copies of showings count once, and a copy's kind still refuses the prompt"
+    with scenarios {
+  catalog = `
+    {
+      "budget": { "points": 10, "window": "30d" },
+      "quiet_after_error": "3d",
+      "prompts": [
+        { "id": "rate", "kind": "survey", "cost": 4 },
+        { "id": "poll", "formerly": ["quiz"], "kind": "survey", "cost": 2, "max_showings": 2 }
+      ]
+    }
+    `
+
+  poll = history.Showing { prompt: "poll", cost: 2, kind: :survey, formerly: ["quiz"] }
+  first = history_of([(0, shown("rate", 4)), (0, :opted_out(:kind(:rating))), (2, :shown(poll))])
+  second = history_of([(0, shown("rate", 4, :rating)), (2, shown("poll", 2, :survey))])
+  (target, other): (Str, Str) = each(("first", "second"), ("second", "first"))
+  with_tool(() => {
+    scenarios.write_file("catalog", catalog)
+    scenarios.write_file("first", first.to_json())
+    scenarios.write_file("second", second.to_json())
+    expect run_command("merge {target} {other}") == CommandResult {}
+    expect run_command("decide catalog {target} --at {day(4)}").stdout.lines() == [
+      "wait",
+      "  rate: the user chose never to see a rating prompt",
+      "  poll: snoozed until 1970-01-10T00:00:00.000Z",
+      "tolerance: 4 of 10",
+    ]
+  })
+}
+
 test "a history that can't be read is reported, and nothing is saved" with scenarios {
   with_tool(() => {
     torn = failure("torn: must be JSON, but ends too soon")

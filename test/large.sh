@@ -49,6 +49,12 @@ cmp decided asked
 "$PROGRAM" decide prompts.json laptop.json --at 2027-01-02T00:00:00Z --only p199 > last
 grep -e '^wait' -e '^  p199:' -e '^tolerance' decided | cmp - last
 
+# A second copy of every showing, with a kind, changes nothing.
+sed 's/"cost":1}/"cost":1,"kind":"survey"}/g' laptop.json > copies.json
+"$PROGRAM" merge copies.json laptop.json
+test "$(grep -o '"shown"' copies.json | wc -l)" -eq 10000
+"$PROGRAM" decide prompts.json copies.json --at 2027-01-02T00:00:00Z | cmp - decided
+
 # Every prompt saves up. Each is backing off for far longer than a window, so none holds another.
 sed 's/"cost":1,/"cost":1,"save_up":true,/g' prompts.json > saving.json
 cp laptop.json before.json
@@ -62,3 +68,9 @@ echo '{"events":[]}' > new.json
 "$PROGRAM" plan saving.json new.json --browser laptop --days 3650 --answer accepted > planned
 test "$(tail -n 2 planned)" = 'day 200: p199
 200 showings in 3650 days'
+
+# Each prompt takes the whole budget, so all of the others keep their points from the last one.
+sed 's/"points":6000/"points":1/' saving.json > keeping.json
+"$PROGRAM" decide keeping.json new.json --only p199 > kept
+seq -f '  p199: keeping points for p%g' 0 198 > expected
+grep '^  ' kept | cmp - expected
