@@ -345,11 +345,7 @@ pub fn answering_adds_no_showing(
     history.events.has(event) == (was.events.has(event) or event == answer)
   }
 
-  prove every former: Name {
-    every name: Name {
-      promises.was_renamed(former, name, was) == promises.was_renamed(former, name, history)
-    }
-  }
+  proof answer_renames_nothing(was, history, answer)
 
   prove every i, prompt in full.prompts { has_same_ids(prompt, relinked.prompts[i]) }
   proof same_ids_name_the_same(full.prompts, relinked.prompts)
@@ -360,6 +356,19 @@ pub fn answering_adds_no_showing(
   }
 
   proof only_the_answer_is_new(full, relinked, was, history, whole, later, answer)
+}
+
+proof fn answer_renames_nothing(was: History, now: History, answer: Event) {
+  require every event: Event {
+    now.events.has(event) == (was.events.has(event) or event == answer)
+  }
+
+  require answer.what is not :shown(_)
+  claim every former: Name {
+    every name: Name {
+      promises.was_renamed(former, name, was) == promises.was_renamed(former, name, now)
+    }
+  }
 }
 
 proof fn only_the_answer_is_new(

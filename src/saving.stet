@@ -74,13 +74,45 @@ pub fn reasons(
   if own is [only] and only.is_retirement() { return own }
 
   all = own + holds(catalog, position, profile, goals)
-  if prompt.save_up and all.all(reason => reason is :keeping_points(_)) {
-    goals.push(Goal { prompt: prompt.id, due: none, spare: profile.tolerance - prompt.cost })
-  } else if goal_of(catalog, prompt, own, profile) is some(goal) {
-    goals.push(goal)
+
+  // It keeps its own points even while an earlier prompt's kept points hold it back.
+  is_free = all.all(reason => reason is :keeping_points(_))
+  prove is_free == promises.may_show(catalog, position, profile.history, profile.now)
+  goal = if prompt.save_up and is_free {
+    Goal { prompt: prompt.id, due: none, spare: profile.tolerance - prompt.cost }
+  } else {
+    goal_of(catalog, prompt, own, profile)
   }
 
+  if goal is some(found) { goals.push(found) }
+  proof one_more_goal(old goals, goals, goal, position, profile)
   all
+}
+
+proof fn one_more_goal(
+  before: [Goal],
+  after: [Goal],
+  goal: Goal?,
+  position: Size,
+  profile: Profile,
+) {
+  spec catalog = profile.catalog
+
+  require position < catalog.prompts.size, are_goals(before, position, profile)
+  require after == if goal is some(found) { before + [found] } else { before }
+  require if goal is some(found) { found.is_of(catalog.prompts[position], profile) }
+  require (goal is some(found) and found.due is none)
+    == promises.is_keeping(catalog, position, profile.history, profile.now)
+  require every due: Moment {
+    if promises.is_due(due, catalog, catalog.prompts[position], profile.history, profile.now) {
+      goal is some(found) and found.due == due
+    }
+  }
+
+  claim are_goals(after, position + 1, profile)
+
+  prove every each in before { after.has(each) }
+  prove if goal is some(found) { after.has(found) }
 }
 
 fn holds(catalog: Catalog, position: Size, profile: Profile, goals: [Goal]) -> List<Reason> {
