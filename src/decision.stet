@@ -216,9 +216,6 @@ pub fn explain(catalog: Catalog, history: History, now: Moment) -> List<Waiting>
     var reasons = found.filter(reason => reason is not :keeping_points(_))
     proof keepers_can_be_left_out(found, reasons, full, i, whole, now)
     prove reasons.is_empty() == promises.may_show(full, i, whole, now)
-    prove promises.are_reasons(reasons, full, i, whole, now)
-    prove every reason in reasons { reason is not :keeping_points(_) }
-    prove promises.is_chosen(full, i, whole, now, none) == (reasons.is_empty() and chosen is none)
     if reasons.is_empty() {
       if chosen is some(id) { reasons.push(:passed_over(id)) } else { chosen = prompt.id }
     }
@@ -248,10 +245,7 @@ proof fn keepers_can_be_left_out(
     rest.has(reason) == (found.has(reason) and reason is not :keeping_points(_))
   }
 
-  if promises.is_retired(prompt, history, now) {
-    prove rest == found
-  } else {
-    prove every reason in found { reason is :keeping_points(_) or rest.has(reason) }
+  if not promises.is_retired(prompt, history, now) {
     prove promises.lists_needs(rest, prompt.needs, history, now)
     prove promises.lists_waits(rest, catalog, prompt, history, now)
   }

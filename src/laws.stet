@@ -226,7 +226,6 @@ proof fn showing_implies_no_other(
   }
 
   more_events_imply_no_more(linked, relinked, was, now)
-  prove now.events.has(showing)
 }
 
 // `whole` is the history with the showings that its answers stand for.
@@ -341,13 +340,7 @@ pub fn answering_adds_no_showing(
   history.record(answer)
   relinked = with_links(catalog, history)
   later = with_showings(relinked, history)
-  prove every event: Event {
-    history.events.has(event) == (was.events.has(event) or event == answer)
-  }
-
   proof answer_renames_nothing(was, history, answer)
-
-  prove every i, prompt in full.prompts { has_same_ids(prompt, relinked.prompts[i]) }
   proof same_ids_name_the_same(full.prompts, relinked.prompts)
   prove if showing.what is :shown(shown)
       and answer.what.answered() is some(id)
@@ -405,18 +398,6 @@ proof fn more_events_imply_no_more(linked: Catalog, relinked: Catalog, was: Hist
       if promises.implies(answer, event, relinked, now) {
         promises.implies(answer, event, linked, was)
       }
-    }
-  }
-
-  same_ids_name_the_same(linked.prompts, relinked.prompts)
-  prove every event: Event {
-    if event.what is :shown(shown) {
-      promises.is_cost_of(shown.cost, shown.prompt, linked.prompts)
-        == promises.is_cost_of(shown.cost, shown.prompt, relinked.prompts)
-    }
-  } by {
-    if event.what is :shown(shown) {
-      same_ids_cost_the_same(shown.cost, shown.prompt, linked.prompts, relinked.prompts)
     }
   }
 }
@@ -548,12 +529,6 @@ proof fn copy_spends_nothing(
   claim is_permutation(promises.encounters(a), promises.encounters(b))
   claim promises.spent(catalog.budget, a, now) == promises.spent(catalog.budget, b, now)
 
-  prove every event in a.events { b.events.has(event) }
-  prove every once: Event {
-    (any event in a.events { promises.counted_as(event) == once })
-      == any event in b.events { promises.counted_as(event) == once }
-  }
-
   lemmas.same_encounters(a, b)
 }
 
@@ -621,7 +596,6 @@ pub fn merge_order_is_ignored(
     }
   }
 
-  prove every i, prompt in left.prompts { has_same_ids(prompt, right.prompts[i]) }
   a = with_showings(left, one)
   b = with_showings(right, other)
   proof same_ids_name_the_same(left.prompts, right.prompts)
@@ -733,11 +707,6 @@ proof fn order_frees_nothing(
     promises.is_forgotten(prompt, event, a, now) == promises.is_forgotten(prompt, event, b, now)
   }
 
-  count_same(
-    promises.encounters(a),
-    event => promises.counts_as_showing(prompt, event, a, now),
-    event => promises.counts_as_showing(prompt, event, b, now),
-  )
   prove promises.showings(prompt, a, now) == promises.showings(prompt, b, now)
   prove promises.is_retired(prompt, a, now) == promises.is_retired(prompt, b, now)
   prove promises.is_earned(prompt.needs, a, now) == promises.is_earned(prompt.needs, b, now)

@@ -84,8 +84,6 @@ pub proof fn dismissals_have_no_copies(prompt: Prompt, events: [Event]) {
   if events.last() is some(last) {
     before = events[..events.size - 1]
     dismissals_have_no_copies(prompt, before)
-    prove not before.has(last)
-    prove if last.what is :dismissed(_) { not promises.encounters_in(before).has(last) }
   }
 }
 

@@ -110,9 +110,6 @@ proof fn one_more_goal(
   }
 
   claim are_goals(after, position + 1, profile)
-
-  prove every each in before { after.has(each) }
-  prove if goal is some(found) { after.has(found) }
 }
 
 fn holds(catalog: Catalog, position: Size, profile: Profile, goals: [Goal]) -> List<Reason> {
