@@ -171,7 +171,8 @@ history: must be JSON, but ends too soon
   list, which can be left out.
 - They return `{ show, waiting, tolerance, budget }`. `show` is the prompt's id, or null if `waiting`
   has the reasons of each that was asked for. A reason's `until` is a `Date`, or null if it has none.
-  It's rounded up to a whole millisecond, so you can store it for an alarm. The words keep the exact time.
+  It's rounded up to a whole millisecond, so you can store it for an alarm. The words keep the
+  exact time.
 - `plan(catalog, browser, days, start, answer)` returns `{ showings, neverShown }`, and `answer` can
   be left out. `neverShown` has the form of `waiting`, and being passed over is a reason in it.
 - A catalog, a history or an activity that's refused throws `Invalid`. An empty browser name, a
@@ -263,13 +264,13 @@ optional. They carry the user's answers to other catalogs:
 - **Another kind.** An opt-out by kind covers the prompts of that kind, and any prompt that has a
   showing of that kind, under any of its ids and at any date.
 
-Showings with the same time, browser, id and cost count once in every rule, whether they were recorded,
-merged or already saved. Each kind and former id on any of the copies applies.
-
 **Without such a showing, nothing links the ids or the kinds.** So a choice that was made on a
 settings page, or after a showing that was saved without those fields, only covers a prompt by the
 ids and the kind in the catalog that's in use. Links aren't chained, so list all of a prompt's
 earlier ids under `formerly`, and never give an id to a different prompt.
+
+Showings with the same time, browser, id and cost count once in every rule, whether they were
+recorded, merged or already saved. Each kind and former id on any of the copies applies.
 
 A time is text with a zone, such as `"2027-01-01T00:00:00Z"`. In JSON it can also be a number of
 milliseconds since 1970, as `Date.now()` gives, which is saved back as text. A number of seconds is
@@ -329,8 +330,8 @@ The rules go by the history and the catalog that they're given (see [The history
 - Each reason is true, and so are its counts. Its date is exactly when that wait ends, if nothing
   more is recorded, or for saving up, when the earlier prompt is due. A wait that would end after
   the year 20237 is dated then.
-- The module's `until` is that date rounded up to a whole millisecond, unless it's past the last whole
-  one that the library has (see NOTES.md).
+- When the module puts a reason in words, its `until` is that date rounded up to a whole millisecond,
+  unless that's past the library's last time (see NOTES.md).
 - `decide` always ends. It can't panic unless the points spent overflow, which takes over two
   billion showings and dismissals. The other proofs are about calls that return.
 
@@ -361,10 +362,12 @@ The rules go by the history and the catalog that they're given (see [The history
   the last day's. It makes those very calls on its copy. Whole plans are compared with the slow
   model, and their showings with runs of `record` and `ask`.
 - That the command and the module pass on the ids that they're given, and refuse the wrong ones.
-- The words that a reason or a plan is put in.
+- The words that a reason or a plan is put in, and that each of the module's calls gives its reasons
+  with the rounded dates.
 - The command: that it passes on the right browser, time and files, merges every history that it's
   given, prints the id as it is, and saves the result. It's also tried with runs at the same time,
   kills, power cuts, a failing disk, and half a million events, which take about half a second.
 - The module: that it gives the command's answers, saves the same JSON and refuses the same input,
   and also a time in seconds. The generated JavaScript is tested in Node, and hasn't been run in a
   browser. Timed by hand, half a million events take about a second to read, and another to decide.
+  That's if few of them are showings or answers. Deciding on 300,000 answers takes about 12 s.
