@@ -1,7 +1,7 @@
 // These tests run the real main on a simulated machine.
 import tasks
 import server/scenarios {
-  CommandResult, check_all_or_nothing, check_concurrent, read_file, run_command,
+  CommandResult, check_all_or_nothing, check_concurrent, read_file, run_command, write_file,
 }
 import ./examples { day, history_of, shown }
 
@@ -84,6 +84,16 @@ fn saved(name: Str) -> History {
 
 fn failure(message: Str) -> CommandResult {
   CommandResult { exit_code: 1, stderr: "when-to-ask: {message}\n" }
+}
+
+fn printing(lines: [Str]) -> CommandResult { CommandResult { stdout: lines.join("\n") + "\n" } }
+
+// Returns a history in JSON. Takes the time, the browser and the JSON of each event.
+fn json_of(events: [(Str, Str, Str)]) -> Text {
+  written = events.map(
+    ((at, browser, what)) => "\{\"at\": \"{at}\", \"browser\": \"{browser}\", \"what\": {what}}"
+  )
+  `{"events": [` + written.join(", ") + "]}"
 }
 
 test "record starts a history, and a retry counts once" with scenarios {
@@ -219,9 +229,9 @@ test "merged copies of showings count once, and a copy's kind still refuses the 
   second = history_of([(0, shown("rate", 4, :rating)), (2, shown("poll", 2, :survey))])
   (target, other): (Str, Str) = each(("first", "second"), ("second", "first"))
   with_tool(() => {
-    scenarios.write_file("catalog", catalog)
-    scenarios.write_file("first", first.to_json())
-    scenarios.write_file("second", second.to_json())
+    write_file("catalog", catalog)
+    write_file("first", first.to_json())
+    write_file("second", second.to_json())
     expect run_command("merge {target} {other}") == CommandResult {}
     expect run_command("decide catalog {target} --at {day(4)}").stdout.lines() == [
       "wait",
@@ -257,6 +267,125 @@ test "decide only looks, and ask spends the budget" with scenarios {
       "  rate: over budget until 1970-02-04T00:00:00.000Z: it costs 3, and the tolerance is 2",
       "tolerance: 2 of 5",
     ]
+  })
+}
+
+test "merged browsers add up their dismissals, and can overdraw the budget" with scenarios {
+  catalog = `
+    {
+      "budget": { "points": 10, "window": "30d", "dismissal_cost": 1 },
+      "quiet_after_error": "3d",
+      "prompts": [
+        { "id": "rate", "kind": "rating", "cost": 6 },
+        { "id": "tags", "kind": "tip", "teaches": "tags", "cost": 0 }
+      ]
+    }
+    `
+
+  showing = `{"shown": {"prompt": "rate", "cost": 6}}`
+  with_tool(() => {
+    write_file("catalog", catalog)
+    write_file("laptop", json_of([
+      ("2027-01-01T09:00:00Z", "laptop", showing),
+      ("2027-01-01T09:01:00Z", "laptop", `{"dismissed": "rate"}`),
+    ]))
+    write_file("phone", json_of([
+      ("2027-01-03T09:00:00Z", "phone", showing),
+      ("2027-01-03T09:01:00Z", "phone", `{"dismissed": "rate"}`),
+      ("2027-01-11T12:00:00Z", "phone", `"error"`),
+    ]))
+    expect run_command("merge laptop phone phone") == CommandResult {}
+    expect run_command("decide catalog laptop --at 2027-01-12T09:00:00Z") == printing([
+      "wait",
+      "  rate: backing off until 2027-01-31T09:01:00.000Z, after 2 dismissals",
+      "  rate: quiet after an error until 2027-01-14T12:00:00.000Z",
+      "  rate: over budget until 2027-02-02T09:00:00.000Z: it costs 6, and the tolerance is -4",
+      "  tags: quiet after an error until 2027-01-14T12:00:00.000Z",
+      "  tags: over budget until 2027-01-31T09:00:00.000Z: it costs 0, and the tolerance is -4",
+      "tolerance: -4 of 10",
+    ])
+    expect run_command("ask catalog lapotp --browser laptop --at 2027-03-01T09:00:00Z")
+      == failure(`"lapotp": no such file or folder`)
+  })
+}
+
+test "events that are dated after now earn nothing yet" with scenarios {
+  catalog = `
+    {
+      "budget": { "points": 10, "window": "30d" },
+      "quiet_after_error": "3d",
+      "quiet_after_update": "90m",
+      "prompts": [{
+        "id": "news", "kind": "tip", "teaches": "news", "cost": 2,
+        "needs": { "age": "1d", "uses": { "search": 2 }, "update": "2.0" }
+      }]
+    }
+    `
+
+  with_tool(() => {
+    write_file("catalog", catalog)
+    write_file("history", json_of([
+      ("2027-01-01T09:00:00Z", "laptop", `{"used": "search"}`),
+      ("2027-01-05T08:00:00Z", "laptop", `{"updated": "1.9"}`),
+      ("2027-01-06T09:00:00Z", "phone", `"session"`),
+      ("2027-01-06T09:05:00Z", "phone", `{"used": "search"}`),
+    ]))
+    expect run_command("decide catalog history --at 2027-01-05T09:00:00Z") == printing([
+      "wait",
+      "  news: not earned: there has been no session yet",
+      "  news: not earned: 1 of 2 uses of search",
+      "  news: not earned: there has been no update to 2.0",
+      "  news: quiet after an update until 2027-01-05T09:30:00.000Z",
+      "tolerance: 10 of 10",
+    ])
+  })
+}
+
+const releases = `
+  {
+    "budget": { "points": 10, "window": "30d" },
+    "quiet_after_error": "3d",
+    "prompts": [
+      { "id": "rate", "kind": "rating", "cost": 6 },
+      { "id": "poll", "kind": "survey", "cost": 4, "max_showings": 1, "again_after_update": true }
+    ]
+  }
+  `
+
+test "a plan brings a survey back once for a version that reaches two browsers" with scenarios {
+  with_tool(() => {
+    write_file("catalog", releases)
+    write_file("history", json_of([
+      ("2026-10-01T09:00:00Z", "laptop", `{"accepted": "rate"}`),
+      ("2026-11-01T09:00:00Z", "laptop", `{"accepted": "poll"}`),
+      ("2027-01-04T08:00:00Z", "laptop", `{"updated": "2.0"}`),
+      ("2027-01-20T08:00:00Z", "phone", `{"updated": "2.0"}`),
+    ]))
+    expect run_command("plan catalog history --browser laptop --days 40 --at 2027-01-02T09:00:00Z")
+      == printing([
+        "day 3: poll",
+        "never shown",
+        "  rate: the user has already accepted it",
+        "1 showing in 40 days",
+      ])
+  })
+}
+
+test "the widest choice is named, even if it's dated a year ahead" with scenarios {
+  with_tool(() => {
+    write_file("catalog", releases)
+    write_file("history", json_of([
+      ("2027-01-01T09:00:00Z", "laptop", `{"opted_out": {"kind": "rating"}}`),
+      ("2027-01-02T09:00:00Z", "laptop", `{"updated": "2.0"}`),
+      ("2028-01-01T09:00:00Z", "phone", `{"opted_out": "everything"}`),
+    ]))
+    expect run_command("ask catalog history --browser laptop --at 2027-01-05T09:00:00Z")
+      == printing([
+        "wait",
+        "  rate: the user chose never to be asked anything",
+        "  poll: the user chose never to be asked anything",
+        "tolerance: 10 of 10",
+      ])
   })
 }
 
@@ -372,6 +501,14 @@ test "nothing is offered from a missing or damaged file" with scenarios {
   })
 }
 
+test "a misspelled field in a catalog is reported" with scenarios {
+  with_tool(() => {
+    write_file("catalog", prompts.replace(`"cost": 3`, `"cost": 3, "snoze": "30d"`))
+    expect run_command("decide catalog empty --at 2027-01-01T09:00:00Z")
+      == failure(`catalog: "prompts[0]": line 4: snoze isn't allowed here. Did you mean snooze?`)
+  })
+}
+
 test "an error that's dated in seconds is reported, and not taken as long past" with scenarios {
   arguments = each(
     "decide prompts seconds --at 2027-01-01T01:00:00Z",
@@ -384,6 +521,50 @@ test "an error that's dated in seconds is reported, and not taken as long past" 
   with_tool(() => {
     expect run_command(arguments) == failure(`seconds: "events[0].at": ` + problem)
     expect saved("laptop") == laptop
+  })
+}
+
+test "each command's help gives its options" with scenarios {
+  browser = "  --browser NAME  the browser that this happens in (required)"
+  (command, options): (Str, List<Text>) = each(
+    (
+      "decide",
+      [
+        "  --at TIME  the time, if it isn't now",
+        "  --only ID  a prompt to choose from, if not all of them fit (can be repeated)",
+      ],
+    ),
+    (
+      "ask",
+      [
+        browser,
+        "  --at TIME       the time, if it isn't now",
+        "  --only ID       a prompt to choose from, if not all of them fit (can be repeated)",
+      ],
+    ),
+    (
+      "plan",
+      [
+        "  --browser NAME  the browser that has a session each day (required)",
+        "  --days N        how many days to play (1 to 3650) (required)",
+        "  --at TIME       the time of the first day, if it isn't now",
+        "  --answer NAME   what the user says to every prompt, if it isn't ignored"
+          + " (one of accepted, snoozed, dismissed)",
+      ],
+    ),
+    (
+      "record",
+      [
+        "  --browser NAME    the browser that this happens in (required)",
+        "  --at TIME         the time, if it isn't now",
+      ],
+    ),
+    ("merge", []),
+  )
+
+  with_tool(() => {
+    help = run_command("{command} --help").stdout
+    expect help.lines().filter(line => line.starts_with("  --")).join("\n") == options.join("\n")
   })
 }
 
