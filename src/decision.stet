@@ -54,7 +54,7 @@ pub fn decide(
       identical(prompt, catalog.prompts[i]) and promises.is_chosen(full, i, whole, now, only)
     }
     :wait(_) => every i in 0..catalog.prompts.size {
-      not promises.may_offer(full, i, whole, now, only)
+      not promises.is_free_candidate(full, i, whole, now, only)
     }
   }
 
@@ -63,10 +63,14 @@ pub fn decide(
     match result {
       :show(prompt) => any i in 0..catalog.prompts.size {
         identical(prompt, catalog.prompts[i])
-          and promises.may_show(full, i, whole, now)
-          and every j in 0..i { not promises.may_show(full, j, whole, now) }
+          and promises.is_free_but_for_kept_points(full, i, whole, now)
+          and every j in 0..i {
+            not promises.is_free_but_for_kept_points(full, j, whole, now)
+          }
       }
-      :wait(_) => every i in 0..catalog.prompts.size { not promises.may_show(full, i, whole, now) }
+      :wait(_) => every i in 0..catalog.prompts.size {
+        not promises.is_free_but_for_kept_points(full, i, whole, now)
+      }
     }
   }
 
@@ -82,9 +86,11 @@ pub fn decide(
     invariant saving.are_goals(goals, i, profile)
     invariant lists_candidates(all, catalog.prompts[..i], only)
     invariant every waiting in all { has_its_reasons(waiting, full, whole, now) }
-    invariant every j in 0..i { not promises.may_offer(full, j, whole, now, only) }
+    invariant every j in 0..i { not promises.is_free_candidate(full, j, whole, now, only) }
     invariant if only is none {
-      every j in 0..i { not promises.may_show(full, j, whole, now) }
+      every j in 0..i {
+        not promises.is_free_but_for_kept_points(full, j, whole, now)
+      }
     }
 
     prove promises.is_linked(prompt, catalog.prompts[i], catalog, history)
@@ -132,7 +138,7 @@ proof fn free_by_its_own_ids(
   require every name in own.formerly { linked.formerly.has(name) }
   require every event in history.events { whole.events.has(event) }
   require promises.dismissals(own, whole) == promises.dismissals(own, history)
-  require promises.is_free(catalog, linked, whole, now)
+  require promises.is_free_alone(catalog, linked, whole, now)
   claim not promises.is_refused(own, history)
   claim not promises.is_backing_off(own, history, now)
   claim not promises.is_resting(own, history, now)
@@ -208,14 +214,16 @@ pub fn explain(catalog: Catalog, history: History, now: Moment) -> List<Waiting>
       some(id) => any j in 0..i {
         full.prompts[j].id == id and promises.is_chosen(full, j, whole, now, none)
       }
-      none => every j in 0..i { not promises.may_show(full, j, whole, now) }
+      none => every j in 0..i {
+        not promises.is_free_but_for_kept_points(full, j, whole, now)
+      }
     }
 
     // Every prompt is asked for, so one that keeps its points is shown before any that it holds.
     found = saving.reasons(linked, i, profile, edit goals)
     var reasons = found.filter(reason => reason is not :keeping_points(_))
     proof keepers_can_be_left_out(found, reasons, full, i, whole, now)
-    prove reasons.is_empty() == promises.may_show(full, i, whole, now)
+    prove reasons.is_empty() == promises.is_free_but_for_kept_points(full, i, whole, now)
     if reasons.is_empty() {
       if chosen is some(id) { reasons.push(:passed_over(id)) } else { chosen = prompt.id }
     }

@@ -137,7 +137,7 @@ pub fn saved_points_are_there_when_due(
   claim if result is :show(shown)
       and (every i in 0..=position { catalog.prompts[i].id != shown.id })
       and catalog.prompts[position].save_up
-      and promises.may_show(linked, position, before, now)
+      and promises.is_free_but_for_kept_points(linked, position, before, now)
       and now <= due {
     after = with_showings(with_links(catalog, history), history)
     not promises.is_over_budget(catalog.budget, catalog.prompts[position].cost, after, due)
@@ -278,7 +278,7 @@ proof fn later_prompt_isnt_held(
   }
 
   require any i in 0..catalog.prompts.size {
-    identical(shown, catalog.prompts[i]) and promises.is_clear(linked, i, whole, now)
+    identical(shown, catalog.prompts[i]) and promises.is_free(linked, i, whole, now)
   }
 
   claim if (every i in 0..=position { catalog.prompts[i].id != shown.id }) {
@@ -612,7 +612,8 @@ pub fn merge_order_is_ignored(
   prove every event: Event { a.events.has(event) == b.events.has(event) }
   prove a.events == b.events
   prove every i, prompt in left.prompts {
-    promises.is_free(left, prompt, a, now) == promises.is_free(right, right.prompts[i], b, now)
+    promises.is_free_alone(left, prompt, a, now)
+      == promises.is_free_alone(right, right.prompts[i], b, now)
   } by {
     order_frees_nothing(left, prompt, a, b, now)
     same_ids_are_as_free(left, right, prompt, right.prompts[i], b, now)
@@ -634,11 +635,12 @@ pub fn merge_order_is_ignored(
   }
 
   prove every i in 0..left.prompts.size {
-    promises.may_show(left, i, a, now) == promises.may_show(right, i, b, now)
+    promises.is_free_but_for_kept_points(left, i, a, now)
+      == promises.is_free_but_for_kept_points(right, i, b, now)
   }
 
   prove every i in 0..left.prompts.size {
-    promises.is_clear(left, i, a, now) == promises.is_clear(right, i, b, now)
+    promises.is_free(left, i, a, now) == promises.is_free(right, i, b, now)
   }
 
   (decide(catalog, one, now, only), decide(catalog, other, now, only))
@@ -673,7 +675,8 @@ proof fn same_ids_are_as_free(
   now: Moment,
 ) {
   require identical(right, Catalog { ..left, prompts: right.prompts }), has_same_ids(a, b)
-  claim promises.is_free(left, a, history, now) == promises.is_free(right, b, history, now)
+  claim promises.is_free_alone(left, a, history, now)
+    == promises.is_free_alone(right, b, history, now)
   claim promises.must_wait(left, a, history, now) == promises.must_wait(right, b, history, now)
   claim promises.needs_only_time(a, history, now) == promises.needs_only_time(b, history, now)
 
@@ -690,7 +693,8 @@ proof fn order_frees_nothing(
   now: Moment,
 ) {
   require a.events == b.events
-  claim promises.is_free(catalog, prompt, a, now) == promises.is_free(catalog, prompt, b, now)
+  claim promises.is_free_alone(catalog, prompt, a, now)
+    == promises.is_free_alone(catalog, prompt, b, now)
   claim promises.must_wait(catalog, prompt, a, now) == promises.must_wait(catalog, prompt, b, now)
   claim promises.needs_only_time(prompt, a, now) == promises.needs_only_time(prompt, b, now)
 

@@ -294,18 +294,6 @@ pub spec fn is_retired(prompt: Prompt, history: History, now: Moment) -> Bool {
   is_refused(prompt, history) or is_discovered(prompt, history) or is_done(prompt, history, now)
 }
 
-// No rule holds the prompt back, unless it's that another is saving up.
-pub spec fn is_free(catalog: Catalog, prompt: Prompt, history: History, now: Moment) -> Bool {
-  not is_retired(prompt, history, now)
-    and is_earned(prompt.needs, history, now)
-    and not is_snoozed(prompt, history, now)
-    and not is_backing_off(prompt, history, now)
-    and not is_too_soon(catalog, history, now)
-    and not is_quiet_period(catalog, history, now)
-    and not is_quiet_after_update(catalog, history, now)
-    and not is_over_budget(catalog.budget, prompt.cost, history, now)
-}
-
 // The last Moment, in the year 20237. A wait that would end after it is said to end then.
 pub const last_micros = 1 << 59
 
@@ -458,20 +446,8 @@ pub spec fn holds(
       or budget.points - spent(budget, history, due) - taken < saver.cost)
 }
 
-// Nothing holds back the prompt at this position, not even an earlier one that's saving up, unless
-// it's that another keeps its points.
-pub spec fn may_show(catalog: Catalog, position: Int, history: History, now: Moment) -> Bool {
-  0 <= position < catalog.prompts.size
-    and is_free(catalog, catalog.prompts[position], history, now)
-    and every i in 0..position {
-      every due: Moment {
-        not holds(catalog.prompts[i], due, catalog.prompts[position], catalog, history, now)
-      }
-    }
-}
-
 pub spec fn is_keeping(catalog: Catalog, position: Int, history: History, now: Moment) -> Bool {
-  may_show(catalog, position, history, now) and catalog.prompts[position].save_up
+  is_free_but_for_kept_points(catalog, position, history, now) and catalog.prompts[position].save_up
 }
 
 // The prompt at this position keeps its points, and showing and dismissing the other one now would
@@ -489,26 +465,56 @@ pub spec fn keeps_from(
       < catalog.prompts[position].cost
 }
 
-// Nothing at all holds back the prompt at this position.
-pub spec fn is_clear(catalog: Catalog, position: Int, history: History, now: Moment) -> Bool {
-  may_show(catalog, position, history, now) and every i in 0..position {
+// The next four terms each ask for more than the one before. In this first, the prompt's place in
+// the catalog plays no part, so no other prompt can hold it back.
+pub spec fn is_free_alone(catalog: Catalog, prompt: Prompt, history: History, now: Moment) -> Bool {
+  not is_retired(prompt, history, now)
+    and is_earned(prompt.needs, history, now)
+    and not is_snoozed(prompt, history, now)
+    and not is_backing_off(prompt, history, now)
+    and not is_too_soon(catalog, history, now)
+    and not is_quiet_period(catalog, history, now)
+    and not is_quiet_after_update(catalog, history, now)
+    and not is_over_budget(catalog.budget, prompt.cost, history, now)
+}
+
+// It's free alone, and no earlier prompt is saving up what it would take.
+pub spec fn is_free_but_for_kept_points(
+  catalog: Catalog,
+  position: Int,
+  history: History,
+  now: Moment,
+) -> Bool {
+  0 <= position < catalog.prompts.size
+    and is_free_alone(catalog, catalog.prompts[position], history, now)
+    and every i in 0..position {
+      every due: Moment {
+        not holds(catalog.prompts[i], due, catalog.prompts[position], catalog, history, now)
+      }
+    }
+}
+
+// No earlier prompt keeps its points from it either, so nothing at all holds it back.
+pub spec fn is_free(catalog: Catalog, position: Int, history: History, now: Moment) -> Bool {
+  is_free_but_for_kept_points(catalog, position, history, now) and every i in 0..position {
     not keeps_from(catalog, i, catalog.prompts[position], history, now)
   }
 }
 
-// The caller asked for the prompt by its own id, or else for any prompt.
-pub spec fn is_candidate(prompt: Prompt, only: Set<Name>?) -> Bool {
-  if only is some(ids) { ids.has(prompt.id) }
-}
-
-pub spec fn may_offer(
+// It's free, and it was asked for.
+pub spec fn is_free_candidate(
   catalog: Catalog,
   position: Int,
   history: History,
   now: Moment,
   only: Set<Name>?,
 ) -> Bool {
-  is_clear(catalog, position, history, now) and is_candidate(catalog.prompts[position], only)
+  is_free(catalog, position, history, now) and is_candidate(catalog.prompts[position], only)
+}
+
+// The caller asked for the prompt by its own id, or else for any prompt.
+pub spec fn is_candidate(prompt: Prompt, only: Set<Name>?) -> Bool {
+  if only is some(ids) { ids.has(prompt.id) }
 }
 
 pub spec fn is_chosen(
@@ -518,8 +524,8 @@ pub spec fn is_chosen(
   now: Moment,
   only: Set<Name>?,
 ) -> Bool {
-  may_offer(catalog, position, history, now, only)
-    and every i in 0..position { not may_offer(catalog, i, history, now, only) }
+  is_free_candidate(catalog, position, history, now, only)
+    and every i in 0..position { not is_free_candidate(catalog, i, history, now, only) }
 }
 
 // The reason names an earlier prompt that does hold back the one at this position.
@@ -591,7 +597,7 @@ pub spec fn explains(
   now: Moment,
 ) -> Bool {
   if is_chosen(catalog, position, history, now, none) { return reasons.is_empty() }
-  if may_show(catalog, position, history, now) {
+  if is_free_but_for_kept_points(catalog, position, history, now) {
     return reasons is [:passed_over(id)] and any i in 0..position {
       catalog.prompts[i].id == id and is_chosen(catalog, i, history, now, none)
     }

@@ -11,7 +11,7 @@ import ./reason { Reason }
 pub fn obstacles(catalog: Catalog, prompt: Prompt, profile: Profile) -> List<Reason> {
   proved require prompt.cost <= catalog.budget.points
   proved require identical(profile.catalog, catalog)
-  claim result.is_empty() == promises.is_free(catalog, prompt, profile.history, profile.now)
+  claim result.is_empty() == promises.is_free_alone(catalog, prompt, profile.history, profile.now)
   claim every reason in result { profile.bears_out(reason, prompt) }
   claim promises.is_complete(result, catalog, prompt, profile.history, profile.now)
 

@@ -62,9 +62,9 @@ pub fn reasons(
   proved require position < catalog.prompts.size
   proved require identical(profile.catalog, catalog), are_goals(goals, position, profile)
   claim are_goals(goals, position + 1, profile)
-  claim result.is_empty() == promises.is_clear(catalog, position, profile.history, profile.now)
+  claim result.is_empty() == promises.is_free(catalog, position, profile.history, profile.now)
   claim result.all(reason => reason is :keeping_points(_))
-    == promises.may_show(catalog, position, profile.history, profile.now)
+    == promises.is_free_but_for_kept_points(catalog, position, profile.history, profile.now)
   claim promises.are_reasons(result, catalog, position, profile.history, profile.now)
   claim promises.is_retired(catalog.prompts[position], profile.history, profile.now)
     or promises.lists_keepers(result, catalog, position, profile.history, profile.now)
@@ -76,9 +76,10 @@ pub fn reasons(
   all = own + holds(catalog, position, profile, goals)
 
   // It keeps its own points even while an earlier prompt's kept points hold it back.
-  is_free = all.all(reason => reason is :keeping_points(_))
-  prove is_free == promises.may_show(catalog, position, profile.history, profile.now)
-  goal = if prompt.save_up and is_free {
+  is_free_but_for_kept_points = all.all(reason => reason is :keeping_points(_))
+  prove is_free_but_for_kept_points
+    == promises.is_free_but_for_kept_points(catalog, position, profile.history, profile.now)
+  goal = if prompt.save_up and is_free_but_for_kept_points {
     Goal { prompt: prompt.id, due: none, spare: profile.tolerance - prompt.cost }
   } else {
     goal_of(catalog, prompt, own, profile)
