@@ -71,6 +71,11 @@ fn has_distinct_ids(prompts: [Prompt]) -> Bool {
   Set.of(prompts.map(prompt => prompt.id)).size == prompts.size
 }
 
+// The most that offering a prompt can spend at once, which is if the user dismisses it.
+pub fn Catalog.cost_if_dismissed(self, prompt: Prompt) -> Int {
+  Int(prompt.cost) + @budget.dismissal_cost
+}
+
 // Returns the first of these ids that isn't a prompt's own, even if it's a former one.
 pub fn Catalog.first_unknown(self, ids: [Name]) -> Name? {
   claim (result is none) == every id in ids {

@@ -1,12 +1,12 @@
 // The library's front door: names one prompt to show, or says why each has to wait.
 import ./catalog { Catalog, Prompt }
 import ./history { Event, History, Name, Showing }
+import ./holds { Holder }
 import ./lemmas
 import ./links { with_links }
 import ./profile { Profile }
 import ./promises
 import ./reason { Reason }
-import ./saving { Goal }
 import ./showings { with_showings }
 
 pub data Waiting { prompt: Name, reasons: List<Reason> }
@@ -81,9 +81,9 @@ pub fn decide(
 
   linked = with_links(catalog, history)
   profile = Profile.of(linked, with_showings(linked, history), now)
-  var all = List<Waiting>(), goals = List<Goal>()
+  var all = List<Waiting>(), holders = List<Holder>()
   for i, prompt in linked.prompts {
-    invariant saving.are_goals(goals, i, profile)
+    invariant holds.are_holders(holders, i, profile, true)
     invariant lists_candidates(all, catalog.prompts[..i], only)
     invariant every waiting in all { has_its_reasons(waiting, full, whole, now) }
     invariant every j in 0..i { not promises.is_free_candidate(full, j, whole, now, only) }
@@ -96,7 +96,7 @@ pub fn decide(
     prove promises.is_linked(prompt, catalog.prompts[i], catalog, history)
 
     // This comes first, since a prompt that's left out still saves up, or keeps its points.
-    reasons = saving.reasons(linked, i, profile, edit goals)
+    reasons = holds.reasons(linked, i, profile, with_keepers: true, holders: edit holders)
     if only is some(ids) and not ids.has(prompt.id) { continue }
 
     if reasons.is_empty() {
@@ -203,8 +203,9 @@ pub fn explain(catalog: Catalog, history: History, now: Moment) -> List<Waiting>
 
   linked = with_links(catalog, history)
   profile = Profile.of(linked, with_showings(linked, history), now)
-  var all = List<Waiting>(), goals = List<Goal>(), chosen: Name? = none
+  var all = List<Waiting>(), holders = List<Holder>(), chosen: Name? = none
   for i, prompt in linked.prompts {
+    invariant holds.are_holders(holders, i, profile, false)
     invariant all.size == i and every j, waiting in all {
       waiting.prompt == catalog.prompts[j].id
         and promises.explains(waiting.reasons, full, j, whole, now)
@@ -220,9 +221,7 @@ pub fn explain(catalog: Catalog, history: History, now: Moment) -> List<Waiting>
     }
 
     // Every prompt is asked for, so one that keeps its points is shown before any that it holds.
-    found = saving.reasons(linked, i, profile, edit goals)
-    var reasons = found.filter(reason => reason is not :keeping_points(_))
-    proof keepers_can_be_left_out(found, reasons, full, i, whole, now)
+    var reasons = holds.reasons(linked, i, profile, with_keepers: false, holders: edit holders)
     prove reasons.is_empty() == promises.is_free_but_for_kept_points(full, i, whole, now)
     if reasons.is_empty() {
       if chosen is some(id) { reasons.push(:passed_over(id)) } else { chosen = prompt.id }
@@ -233,30 +232,6 @@ pub fn explain(catalog: Catalog, history: History, now: Moment) -> List<Waiting>
   }
 
   all
-}
-
-proof fn keepers_can_be_left_out(
-  found: [Reason],
-  rest: [Reason],
-  catalog: Catalog,
-  position: Int,
-  history: History,
-  now: Moment,
-) {
-  require identical(rest, found.filter(reason => reason is not :keeping_points(_)))
-  require promises.are_reasons(found, catalog, position, history, now)
-  claim promises.are_reasons(rest, catalog, position, history, now)
-  claim rest.is_empty() == found.all(reason => reason is :keeping_points(_))
-
-  prompt = catalog.prompts[position]
-  prove every reason: Reason {
-    rest.has(reason) == (found.has(reason) and reason is not :keeping_points(_))
-  }
-
-  if not promises.is_retired(prompt, history, now) {
-    prove promises.lists_needs(rest, prompt.needs, history, now)
-    prove promises.lists_waits(rest, catalog, prompt, history, now)
-  }
 }
 
 // Returns the points that are left of the annoyance budget, which are negative if it's overdrawn.
