@@ -100,7 +100,7 @@ pub fn decide(
     if only is some(ids) and not ids.has(prompt.id) { continue }
 
     if reasons.is_empty() {
-      proof free_by_its_own_ids(catalog.prompts[i], prompt, linked, history, whole, now)
+      proof lemmas.free_by_its_own_ids(catalog.prompts[i], prompt, linked, history, whole, now)
       return :show(catalog.prompts[i])
     }
 
@@ -122,38 +122,6 @@ spec fn has_its_reasons(waiting: Waiting, catalog: Catalog, history: History, no
       and promises.are_reasons(waiting.reasons, catalog, i, history, now)
       and (promises.is_retired(catalog.prompts[i], history, now)
         or promises.lists_keepers(waiting.reasons, catalog, i, history, now))
-  }
-}
-
-// A prompt that's free with its links is free without them, since each rule then sees less.
-proof fn free_by_its_own_ids(
-  own: Prompt,
-  linked: Prompt,
-  catalog: Catalog,
-  history: History,
-  whole: History,
-  now: Moment,
-) {
-  require identical(linked, Prompt { ..own, formerly: linked.formerly })
-  require every name in own.formerly { linked.formerly.has(name) }
-  require every event in history.events { whole.events.has(event) }
-  require promises.dismissals(own, whole) == promises.dismissals(own, history)
-  require promises.is_free_alone(catalog, linked, whole, now)
-  claim not promises.is_refused(own, history)
-  claim not promises.is_backing_off(own, history, now)
-  claim not promises.is_resting(own, history, now)
-  claim not promises.is_done(own, whole, now)
-
-  prove promises.dismissals(own, whole) <= promises.dismissals(linked, whole)
-  prove promises.showings(own, whole, now) <= promises.showings(linked, whole, now)
-
-  if promises.dismissals(own, history) > 0 {
-    lemmas.more_doublings(
-      max(own.backoff.length.micros(), own.snooze.length.micros()),
-      promises.dismissals(own, history) - 1,
-      promises.dismissals(linked, whole) - 1,
-    )
-    prove promises.backoff_micros(own, history) <= promises.backoff_micros(linked, whole)
   }
 }
 

@@ -1,7 +1,8 @@
-// Rules that span several calls. Nothing runs these functions: they're here to be proved.
+// Rules that span several calls. Nothing runs these functions: they're here to be proved. Their
+// helper proofs are in lemmas.stet.
 import ./catalog { Catalog, Prompt }
 import ./decision { ask, decide, tolerance }
-import ./history { Activity, Event, History, Name, Points, Scope }
+import ./history { Event, History, Name }
 import ./lemmas
 import ./links { with_links }
 import ./promises
@@ -148,20 +149,20 @@ pub fn saved_points_are_there_when_due(
   whole = with_showings(full, was)
   asked = ask(catalog, edit history, browser, now, only)
   :show(shown) = asked else return asked
-  proof later_prompt_isnt_held(catalog, full, was, whole, shown, position, now, due)
+  proof lemmas.later_prompt_isnt_held(catalog, full, was, whole, shown, position, now, due)
 
   showing = Event { at: now, browser, what: :shown(shown.showing()) }
   dismissal = Event { at: now, browser, what: :dismissed(shown.id) }
   history.record(dismissal)
   prove promises.is_known(shown.id, catalog)
-  prove adds_dismissed_showing(was, history, showing, dismissal)
+  prove lemmas.adds_dismissed_showing(was, history, showing, dismissal)
 
   relinked = with_links(catalog, history)
   later = with_showings(relinked, history)
-  proof known_id_links_nothing(catalog, full, relinked, was, history, showing, dismissal)
-  proof showing_implies_no_other(full, relinked, was, history, showing, dismissal)
-  proof nothing_else_is_new(full, relinked, was, history, whole, later, showing, dismissal)
-  proof two_more_events(catalog, whole, later, showing, dismissal, due)
+  proof lemmas.known_id_links_nothing(catalog, full, relinked, was, history, showing, dismissal)
+  proof lemmas.showing_implies_no_other(full, relinked, was, history, showing, dismissal)
+  proof lemmas.nothing_else_is_new(full, relinked, was, history, whole, later, showing, dismissal)
+  proof lemmas.two_more_events(catalog, whole, later, showing, dismissal, due)
   prove if promises.is_due(due, full, full.prompts[position], whole, now) {
     now < due and not promises.is_too_soon(catalog, whole, due)
   }
@@ -171,146 +172,6 @@ pub fn saved_points_are_there_when_due(
   }
 
   asked
-}
-
-spec fn adds_dismissed_showing(
-  was: History,
-  now: History,
-  showing: Event,
-  dismissal: Event,
-) -> Bool {
-  showing.what is :shown(shown)
-    and dismissal == Event { ..showing, what: :dismissed(shown.prompt) }
-    and every event: Event {
-      now.events.has(event) == (was.events.has(event) or event == showing or event == dismissal)
-    }
-}
-
-proof fn known_id_links_nothing(
-  catalog: Catalog,
-  linked: Catalog,
-  relinked: Catalog,
-  was: History,
-  now: History,
-  showing: Event,
-  dismissal: Event,
-) {
-  require adds_dismissed_showing(was, now, showing, dismissal)
-  require showing.what is :shown(shown) and promises.is_known(shown.prompt, catalog)
-  require linked.prompts.size == catalog.prompts.size, relinked.prompts.size == catalog.prompts.size
-  require every i, prompt in catalog.prompts {
-    promises.is_linked(linked.prompts[i], prompt, catalog, was)
-      and promises.is_linked(relinked.prompts[i], prompt, catalog, now)
-  }
-
-  claim every i, prompt in linked.prompts { has_same_ids(prompt, relinked.prompts[i]) }
-}
-
-proof fn showing_implies_no_other(
-  linked: Catalog,
-  relinked: Catalog,
-  was: History,
-  now: History,
-  showing: Event,
-  dismissal: Event,
-) {
-  require adds_dismissed_showing(was, now, showing, dismissal)
-  require linked.prompts.size == relinked.prompts.size
-  require every i, prompt in linked.prompts { has_same_ids(prompt, relinked.prompts[i]) }
-  claim every answer in now.events {
-    every event: Event {
-      if promises.implies(answer, event, relinked, now) {
-        was.events.has(answer) and promises.implies(answer, event, linked, was)
-      }
-    }
-  }
-
-  more_events_imply_no_more(linked, relinked, was, now)
-}
-
-// `whole` is the history with the showings that its answers stand for.
-spec fn is_whole(whole: History, catalog: Catalog, history: History) -> Bool {
-  every event: Event {
-    whole.events.has(event)
-      == (history.events.has(event)
-        or any answer in history.events { promises.implies(answer, event, catalog, history) })
-  }
-}
-
-proof fn nothing_else_is_new(
-  linked: Catalog,
-  relinked: Catalog,
-  was: History,
-  now: History,
-  before: History,
-  after: History,
-  showing: Event,
-  dismissal: Event,
-) {
-  require adds_dismissed_showing(was, now, showing, dismissal)
-  require every answer in now.events {
-    every event: Event {
-      if promises.implies(answer, event, relinked, now) {
-        was.events.has(answer) and promises.implies(answer, event, linked, was)
-      }
-    }
-  }
-
-  require is_whole(before, linked, was), is_whole(after, relinked, now)
-  claim every event in after.events {
-    before.events.has(event) or event == showing or event == dismissal
-  }
-}
-
-proof fn later_prompt_isnt_held(
-  catalog: Catalog,
-  linked: Catalog,
-  history: History,
-  whole: History,
-  shown: Prompt,
-  position: Size,
-  now: Moment,
-  due: Moment,
-) {
-  require position < catalog.prompts.size, linked.prompts.size == catalog.prompts.size
-  require every i, prompt in catalog.prompts {
-    promises.is_linked(linked.prompts[i], prompt, catalog, history)
-  }
-
-  require any i in 0..catalog.prompts.size {
-    identical(shown, catalog.prompts[i]) and promises.is_free(linked, i, whole, now)
-  }
-
-  claim if (every i in 0..=position { catalog.prompts[i].id != shown.id }) {
-    not promises.holds(linked.prompts[position], due, shown, linked, whole, now)
-      and not promises.keeps_from(linked, position, shown, whole, now)
-  }
-}
-
-proof fn two_more_events(
-  catalog: Catalog,
-  before: History,
-  after: History,
-  a: Event,
-  b: Event,
-  at: Moment,
-) {
-  require every event in after.events { before.events.has(event) or event == a or event == b }
-
-  spec budget = catalog.budget
-  claim promises.spent(budget, after, at)
-    <= promises.spent(budget, before, at)
-      + promises.owed(budget, a, at)
-      + promises.owed(budget, b, at)
-
-  more =
-    promises.encounters(before) + [promises.counted_as(a) else a, promises.counted_as(b) else b]
-  prove every once in promises.encounters(after) { more.has(once) }
-  lemmas.subset_sum(
-    promises.encounters(after),
-    more,
-    event => promises.owed(catalog.budget, event, at),
-  )
 }
 
 // Once a browser has recorded a showing, its answer brings no other showing with it, under
@@ -340,66 +201,15 @@ pub fn answering_adds_no_showing(
   history.record(answer)
   relinked = with_links(catalog, history)
   later = with_showings(relinked, history)
-  proof answer_renames_nothing(was, history, answer)
-  proof same_ids_name_the_same(full.prompts, relinked.prompts)
+  proof lemmas.answer_renames_nothing(was, history, answer)
+  proof lemmas.same_ids_name_the_same(full.prompts, relinked.prompts)
   prove if showing.what is :shown(shown)
       and answer.what.answered() is some(id)
       and promises.name_one_prompt(shown.prompt, id, full.prompts) {
     promises.follows_showing(answer, id, relinked.prompts, history)
   }
 
-  proof only_the_answer_is_new(full, relinked, was, history, whole, later, answer)
-}
-
-proof fn answer_renames_nothing(was: History, now: History, answer: Event) {
-  require every event: Event {
-    now.events.has(event) == (was.events.has(event) or event == answer)
-  }
-
-  require answer.what is not :shown(_)
-  claim every former: Name {
-    every name: Name {
-      promises.was_renamed(former, name, was) == promises.was_renamed(former, name, now)
-    }
-  }
-}
-
-proof fn only_the_answer_is_new(
-  linked: Catalog,
-  relinked: Catalog,
-  was: History,
-  now: History,
-  before: History,
-  after: History,
-  answer: Event,
-) {
-  require every event: Event {
-    now.events.has(event) == (was.events.has(event) or event == answer)
-  }
-
-  require linked.prompts.size == relinked.prompts.size
-  require every i, prompt in linked.prompts { has_same_ids(prompt, relinked.prompts[i]) }
-  require is_whole(before, linked, was), is_whole(after, relinked, now)
-  claim if answer.what.answered() is some(id)
-      and promises.follows_showing(answer, id, relinked.prompts, now) {
-    every event in after.events { before.events.has(event) or event == answer }
-  }
-
-  more_events_imply_no_more(linked, relinked, was, now)
-}
-
-// An answer stands for a showing in a longer history only if it does in the shorter one.
-proof fn more_events_imply_no_more(linked: Catalog, relinked: Catalog, was: History, now: History) {
-  require every event in was.events { now.events.has(event) }
-  require linked.prompts.size == relinked.prompts.size
-  require every i, prompt in linked.prompts { has_same_ids(prompt, relinked.prompts[i]) }
-  claim every answer: Event {
-    every event: Event {
-      if promises.implies(answer, event, relinked, now) {
-        promises.implies(answer, event, linked, was)
-      }
-    }
-  }
+  proof lemmas.only_the_answer_is_new(full, relinked, was, history, whole, later, answer)
 }
 
 // Another copy of a showing spends no points, and counts against no prompt. The copy may have any
@@ -430,134 +240,23 @@ pub fn a_copy_counts_for_nothing(
   history.add(again)
   relinked = with_links(catalog, history)
   later = with_showings(relinked, history)
-  prove adds_copy(was, history, saved, again)
+  prove lemmas.adds_copy(was, history, saved, again)
   prove every former: Name {
     every name: Name {
       promises.was_renamed(former, name, was) == promises.was_renamed(former, name, history)
     }
   }
 
-  prove every i, prompt in full.prompts { has_same_ids(prompt, relinked.prompts[i]) }
-  proof copy_implies_the_same(full, relinked, was, history, saved, again)
-  proof copy_is_all_thats_new(full, relinked, was, history, whole, later, saved, again)
+  prove every i, prompt in full.prompts { lemmas.has_same_ids(prompt, relinked.prompts[i]) }
+  proof lemmas.copy_implies_the_same(full, relinked, was, history, saved, again)
+  proof lemmas.copy_is_all_thats_new(full, relinked, was, history, whole, later, saved, again)
   prove every prompt: Prompt {
     promises.showings(prompt, later, now) == promises.showings(prompt, whole, now)
   } by {
-    copy_is_counted_once(catalog, prompt, whole, later, saved, again, now)
+    lemmas.copy_is_counted_once(catalog, prompt, whole, later, saved, again, now)
   }
 
-  proof copy_spends_nothing(catalog, whole, later, saved, again, now)
-}
-
-spec fn adds_copy(was: History, now: History, saved: Event, again: Event) -> Bool {
-  was.events.has(saved)
-    and saved.what is :shown(_)
-    and again.what is :shown(_)
-    and promises.counted_as(again) == promises.counted_as(saved)
-    and every event: Event {
-      now.events.has(event) == (was.events.has(event) or event == again)
-    }
-}
-
-proof fn copy_implies_the_same(
-  linked: Catalog,
-  relinked: Catalog,
-  was: History,
-  now: History,
-  saved: Event,
-  again: Event,
-) {
-  require adds_copy(was, now, saved, again)
-  require linked.prompts.size == relinked.prompts.size
-  require every i, prompt in linked.prompts { has_same_ids(prompt, relinked.prompts[i]) }
-  claim every answer: Event {
-    every event: Event {
-      promises.implies(answer, event, relinked, now) == promises.implies(answer, event, linked, was)
-    }
-  }
-
-  same_ids_name_the_same(linked.prompts, relinked.prompts)
-  prove every answer: Event {
-    every name: Name {
-      promises.follows_showing(answer, name, relinked.prompts, now)
-        == promises.follows_showing(answer, name, linked.prompts, was)
-    }
-  }
-
-  prove every event: Event {
-    if event.what is :shown(shown) {
-      promises.is_cost_of(shown.cost, shown.prompt, linked.prompts)
-        == promises.is_cost_of(shown.cost, shown.prompt, relinked.prompts)
-    }
-  } by {
-    if event.what is :shown(shown) {
-      same_ids_cost_the_same(shown.cost, shown.prompt, linked.prompts, relinked.prompts)
-    }
-  }
-}
-
-proof fn copy_is_all_thats_new(
-  linked: Catalog,
-  relinked: Catalog,
-  was: History,
-  now: History,
-  before: History,
-  after: History,
-  saved: Event,
-  again: Event,
-) {
-  require adds_copy(was, now, saved, again)
-  require every answer: Event {
-    every event: Event {
-      promises.implies(answer, event, relinked, now) == promises.implies(answer, event, linked, was)
-    }
-  }
-
-  require is_whole(before, linked, was), is_whole(after, relinked, now)
-  claim adds_copy(before, after, saved, again)
-}
-
-proof fn copy_spends_nothing(
-  catalog: Catalog,
-  a: History,
-  b: History,
-  saved: Event,
-  again: Event,
-  now: Moment,
-) {
-  require adds_copy(a, b, saved, again)
-  claim is_permutation(promises.encounters(a), promises.encounters(b))
-  claim promises.spent(catalog.budget, a, now) == promises.spent(catalog.budget, b, now)
-
-  lemmas.same_encounters(a, b)
-}
-
-proof fn copy_is_counted_once(
-  catalog: Catalog,
-  prompt: Prompt,
-  a: History,
-  b: History,
-  saved: Event,
-  again: Event,
-  now: Moment,
-) {
-  require adds_copy(a, b, saved, again)
-  claim promises.showings(prompt, a, now) == promises.showings(prompt, b, now)
-
-  copy_spends_nothing(catalog, a, b, saved, again, now)
-  prove every event: Event {
-    promises.is_new_version(event, a) == promises.is_new_version(event, b)
-  }
-
-  prove every event: Event {
-    promises.is_forgotten(prompt, event, a, now) == promises.is_forgotten(prompt, event, b, now)
-  }
-
-  count_same(
-    promises.encounters(a),
-    event => promises.counts_as_showing(prompt, event, a, now),
-    event => promises.counts_as_showing(prompt, event, b, now),
-  )
+  proof lemmas.copy_spends_nothing(catalog, whole, later, saved, again, now)
 }
 
 // The second merge leaves the history exactly as it was, so no count can change.
@@ -598,14 +297,14 @@ pub fn merge_order_is_ignored(
 
   a = with_showings(left, one)
   b = with_showings(right, other)
-  proof same_ids_name_the_same(left.prompts, right.prompts)
+  proof lemmas.same_ids_name_the_same(left.prompts, right.prompts)
   prove every answer: Event {
     every event: Event {
       promises.implies(answer, event, left, one) == promises.implies(answer, event, right, other)
     }
   } by {
     if event.what is :shown(showing) {
-      same_ids_cost_the_same(showing.cost, showing.prompt, left.prompts, right.prompts)
+      lemmas.same_ids_cost_the_same(showing.cost, showing.prompt, left.prompts, right.prompts)
     }
   }
 
@@ -615,8 +314,8 @@ pub fn merge_order_is_ignored(
     promises.is_free_alone(left, prompt, a, now)
       == promises.is_free_alone(right, right.prompts[i], b, now)
   } by {
-    order_frees_nothing(left, prompt, a, b, now)
-    same_ids_are_as_free(left, right, prompt, right.prompts[i], b, now)
+    lemmas.order_frees_nothing(left, prompt, a, b, now)
+    lemmas.same_ids_are_as_free(left, right, prompt, right.prompts[i], b, now)
   }
 
   prove every i in 0..left.prompts.size {
@@ -625,13 +324,13 @@ pub fn merge_order_is_ignored(
         == promises.is_due(due, right, right.prompts[i], b, now)
     }
   } by {
-    order_moves_no_due_date(due, left, right, left.prompts[i], right.prompts[i], a, b, now)
+    lemmas.order_moves_no_due_date(due, left, right, left.prompts[i], right.prompts[i], a, b, now)
   }
 
   prove every at: Moment {
     promises.spent(catalog.budget, a, at) == promises.spent(catalog.budget, b, at)
   } by {
-    order_spends_the_same(catalog, a, b, at)
+    lemmas.order_spends_the_same(catalog, a, b, at)
   }
 
   prove every i in 0..left.prompts.size {
@@ -644,108 +343,6 @@ pub fn merge_order_is_ignored(
   }
 
   (decide(catalog, one, now, only), decide(catalog, other, now, only))
-}
-
-// The prompts differ at most in the order of their former ids.
-spec fn has_same_ids(a: Prompt, b: Prompt) -> Bool {
-  identical(b, Prompt { ..a, formerly: b.formerly })
-    and every name: Name { a.formerly.has(name) == b.formerly.has(name) }
-}
-
-proof fn same_ids_cost_the_same(cost: Points, name: Name, a: [Prompt], b: [Prompt]) {
-  require a.size == b.size and every i, prompt in a { has_same_ids(prompt, b[i]) }
-  claim promises.is_cost_of(cost, name, a) == promises.is_cost_of(cost, name, b)
-}
-
-proof fn same_ids_name_the_same(a: [Prompt], b: [Prompt]) {
-  require a.size == b.size and every i, prompt in a { has_same_ids(prompt, b[i]) }
-  claim every one: Name {
-    every other: Name {
-      promises.name_one_prompt(one, other, a) == promises.name_one_prompt(one, other, b)
-    }
-  }
-}
-
-proof fn same_ids_are_as_free(
-  left: Catalog,
-  right: Catalog,
-  a: Prompt,
-  b: Prompt,
-  history: History,
-  now: Moment,
-) {
-  require identical(right, Catalog { ..left, prompts: right.prompts }), has_same_ids(a, b)
-  claim promises.is_free_alone(left, a, history, now)
-    == promises.is_free_alone(right, b, history, now)
-  claim promises.must_wait(left, a, history, now) == promises.must_wait(right, b, history, now)
-  claim promises.needs_only_time(a, history, now) == promises.needs_only_time(b, history, now)
-
-  prove promises.dismissals(a, history) == promises.dismissals(b, history)
-  prove promises.showings(a, history, now) == promises.showings(b, history, now)
-  prove promises.is_refused(a, history) == promises.is_refused(b, history)
-}
-
-proof fn order_frees_nothing(
-  catalog: Catalog,
-  prompt: Prompt,
-  a: History,
-  b: History,
-  now: Moment,
-) {
-  require a.events == b.events
-  claim promises.is_free_alone(catalog, prompt, a, now)
-    == promises.is_free_alone(catalog, prompt, b, now)
-  claim promises.must_wait(catalog, prompt, a, now) == promises.must_wait(catalog, prompt, b, now)
-  claim promises.needs_only_time(prompt, a, now) == promises.needs_only_time(prompt, b, now)
-
-  lemmas.same_members_permute(a.events.keys(), b.events.keys())
-  lemmas.same_members_permute(promises.encounters(a), promises.encounters(b))
-  prove promises.spent(catalog.budget, a, now) == promises.spent(catalog.budget, b, now)
-  prove promises.dismissals(prompt, a) == promises.dismissals(prompt, b)
-  prove every what: Activity { promises.times(what, a, now) == promises.times(what, b, now) }
-  prove every event: Event {
-    promises.is_new_version(event, a) == promises.is_new_version(event, b)
-  }
-
-  prove every event: Event {
-    promises.is_forgotten(prompt, event, a, now) == promises.is_forgotten(prompt, event, b, now)
-  }
-
-  prove promises.showings(prompt, a, now) == promises.showings(prompt, b, now)
-  prove promises.is_retired(prompt, a, now) == promises.is_retired(prompt, b, now)
-  prove promises.is_earned(prompt.needs, a, now) == promises.is_earned(prompt.needs, b, now)
-}
-
-proof fn order_spends_the_same(catalog: Catalog, a: History, b: History, at: Moment) {
-  require a.events == b.events
-  claim promises.spent(catalog.budget, a, at) == promises.spent(catalog.budget, b, at)
-
-  lemmas.same_members_permute(promises.encounters(a), promises.encounters(b))
-}
-
-proof fn order_moves_no_due_date(
-  due: Moment,
-  left: Catalog,
-  right: Catalog,
-  one: Prompt,
-  other: Prompt,
-  a: History,
-  b: History,
-  now: Moment,
-) {
-  require identical(right, Catalog { ..left, prompts: right.prompts }), has_same_ids(one, other)
-  require a.events == b.events
-  claim promises.is_due(due, left, one, a, now) == promises.is_due(due, right, other, b, now)
-
-  prove every at: Moment {
-    promises.must_wait(left, one, a, at) == promises.must_wait(right, other, b, at)
-  } by {
-    order_frees_nothing(left, one, a, b, at)
-    same_ids_are_as_free(left, right, one, other, b, at)
-  }
-
-  order_frees_nothing(left, one, a, b, now)
-  same_ids_are_as_free(left, right, one, other, b, now)
 }
 
 // Asking never takes any window over the budget, even with a clock that has jumped back.
