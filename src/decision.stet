@@ -1,13 +1,12 @@
 // The library's front door: names one prompt to show, or says why each has to wait.
 import ./catalog { Catalog, Prompt }
+import ./facts { Facts }
 import ./history { Event, History, Name, Showing }
 import ./holds { Holder }
 import ./lemmas
-import ./links { with_links }
 import ./profile { Profile }
 import ./promises
 import ./reason { Reason }
-import ./showings { with_showings }
 
 pub data Waiting { prompt: Name, reasons: List<Reason> }
 pub type Decision = show(Prompt) | wait(List<Waiting>)
@@ -36,25 +35,24 @@ pub fn decide(
   claim if result is :show(prompt) { not promises.is_backing_off(prompt, history, now) }
   claim if result is :show(prompt) { not promises.is_discovered(prompt, history) }
 
-  // The rest are about the catalog with the ids that are linked to its prompts, and the history
-  // with the showings that its answers stand for.
-  spec full = with_links(catalog, history)
-  spec whole = with_showings(full, history)
+  // The rest take in linked ids, and the showings that answers stand for.
+  spec facts = Facts.of(catalog, history)
   claim if result is :show(prompt) {
-    promises.spent(catalog.budget, whole, now) + prompt.cost <= catalog.budget.points
+    promises.spent(catalog.budget, facts.history, now) + prompt.cost <= catalog.budget.points
   }
 
-  claim if result is :show(prompt) { promises.is_earned(prompt.needs, whole, now) }
-  claim if result is :show(prompt) { not promises.is_done(prompt, whole, now) }
+  claim if result is :show(prompt) { promises.is_earned(prompt.needs, facts.history, now) }
+  claim if result is :show(prompt) { not promises.is_done(prompt, facts.history, now) }
 
   // The prompt that's named is the first candidate that nothing holds back, and the answer is to
   // wait only if there's none.
   claim match result {
     :show(prompt) => any i in 0..catalog.prompts.size {
-      identical(prompt, catalog.prompts[i]) and promises.is_chosen(full, i, whole, now, only)
+      identical(prompt, catalog.prompts[i])
+        and promises.is_chosen(facts.catalog, i, facts.history, now, only)
     }
     :wait(_) => every i in 0..catalog.prompts.size {
-      not promises.is_free_candidate(full, i, whole, now, only)
+      not promises.is_free_candidate(facts.catalog, i, facts.history, now, only)
     }
   }
 
@@ -63,44 +61,54 @@ pub fn decide(
     match result {
       :show(prompt) => any i in 0..catalog.prompts.size {
         identical(prompt, catalog.prompts[i])
-          and promises.is_free_but_for_kept_points(full, i, whole, now)
+          and promises.is_free_but_for_kept_points(facts.catalog, i, facts.history, now)
           and every j in 0..i {
-            not promises.is_free_but_for_kept_points(full, j, whole, now)
+            not promises.is_free_but_for_kept_points(facts.catalog, j, facts.history, now)
           }
       }
       :wait(_) => every i in 0..catalog.prompts.size {
-        not promises.is_free_but_for_kept_points(full, i, whole, now)
+        not promises.is_free_but_for_kept_points(facts.catalog, i, facts.history, now)
       }
     }
   }
 
   claim if result is :wait(all) { lists_candidates(all, catalog.prompts, only) }
   claim if result is :wait(all) {
-    every waiting in all { has_its_reasons(waiting, full, whole, now) }
+    every waiting in all { has_its_reasons(waiting, facts.catalog, facts.history, now) }
   }
 
-  linked = with_links(catalog, history)
-  profile = Profile.of(linked, with_showings(linked, history), now)
+  known = Facts.of(catalog, history)
+  profile = Profile.of(known, now)
   var all = List<Waiting>(), holders = List<Holder>()
-  for i, prompt in linked.prompts {
+  for i, prompt in known.catalog.prompts {
     invariant holds.are_holders(holders, i, profile, true)
     invariant lists_candidates(all, catalog.prompts[..i], only)
-    invariant every waiting in all { has_its_reasons(waiting, full, whole, now) }
-    invariant every j in 0..i { not promises.is_free_candidate(full, j, whole, now, only) }
+    invariant every waiting in all { has_its_reasons(waiting, facts.catalog, facts.history, now) }
+    invariant every j in 0..i {
+      not promises.is_free_candidate(facts.catalog, j, facts.history, now, only)
+    }
+
     invariant if only is none {
       every j in 0..i {
-        not promises.is_free_but_for_kept_points(full, j, whole, now)
+        not promises.is_free_but_for_kept_points(facts.catalog, j, facts.history, now)
       }
     }
 
     prove promises.is_linked(prompt, catalog.prompts[i], catalog, history)
 
     // This comes first, since a prompt that's left out still saves up, or keeps its points.
-    reasons = holds.reasons(linked, i, profile, with_keepers: true, holders: edit holders)
+    reasons = holds.reasons(known.catalog, i, profile, with_keepers: true, holders: edit holders)
     if only is some(ids) and not ids.has(prompt.id) { continue }
 
     if reasons.is_empty() {
-      proof lemmas.free_by_its_own_ids(catalog.prompts[i], prompt, linked, history, whole, now)
+      proof lemmas.free_by_its_own_ids(
+        catalog.prompts[i],
+        prompt,
+        known.catalog,
+        history,
+        facts.history,
+        now,
+      )
       return :show(catalog.prompts[i])
     }
 
@@ -162,40 +170,42 @@ pub fn ask(
 
 // Lists every prompt with its reasons, even if there's one to show. Only that one has none.
 pub fn explain(catalog: Catalog, history: History, now: Moment) -> List<Waiting> {
-  spec full = with_links(catalog, history)
-  spec whole = with_showings(full, history)
+  spec facts = Facts.of(catalog, history)
   claim result.size == catalog.prompts.size and every i, waiting in result {
     waiting.prompt == catalog.prompts[i].id
-      and promises.explains(waiting.reasons, full, i, whole, now)
+      and promises.explains(waiting.reasons, facts.catalog, i, facts.history, now)
   }
 
-  linked = with_links(catalog, history)
-  profile = Profile.of(linked, with_showings(linked, history), now)
+  known = Facts.of(catalog, history)
+  profile = Profile.of(known, now)
   var all = List<Waiting>(), holders = List<Holder>(), chosen: Name? = none
-  for i, prompt in linked.prompts {
+  for i, prompt in known.catalog.prompts {
     invariant holds.are_holders(holders, i, profile, false)
     invariant all.size == i and every j, waiting in all {
       waiting.prompt == catalog.prompts[j].id
-        and promises.explains(waiting.reasons, full, j, whole, now)
+        and promises.explains(waiting.reasons, facts.catalog, j, facts.history, now)
     }
 
     invariant match chosen {
       some(id) => any j in 0..i {
-        full.prompts[j].id == id and promises.is_chosen(full, j, whole, now, none)
+        facts.catalog.prompts[j].id == id
+          and promises.is_chosen(facts.catalog, j, facts.history, now, none)
       }
       none => every j in 0..i {
-        not promises.is_free_but_for_kept_points(full, j, whole, now)
+        not promises.is_free_but_for_kept_points(facts.catalog, j, facts.history, now)
       }
     }
 
     // Every prompt is asked for, so one that keeps its points is shown before any that it holds.
-    var reasons = holds.reasons(linked, i, profile, with_keepers: false, holders: edit holders)
-    prove reasons.is_empty() == promises.is_free_but_for_kept_points(full, i, whole, now)
+    var reasons =
+      holds.reasons(known.catalog, i, profile, with_keepers: false, holders: edit holders)
+    prove reasons.is_empty()
+      == promises.is_free_but_for_kept_points(facts.catalog, i, facts.history, now)
     if reasons.is_empty() {
       if chosen is some(id) { reasons.push(:passed_over(id)) } else { chosen = prompt.id }
     }
 
-    prove promises.explains(reasons, full, i, whole, now)
+    prove promises.explains(reasons, facts.catalog, i, facts.history, now)
     all.push(Waiting { prompt: prompt.id, reasons })
   }
 
@@ -206,8 +216,7 @@ pub fn explain(catalog: Catalog, history: History, now: Moment) -> List<Waiting>
 pub fn tolerance(catalog: Catalog, history: History, now: Moment) -> Int {
   claim result
     == catalog.budget.points
-      - promises.spent(catalog.budget, with_showings(with_links(catalog, history), history), now)
+      - promises.spent(catalog.budget, Facts.of(catalog, history).history, now)
 
-  linked = with_links(catalog, history)
-  Profile.of(linked, with_showings(linked, history), now).tolerance
+  Profile.of(Facts.of(catalog, history), now).tolerance
 }

@@ -2,6 +2,7 @@
 // and nothing in it depends on the order in which events were recorded or merged.
 import ./budget { Charge }
 import ./catalog { Catalog, Prompt }
+import ./facts { Facts }
 import ./history { Activity, Event, History, Kind, Name, Scope }
 import ./promises
 import ./reason { Reason }
@@ -97,13 +98,14 @@ pub type Profile {
   claim @tolerance == @catalog.budget.points - promises.spent(@catalog.budget, @history, @now)
   claim identical(@encounters, promises.encounters(@history))
 
-pub fn Profile.of(catalog: Catalog, history: History, now: Moment) -> Profile {
-  events = history.events.keys()
-  encounters = history.encounters()
-  charges = catalog.budget.charges(encounters, now)
+pub fn Profile.of(facts: Facts, now: Moment) -> Profile {
+  events = facts.history.events.keys()
+  encounters = facts.history.encounters()
+  budget = facts.catalog.budget
+  charges = budget.charges(encounters, now)
   Profile {
-    history: proof_only(history),
-    catalog: proof_only(catalog),
+    history: proof_only(facts.history),
+    catalog: proof_only(facts.catalog),
     now,
     usage: Usage.of(events, now),
     discovered: features_used(events),
@@ -113,7 +115,7 @@ pub fn Profile.of(catalog: Catalog, history: History, now: Moment) -> Profile {
     last_update: latest(events, what => what is :updated(_)),
     last_showing: latest(events, what => what is :shown(_)),
     encounters,
-    tolerance: catalog.budget.tolerance(charges),
+    tolerance: budget.tolerance(charges),
     charges,
   }
 }
