@@ -1,12 +1,11 @@
 // Rules that span several calls. Nothing runs these functions: they're here to be proved. Their
 // helper proofs are in lemmas.stet.
 import ./catalog { Catalog, Prompt }
-import ./decision { ask, decide, tolerance }
+import ./decision { Decision, ask, decide, tolerance }
+import ./facts { Facts }
 import ./history { Event, History, Name }
 import ./lemmas
-import ./links { with_links }
 import ./promises
-import ./showings { with_showings }
 
 pub type Change = record(Event) | merge(History) | ask(Catalog, Name, Moment, Set<Name>?)
 
@@ -29,7 +28,7 @@ pub fn never_means_never(
   catalog: Catalog,
   now: Moment,
   only: Set<Name>?,
-) -> decision.Decision {
+) -> Decision {
   claim if choice.what is :opted_out(scope) and result is :show(prompt) {
     not promises.covers(scope, prompt)
   }
@@ -58,7 +57,7 @@ pub fn refusal_holds_in_every_catalog(
   changes: [Change],
   now: Moment,
   only: Set<Name>?,
-) -> (decision.Decision, decision.Decision) {
+) -> (Decision, Decision) {
   claim if result is (:show(shown), :show(offered))
       and choice.what is :opted_out(scope)
       and (scope == :everything or scope == :kind(shown.kind) or scope == :prompt(shown.id)) {
@@ -74,16 +73,17 @@ pub fn refusal_holds_in_every_catalog(
     apply(edit phone, change)
   }
 
-  linked = with_links(phone_catalog, phone)
-  whole = with_showings(linked, phone)
+  facts = Facts.of(phone_catalog, phone)
   if asked is :show(shown) and choice.what is :opted_out(scope) {
     showing = Event { at: asked_at, browser, what: :shown(shown.showing()) }
     prove laptop.events.has(showing) and laptop.events.has(choice)
-    prove phone.events.has(showing) and whole.events.has(showing) and whole.events.has(choice)
+    prove phone.events.has(showing)
+      and facts.history.events.has(showing)
+      and facts.history.events.has(choice)
     prove every i, prompt in phone_catalog.prompts {
       if promises.is_same_prompt(prompt, phone_catalog, shown)
           and (scope == :everything or scope == :kind(shown.kind) or scope == :prompt(shown.id)) {
-        promises.is_refused(linked.prompts[i], whole)
+        promises.is_refused(facts.catalog.prompts[i], facts.history)
       }
     }
   }
@@ -99,7 +99,7 @@ pub fn dismissing_again_lengthens_the_wait(
   catalog: Catalog,
   now: Moment,
   only: Set<Name>?,
-) -> decision.Decision {
+) -> Decision {
   require not history.events.has(dismissal)
   claim if result is :show(prompt)
       and promises.is_dismissal(prompt, dismissal)
@@ -123,14 +123,13 @@ pub fn saved_points_are_there_when_due(
   only: Set<Name>?,
   position: Size,
   due: Moment,
-) -> decision.Decision {
+) -> Decision {
   require position < catalog.prompts.size, due.micros() < promises.last_micros
-  spec linked = with_links(catalog, old history)
-  spec before = with_showings(linked, old history)
+  spec facts = Facts.of(catalog, old history)
   claim if result is :show(shown)
       and (every i in 0..=position { catalog.prompts[i].id != shown.id })
-      and promises.is_due(due, linked, linked.prompts[position], before, now) {
-    after = with_showings(with_links(catalog, history), history)
+      and promises.is_due(due, facts.catalog, facts.catalog.prompts[position], facts.history, now) {
+    after = Facts.of(catalog, history).history
     not promises.is_over_budget(catalog.budget, catalog.prompts[position].cost, after, due)
       and not promises.is_too_soon(catalog, after, due)
   }
@@ -138,37 +137,37 @@ pub fn saved_points_are_there_when_due(
   claim if result is :show(shown)
       and (every i in 0..=position { catalog.prompts[i].id != shown.id })
       and catalog.prompts[position].save_up
-      and promises.is_free_but_for_kept_points(linked, position, before, now)
+      and promises.is_free_but_for_kept_points(facts.catalog, position, facts.history, now)
       and now <= due {
-    after = with_showings(with_links(catalog, history), history)
+    after = Facts.of(catalog, history).history
     not promises.is_over_budget(catalog.budget, catalog.prompts[position].cost, after, due)
   }
 
-  was = copy history
-  full = with_links(catalog, was)
-  whole = with_showings(full, was)
+  before = Facts.of(catalog, history)
   asked = ask(catalog, edit history, browser, now, only)
   :show(shown) = asked else return asked
-  proof lemmas.later_prompt_isnt_held(catalog, full, was, whole, shown, position, now, due)
+  proof lemmas.later_prompt_isnt_held(before, shown, position, now, due)
 
   showing = Event { at: now, browser, what: :shown(shown.showing()) }
   dismissal = Event { at: now, browser, what: :dismissed(shown.id) }
   history.record(dismissal)
+  after = Facts.of(catalog, history)
   prove promises.is_known(shown.id, catalog)
-  prove lemmas.adds_dismissed_showing(was, history, showing, dismissal)
-
-  relinked = with_links(catalog, history)
-  later = with_showings(relinked, history)
-  proof lemmas.known_id_links_nothing(catalog, full, relinked, was, history, showing, dismissal)
-  proof lemmas.showing_implies_no_other(full, relinked, was, history, showing, dismissal)
-  proof lemmas.nothing_else_is_new(full, relinked, was, history, whole, later, showing, dismissal)
-  proof lemmas.two_more_events(catalog, whole, later, showing, dismissal, due)
-  prove if promises.is_due(due, full, full.prompts[position], whole, now) {
-    now < due and not promises.is_too_soon(catalog, whole, due)
+  proof lemmas.dismissed_showing_adds_no_other(before, after, showing, dismissal)
+  proof lemmas.two_more_events(catalog, before.history, after.history, showing, dismissal, due)
+  prove if promises.is_due(
+    due,
+    before.catalog,
+    before.catalog.prompts[position],
+    before.history,
+    now,
+  ) {
+    now < due and not promises.is_too_soon(catalog, before.history, due)
   }
 
   prove if now <= due {
-    promises.spent(catalog.budget, whole, due) <= promises.spent(catalog.budget, whole, now)
+    promises.spent(catalog.budget, before.history, due)
+      <= promises.spent(catalog.budget, before.history, now)
   }
 
   asked
@@ -184,32 +183,26 @@ pub fn answering_adds_no_showing(
 ) {
   require history.events.has(showing), showing.browser == answer.browser, showing.at <= answer.at
   require answer.what.answered() is not none
-  spec linked = with_links(catalog, old history)
-  spec before = with_showings(linked, old history)
+  spec facts = Facts.of(catalog, old history)
   claim if showing.what is :shown(shown)
       and answer.what.answered() is some(id)
-      and any prompt in linked.prompts {
+      and any prompt in facts.catalog.prompts {
         promises.goes_by(prompt, shown.prompt) and promises.goes_by(prompt, id)
       } {
-    after = with_showings(with_links(catalog, history), history)
-    every event in after.events { before.events.has(event) or event == answer }
+    after = Facts.of(catalog, history).history
+    every event in after.events { facts.history.events.has(event) or event == answer }
   }
 
-  was = copy history
-  full = with_links(catalog, was)
-  whole = with_showings(full, was)
+  before = Facts.of(catalog, history)
   history.record(answer)
-  relinked = with_links(catalog, history)
-  later = with_showings(relinked, history)
-  proof lemmas.answer_renames_nothing(was, history, answer)
-  proof lemmas.same_ids_name_the_same(full.prompts, relinked.prompts)
+  after = Facts.of(catalog, history)
   prove if showing.what is :shown(shown)
       and answer.what.answered() is some(id)
-      and promises.name_one_prompt(shown.prompt, id, full.prompts) {
-    promises.follows_showing(answer, id, relinked.prompts, history)
+      and promises.name_one_prompt(shown.prompt, id, before.catalog.prompts) {
+    every event in after.history.events { before.history.events.has(event) or event == answer }
+  } by {
+    lemmas.answer_to_showing_adds_no_other(before, after, showing, answer)
   }
-
-  proof lemmas.only_the_answer_is_new(full, relinked, was, history, whole, later, answer)
 }
 
 // Another copy of a showing spends no points, and counts against no prompt. The copy may have any
@@ -227,36 +220,16 @@ pub fn a_copy_counts_for_nothing(
     and second.prompt == first.prompt
     and second.cost == first.cost
     and every former in second.formerly { first.formerly.has(former) }
-  spec before = with_showings(with_links(catalog, old history), old history)
   claim tolerance(catalog, history, now) == tolerance(catalog, old history, now)
   claim every prompt: Prompt {
-    promises.showings(prompt, with_showings(with_links(catalog, history), history), now)
-      == promises.showings(prompt, before, now)
+    promises.showings(prompt, Facts.of(catalog, history).history, now)
+      == promises.showings(prompt, Facts.of(catalog, old history).history, now)
   }
 
-  was = copy history
-  full = with_links(catalog, was)
-  whole = with_showings(full, was)
+  before = Facts.of(catalog, history)
   history.add(again)
-  relinked = with_links(catalog, history)
-  later = with_showings(relinked, history)
-  prove lemmas.adds_copy(was, history, saved, again)
-  prove every former: Name {
-    every name: Name {
-      promises.was_renamed(former, name, was) == promises.was_renamed(former, name, history)
-    }
-  }
-
-  prove every i, prompt in full.prompts { lemmas.has_same_ids(prompt, relinked.prompts[i]) }
-  proof lemmas.copy_implies_the_same(full, relinked, was, history, saved, again)
-  proof lemmas.copy_is_all_thats_new(full, relinked, was, history, whole, later, saved, again)
-  prove every prompt: Prompt {
-    promises.showings(prompt, later, now) == promises.showings(prompt, whole, now)
-  } by {
-    lemmas.copy_is_counted_once(catalog, prompt, whole, later, saved, again, now)
-  }
-
-  proof lemmas.copy_spends_nothing(catalog, whole, later, saved, again, now)
+  after = Facts.of(catalog, history)
+  proof lemmas.copy_changes_no_count(before, after, saved, again, now)
 }
 
 // The second merge leaves the history exactly as it was, so no count can change.
@@ -276,7 +249,7 @@ pub fn merge_order_is_ignored(
   phone: History,
   now: Moment,
   only: Set<Name>?,
-) -> (decision.Decision, decision.Decision) {
+) -> (Decision, Decision) {
   claim match result {
     (:show(first), :show(second)) => first == second
     (:wait(_), :wait(_)) => true
@@ -286,62 +259,9 @@ pub fn merge_order_is_ignored(
   var one = laptop, other = phone
   one.merge(phone)
   other.merge(laptop)
-  prove one.events == other.events
-  left = with_links(catalog, one)
-  right = with_links(catalog, other)
-  prove every former: Name {
-    every name: Name {
-      promises.was_renamed(former, name, one) == promises.was_renamed(former, name, other)
-    }
-  }
-
-  a = with_showings(left, one)
-  b = with_showings(right, other)
-  proof lemmas.same_ids_name_the_same(left.prompts, right.prompts)
-  prove every answer: Event {
-    every event: Event {
-      promises.implies(answer, event, left, one) == promises.implies(answer, event, right, other)
-    }
-  } by {
-    if event.what is :shown(showing) {
-      lemmas.same_ids_cost_the_same(showing.cost, showing.prompt, left.prompts, right.prompts)
-    }
-  }
-
-  prove every event: Event { a.events.has(event) == b.events.has(event) }
-  prove a.events == b.events
-  prove every i, prompt in left.prompts {
-    promises.is_free_alone(left, prompt, a, now)
-      == promises.is_free_alone(right, right.prompts[i], b, now)
-  } by {
-    lemmas.order_frees_nothing(left, prompt, a, b, now)
-    lemmas.same_ids_are_as_free(left, right, prompt, right.prompts[i], b, now)
-  }
-
-  prove every i in 0..left.prompts.size {
-    every due: Moment {
-      promises.is_due(due, left, left.prompts[i], a, now)
-        == promises.is_due(due, right, right.prompts[i], b, now)
-    }
-  } by {
-    lemmas.order_moves_no_due_date(due, left, right, left.prompts[i], right.prompts[i], a, b, now)
-  }
-
-  prove every at: Moment {
-    promises.spent(catalog.budget, a, at) == promises.spent(catalog.budget, b, at)
-  } by {
-    lemmas.order_spends_the_same(catalog, a, b, at)
-  }
-
-  prove every i in 0..left.prompts.size {
-    promises.is_free_but_for_kept_points(left, i, a, now)
-      == promises.is_free_but_for_kept_points(right, i, b, now)
-  }
-
-  prove every i in 0..left.prompts.size {
-    promises.is_free(left, i, a, now) == promises.is_free(right, i, b, now)
-  }
-
+  left = Facts.of(catalog, one)
+  right = Facts.of(catalog, other)
+  proof lemmas.same_events_free_the_same(left, right, now)
   (decide(catalog, one, now, only), decide(catalog, other, now, only))
 }
 

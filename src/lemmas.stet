@@ -1,5 +1,7 @@
-// Facts about lists, numbers and histories that the proofs use.
+// The helper proofs, which say nothing that a user relies on. The general ones come first, and then
+// those for the rules, for `decide` and for src/laws.stet.
 import ./catalog { Catalog, Prompt }
+import ./facts { Facts }
 import ./history { Activity, Event, History, Name, Points }
 import ./promises
 
@@ -23,18 +25,18 @@ pub proof fn count_filtered<T: Exact>(
   claim xs.filter(f).count(g) == xs.count(both)
 }
 
-pub proof fn same_members_permute<T: Exact>(a: [T], b: [T]) {
+proof fn same_members_permute<T: Exact>(a: [T], b: [T]) {
   require a.all_distinct(x => x), b.all_distinct(x => x)
   require every x in a + b { a.has(x) and b.has(x) }
   claim is_permutation(a, b)
 }
 
-pub proof fn more_doublings(start: Int, few: Int, many: Int) {
+proof fn more_doublings(start: Int, few: Int, many: Int) {
   require start >= 0, 0 <= few <= many
   claim start * Int(2).power(few) <= start * Int(2).power(many)
 }
 
-pub proof fn subset_sum<T: Exact>(few: [T], many: [T], f: fn(T) -> Int) {
+proof fn subset_sum<T: Exact>(few: [T], many: [T], f: fn(T) -> Int) {
   require few.all_distinct(x => x), every x in few { many.has(x) }
   require every x in many { f(x) >= 0 }
   claim few.sum(f) <= many.sum(f)
@@ -87,17 +89,6 @@ pub proof fn dismissals_have_no_copies(prompt: Prompt, events: [Event]) {
   }
 }
 
-pub proof fn same_encounters(a: History, b: History) {
-  require every once: Event {
-    (any event in a.events { promises.counted_as(event) == once })
-      == any event in b.events { promises.counted_as(event) == once }
-  }
-
-  claim is_permutation(promises.encounters(a), promises.encounters(b))
-
-  same_members_permute(promises.encounters(a), promises.encounters(b))
-}
-
 // A prompt that's free with its links is free without them, since each rule then sees less.
 pub proof fn free_by_its_own_ids(
   own: Prompt,
@@ -130,118 +121,149 @@ pub proof fn free_by_its_own_ids(
   }
 }
 
-pub spec fn adds_dismissed_showing(
-  was: History,
-  grown: History,
-  showing: Event,
-  dismissal: Event,
-) -> Bool {
-  showing.what is :shown(shown)
-    and dismissal == Event { ..showing, what: :dismissed(shown.prompt) }
-    and every event: Event {
-      grown.events.has(event) == (was.events.has(event) or event == showing or event == dismissal)
-    }
+// The prompts differ at most in the order of their former ids.
+spec fn has_same_ids(a: Prompt, b: Prompt) -> Bool {
+  identical(b, Prompt { ..a, formerly: b.formerly })
+    and every name: Name { a.formerly.has(name) == b.formerly.has(name) }
 }
 
-pub proof fn known_id_links_nothing(
-  catalog: Catalog,
-  linked: Catalog,
-  relinked: Catalog,
-  was: History,
-  grown: History,
-  showing: Event,
-  dismissal: Event,
-) {
-  require adds_dismissed_showing(was, grown, showing, dismissal)
-  require showing.what is :shown(shown) and promises.is_known(shown.prompt, catalog)
-  require linked.prompts.size == catalog.prompts.size, relinked.prompts.size == catalog.prompts.size
-  require every i, prompt in catalog.prompts {
-    promises.is_linked(linked.prompts[i], prompt, catalog, was)
-      and promises.is_linked(relinked.prompts[i], prompt, catalog, grown)
+spec fn have_same_links(a: Facts, b: Facts) -> Bool {
+  identical(b.catalog, Catalog { ..a.catalog, prompts: b.catalog.prompts })
+    and a.catalog.prompts.size == b.catalog.prompts.size
+    and every i, prompt in a.catalog.prompts { has_same_ids(prompt, b.catalog.prompts[i]) }
+}
+
+// Each rename that one history tells of, the other does too, unless the catalog has the new id.
+spec fn tell_of_same_renames(a: Facts, b: Facts) -> Bool {
+  identical(a.given_catalog, b.given_catalog) and every former: Name {
+    every name: Name {
+      promises.is_known(name, a.given_catalog)
+        or promises.was_renamed(former, name, a.given_history)
+          == promises.was_renamed(former, name, b.given_history)
+    }
+  }
+}
+
+proof fn same_renames_link_the_same(a: Facts, b: Facts) {
+  require tell_of_same_renames(a, b)
+  claim have_same_links(a, b)
+}
+
+proof fn same_ids_cost_the_same(cost: Points, name: Name, a: [Prompt], b: [Prompt]) {
+  require a.size == b.size and every i, prompt in a { has_same_ids(prompt, b[i]) }
+  claim promises.is_cost_of(cost, name, a) == promises.is_cost_of(cost, name, b)
+}
+
+proof fn same_ids_name_the_same(a: [Prompt], b: [Prompt]) {
+  require a.size == b.size and every i, prompt in a { has_same_ids(prompt, b[i]) }
+  claim every one: Name {
+    every other: Name {
+      promises.name_one_prompt(one, other, a) == promises.name_one_prompt(one, other, b)
+    }
+  }
+}
+
+// Every showing in `few` has a copy in `many`.
+spec fn has_showings_of(many: History, few: History) -> Bool {
+  every event in few.events {
+    if event.what is :shown(_) {
+      any other in many.events { promises.counted_as(other) == promises.counted_as(event) }
+    }
+  }
+}
+
+// If the event is an answer, it goes with a recorded showing, and so stands for none.
+spec fn needs_no_showing(event: Event, facts: Facts) -> Bool {
+  if event.what.answered() is some(id) {
+    promises.follows_showing(event, id, facts.catalog.prompts, facts.given_history)
+  }
+}
+
+// If a change to a history adds no link, loses no showing, and adds no answer without its showing,
+// then no answer stands for a showing that it didn't before.
+proof fn only_given_events_are_new(before: Facts, after: Facts) {
+  require tell_of_same_renames(before, after)
+  require has_showings_of(after.given_history, before.given_history)
+  require every event in after.given_history.events {
+    before.given_history.events.has(event) or needs_no_showing(event, after)
   }
 
-  claim every i, prompt in linked.prompts { has_same_ids(prompt, relinked.prompts[i]) }
-}
+  claim every event in after.history.events {
+    before.history.events.has(event) or after.given_history.events.has(event)
+  }
 
-pub proof fn showing_implies_no_other(
-  linked: Catalog,
-  relinked: Catalog,
-  was: History,
-  grown: History,
-  showing: Event,
-  dismissal: Event,
-) {
-  require adds_dismissed_showing(was, grown, showing, dismissal)
-  require linked.prompts.size == relinked.prompts.size
-  require every i, prompt in linked.prompts { has_same_ids(prompt, relinked.prompts[i]) }
-  claim every answer in grown.events {
-    every event: Event {
-      if promises.implies(answer, event, relinked, grown) {
-        was.events.has(answer) and promises.implies(answer, event, linked, was)
+  same_renames_link_the_same(before, after)
+  same_ids_name_the_same(before.catalog.prompts, after.catalog.prompts)
+  prove every answer: Event {
+    every name: Name {
+      if promises.follows_showing(answer, name, before.catalog.prompts, before.given_history) {
+        promises.follows_showing(answer, name, after.catalog.prompts, after.given_history)
       }
     }
   }
 
-  more_events_imply_no_more(linked, relinked, was, grown)
-}
-
-// `whole` is the history with the showings that its answers stand for.
-spec fn is_whole(whole: History, catalog: Catalog, history: History) -> Bool {
-  every event: Event {
-    whole.events.has(event)
-      == (history.events.has(event)
-        or any answer in history.events { promises.implies(answer, event, catalog, history) })
-  }
-}
-
-pub proof fn nothing_else_is_new(
-  linked: Catalog,
-  relinked: Catalog,
-  was: History,
-  grown: History,
-  before: History,
-  after: History,
-  showing: Event,
-  dismissal: Event,
-) {
-  require adds_dismissed_showing(was, grown, showing, dismissal)
-  require every answer in grown.events {
+  prove every answer: Event {
     every event: Event {
-      if promises.implies(answer, event, relinked, grown) {
-        was.events.has(answer) and promises.implies(answer, event, linked, was)
+      if promises.implies(answer, event, after.catalog, after.given_history) {
+        promises.implies(answer, event, before.catalog, before.given_history)
       }
     }
-  }
-
-  require is_whole(before, linked, was), is_whole(after, relinked, grown)
-  claim every event in after.events {
-    before.events.has(event) or event == showing or event == dismissal
+  } by {
+    if event.what is :shown(shown) {
+      same_ids_cost_the_same(
+        shown.cost, shown.prompt, before.catalog.prompts, after.catalog.prompts,
+      )
+    }
   }
 }
 
 pub proof fn later_prompt_isnt_held(
-  catalog: Catalog,
-  linked: Catalog,
-  history: History,
-  whole: History,
+  facts: Facts,
   shown: Prompt,
   position: Size,
   now: Moment,
   due: Moment,
 ) {
-  require position < catalog.prompts.size, linked.prompts.size == catalog.prompts.size
-  require every i, prompt in catalog.prompts {
-    promises.is_linked(linked.prompts[i], prompt, catalog, history)
+  spec prompts = facts.given_catalog.prompts
+
+  require position < prompts.size
+  require any i in 0..prompts.size {
+    identical(shown, prompts[i]) and promises.is_free(facts.catalog, i, facts.history, now)
   }
 
-  require any i in 0..catalog.prompts.size {
-    identical(shown, catalog.prompts[i]) and promises.is_free(linked, i, whole, now)
+  claim if (every i in 0..=position { prompts[i].id != shown.id }) {
+    not promises.holds(
+      facts.catalog.prompts[position],
+      due,
+      shown,
+      facts.catalog,
+      facts.history,
+      now,
+    ) and not promises.keeps_from(facts.catalog, position, shown, facts.history, now)
+  }
+}
+
+// Showing a prompt of the catalog, and dismissing it at once, adds just those two events.
+pub proof fn dismissed_showing_adds_no_other(
+  before: Facts,
+  after: Facts,
+  showing: Event,
+  dismissal: Event,
+) {
+  require identical(before.given_catalog, after.given_catalog)
+  require showing.what is :shown(shown)
+    and promises.is_known(shown.prompt, before.given_catalog)
+    and dismissal == Event { ..showing, what: :dismissed(shown.prompt) }
+  require every event: Event {
+    after.given_history.events.has(event)
+      == (before.given_history.events.has(event) or event == showing or event == dismissal)
   }
 
-  claim if (every i in 0..=position { catalog.prompts[i].id != shown.id }) {
-    not promises.holds(linked.prompts[position], due, shown, linked, whole, now)
-      and not promises.keeps_from(linked, position, shown, whole, now)
+  claim every event in after.history.events {
+    before.history.events.has(event) or event == showing or event == dismissal
   }
+
+  only_given_events_are_new(before, after)
 }
 
 pub proof fn two_more_events(
@@ -266,133 +288,70 @@ pub proof fn two_more_events(
   subset_sum(promises.encounters(after), more, event => promises.owed(catalog.budget, event, at))
 }
 
-pub proof fn answer_renames_nothing(was: History, grown: History, answer: Event) {
-  require every event: Event {
-    grown.events.has(event) == (was.events.has(event) or event == answer)
-  }
-
-  require answer.what is not :shown(_)
-  claim every former: Name {
-    every name: Name {
-      promises.was_renamed(former, name, was) == promises.was_renamed(former, name, grown)
-    }
-  }
-}
-
-pub proof fn only_the_answer_is_new(
-  linked: Catalog,
-  relinked: Catalog,
-  was: History,
-  grown: History,
-  before: History,
-  after: History,
+// Answering a recorded showing, under any id of its prompt, adds just that answer.
+pub proof fn answer_to_showing_adds_no_other(
+  before: Facts,
+  after: Facts,
+  showing: Event,
   answer: Event,
 ) {
+  require identical(before.given_catalog, after.given_catalog)
+  require before.given_history.events.has(showing)
+  require showing.browser == answer.browser, showing.at <= answer.at
+  require showing.what is :shown(shown)
+    and answer.what.answered() is some(id)
+    and promises.name_one_prompt(shown.prompt, id, before.catalog.prompts)
   require every event: Event {
-    grown.events.has(event) == (was.events.has(event) or event == answer)
+    after.given_history.events.has(event)
+      == (before.given_history.events.has(event) or event == answer)
   }
 
-  require linked.prompts.size == relinked.prompts.size
-  require every i, prompt in linked.prompts { has_same_ids(prompt, relinked.prompts[i]) }
-  require is_whole(before, linked, was), is_whole(after, relinked, grown)
-  claim if answer.what.answered() is some(id)
-      and promises.follows_showing(answer, id, relinked.prompts, grown) {
-    every event in after.events { before.events.has(event) or event == answer }
-  }
+  claim every event in after.history.events { before.history.events.has(event) or event == answer }
 
-  more_events_imply_no_more(linked, relinked, was, grown)
+  same_renames_link_the_same(before, after)
+  same_ids_name_the_same(before.catalog.prompts, after.catalog.prompts)
+  only_given_events_are_new(before, after)
 }
 
-// An answer stands for a showing in a longer history only if it does in the shorter one.
-proof fn more_events_imply_no_more(
-  linked: Catalog,
-  relinked: Catalog,
-  was: History,
-  grown: History,
-) {
-  require every event in was.events { grown.events.has(event) }
-  require linked.prompts.size == relinked.prompts.size
-  require every i, prompt in linked.prompts { has_same_ids(prompt, relinked.prompts[i]) }
-  claim every answer: Event {
-    every event: Event {
-      if promises.implies(answer, event, relinked, grown) {
-        promises.implies(answer, event, linked, was)
-      }
-    }
-  }
-}
-
-pub spec fn adds_copy(was: History, grown: History, saved: Event, again: Event) -> Bool {
-  was.events.has(saved)
+// `after` is `before` with `again`, which is another copy of the showing `saved`.
+spec fn adds_copy(before: History, after: History, saved: Event, again: Event) -> Bool {
+  before.events.has(saved)
     and saved.what is :shown(_)
     and again.what is :shown(_)
     and promises.counted_as(again) == promises.counted_as(saved)
     and every event: Event {
-      grown.events.has(event) == (was.events.has(event) or event == again)
+      after.events.has(event) == (before.events.has(event) or event == again)
     }
 }
 
-pub proof fn copy_implies_the_same(
-  linked: Catalog,
-  relinked: Catalog,
-  was: History,
-  grown: History,
+pub proof fn copy_changes_no_count(
+  before: Facts,
+  after: Facts,
   saved: Event,
   again: Event,
+  now: Moment,
 ) {
-  require adds_copy(was, grown, saved, again)
-  require linked.prompts.size == relinked.prompts.size
-  require every i, prompt in linked.prompts { has_same_ids(prompt, relinked.prompts[i]) }
-  claim every answer: Event {
-    every event: Event {
-      promises.implies(answer, event, relinked, grown)
-        == promises.implies(answer, event, linked, was)
-    }
-  }
+  spec budget = before.given_catalog.budget
 
-  same_ids_name_the_same(linked.prompts, relinked.prompts)
-  prove every answer: Event {
-    every name: Name {
-      promises.follows_showing(answer, name, relinked.prompts, grown)
-        == promises.follows_showing(answer, name, linked.prompts, was)
-    }
-  }
+  require tell_of_same_renames(before, after)
+  require adds_copy(before.given_history, after.given_history, saved, again)
 
-  prove every event: Event {
-    if event.what is :shown(shown) {
-      promises.is_cost_of(shown.cost, shown.prompt, linked.prompts)
-        == promises.is_cost_of(shown.cost, shown.prompt, relinked.prompts)
-    }
+  claim promises.spent(budget, before.history, now) == promises.spent(budget, after.history, now)
+  claim every prompt: Prompt {
+    promises.showings(prompt, before.history, now) == promises.showings(prompt, after.history, now)
   } by {
-    if event.what is :shown(shown) {
-      same_ids_cost_the_same(shown.cost, shown.prompt, linked.prompts, relinked.prompts)
-    }
-  }
-}
-
-pub proof fn copy_is_all_thats_new(
-  linked: Catalog,
-  relinked: Catalog,
-  was: History,
-  grown: History,
-  before: History,
-  after: History,
-  saved: Event,
-  again: Event,
-) {
-  require adds_copy(was, grown, saved, again)
-  require every answer: Event {
-    every event: Event {
-      promises.implies(answer, event, relinked, grown)
-        == promises.implies(answer, event, linked, was)
-    }
+    copy_is_counted_once(
+      before.given_catalog, prompt, before.history, after.history, saved, again, now,
+    )
   }
 
-  require is_whole(before, linked, was), is_whole(after, relinked, grown)
-  claim adds_copy(before, after, saved, again)
+  only_given_events_are_new(before, after)
+  only_given_events_are_new(after, before)
+  prove adds_copy(before.history, after.history, saved, again)
+  copy_spends_nothing(before.given_catalog, before.history, after.history, saved, again, now)
 }
 
-pub proof fn copy_spends_nothing(
+proof fn copy_spends_nothing(
   catalog: Catalog,
   a: History,
   b: History,
@@ -407,7 +366,7 @@ pub proof fn copy_spends_nothing(
   same_encounters(a, b)
 }
 
-pub proof fn copy_is_counted_once(
+proof fn copy_is_counted_once(
   catalog: Catalog,
   prompt: Prompt,
   a: History,
@@ -435,27 +394,79 @@ pub proof fn copy_is_counted_once(
   )
 }
 
-// The prompts differ at most in the order of their former ids.
-pub spec fn has_same_ids(a: Prompt, b: Prompt) -> Bool {
-  identical(b, Prompt { ..a, formerly: b.formerly })
-    and every name: Name { a.formerly.has(name) == b.formerly.has(name) }
+proof fn same_encounters(a: History, b: History) {
+  require every once: Event {
+    (any event in a.events { promises.counted_as(event) == once })
+      == any event in b.events { promises.counted_as(event) == once }
+  }
+
+  claim is_permutation(promises.encounters(a), promises.encounters(b))
+
+  same_members_permute(promises.encounters(a), promises.encounters(b))
 }
 
-pub proof fn same_ids_cost_the_same(cost: Points, name: Name, a: [Prompt], b: [Prompt]) {
-  require a.size == b.size and every i, prompt in a { has_same_ids(prompt, b[i]) }
-  claim promises.is_cost_of(cost, name, a) == promises.is_cost_of(cost, name, b)
+// The order of a history's events doesn't change which prompts are free.
+pub proof fn same_events_free_the_same(a: Facts, b: Facts, now: Moment) {
+  require identical(a.given_catalog, b.given_catalog)
+  require a.given_history.events == b.given_history.events
+  claim every i in 0..a.catalog.prompts.size {
+    promises.is_free(a.catalog, i, a.history, now) == promises.is_free(b.catalog, i, b.history, now)
+  }
+
+  prove tell_of_same_renames(a, b)
+
+  same_renames_link_the_same(a, b)
+  only_given_events_are_new(a, b)
+  only_given_events_are_new(b, a)
+  prove every event: Event { a.history.events.has(event) == b.history.events.has(event) }
+  prove a.history.events == b.history.events
+  same_facts_free_the_same(a.catalog, b.catalog, a.history, b.history, now)
 }
 
-pub proof fn same_ids_name_the_same(a: [Prompt], b: [Prompt]) {
-  require a.size == b.size and every i, prompt in a { has_same_ids(prompt, b[i]) }
-  claim every one: Name {
-    every other: Name {
-      promises.name_one_prompt(one, other, a) == promises.name_one_prompt(one, other, b)
+proof fn same_facts_free_the_same(
+  left: Catalog,
+  right: Catalog,
+  a: History,
+  b: History,
+  now: Moment,
+) {
+  require identical(right, Catalog { ..left, prompts: right.prompts }), a.events == b.events
+  require left.prompts.size == right.prompts.size
+  require every i, prompt in left.prompts { has_same_ids(prompt, right.prompts[i]) }
+  claim every i in 0..left.prompts.size {
+    promises.is_free(left, i, a, now) == promises.is_free(right, i, b, now)
+  }
+
+  prove every i, prompt in left.prompts {
+    promises.is_free_alone(left, prompt, a, now)
+      == promises.is_free_alone(right, right.prompts[i], b, now)
+  } by {
+    order_frees_nothing(left, prompt, a, b, now)
+    same_ids_are_as_free(left, right, prompt, right.prompts[i], b, now)
+  }
+
+  prove every i in 0..left.prompts.size {
+    every due: Moment {
+      promises.is_due(due, left, left.prompts[i], a, now)
+        == promises.is_due(due, right, right.prompts[i], b, now)
     }
+  } by {
+    order_moves_no_due_date(due, left, right, left.prompts[i], right.prompts[i], a, b, now)
+  }
+
+  prove every at: Moment {
+    promises.spent(left.budget, a, at) == promises.spent(left.budget, b, at)
+  } by {
+    order_spends_the_same(left, a, b, at)
+  }
+
+  prove every i in 0..left.prompts.size {
+    promises.is_free_but_for_kept_points(left, i, a, now)
+      == promises.is_free_but_for_kept_points(right, i, b, now)
   }
 }
 
-pub proof fn same_ids_are_as_free(
+proof fn same_ids_are_as_free(
   left: Catalog,
   right: Catalog,
   a: Prompt,
@@ -474,7 +485,7 @@ pub proof fn same_ids_are_as_free(
   prove promises.is_refused(a, history) == promises.is_refused(b, history)
 }
 
-pub proof fn order_frees_nothing(
+proof fn order_frees_nothing(
   catalog: Catalog,
   prompt: Prompt,
   a: History,
@@ -505,14 +516,14 @@ pub proof fn order_frees_nothing(
   prove promises.is_earned(prompt.needs, a, now) == promises.is_earned(prompt.needs, b, now)
 }
 
-pub proof fn order_spends_the_same(catalog: Catalog, a: History, b: History, at: Moment) {
+proof fn order_spends_the_same(catalog: Catalog, a: History, b: History, at: Moment) {
   require a.events == b.events
   claim promises.spent(catalog.budget, a, at) == promises.spent(catalog.budget, b, at)
 
   same_members_permute(promises.encounters(a), promises.encounters(b))
 }
 
-pub proof fn order_moves_no_due_date(
+proof fn order_moves_no_due_date(
   due: Moment,
   left: Catalog,
   right: Catalog,
