@@ -77,60 +77,10 @@ pub fn decide(
     every waiting in all { has_its_reasons(waiting, facts.catalog, facts.history, now) }
   }
 
-  known = Facts.of(catalog, history)
-  profile = Profile.of(known, now)
-  var all = List<Waiting>(), holders = List<Holder>()
-  for i, prompt in known.catalog.prompts {
-    invariant holds.are_holders(holders, i, profile, true)
-    invariant lists_candidates(all, catalog.prompts[..i], only)
-    invariant every waiting in all { has_its_reasons(waiting, facts.catalog, facts.history, now) }
-    invariant every j in 0..i {
-      not promises.is_free_candidate(facts.catalog, j, facts.history, now, only)
-    }
-
-    invariant if only is none {
-      every j in 0..i {
-        not promises.is_free_but_for_kept_points(facts.catalog, j, facts.history, now)
-      }
-    }
-
-    prove promises.is_linked(prompt, catalog.prompts[i], catalog, history)
-
-    // This comes first, since a prompt that's left out still saves up, or keeps its points.
-    reasons = holds.reasons(known.catalog, i, profile, with_keepers: true, holders: edit holders)
-    if only is some(ids) and not ids.has(prompt.id) { continue }
-
-    if reasons.is_empty() {
-      proof lemmas.free_by_its_own_ids(
-        catalog.prompts[i],
-        prompt,
-        known.catalog,
-        history,
-        facts.history,
-        now,
-      )
-      return :show(catalog.prompts[i])
-    }
-
-    all.push(Waiting { prompt: prompt.id, reasons })
-  }
-
-  :wait(all)
-}
-
-// Just the candidates are listed, in the catalog's order.
-spec fn lists_candidates(all: [Waiting], prompts: [Prompt], only: Set<Name>?) -> Bool {
-  all.map(waiting => waiting.prompt)
-    == prompts.filter(prompt => promises.is_candidate(prompt, only)).map(prompt => prompt.id)
-}
-
-spec fn has_its_reasons(waiting: Waiting, catalog: Catalog, history: History, now: Moment) -> Bool {
-  not waiting.reasons.is_empty() and any i in 0..catalog.prompts.size {
-    catalog.prompts[i].id == waiting.prompt
-      and promises.are_reasons(waiting.reasons, catalog, i, history, now)
-      and (promises.is_retired(catalog.prompts[i], history, now)
-        or promises.lists_keepers(waiting.reasons, catalog, i, history, now))
-  }
+  found = walk(Facts.of(catalog, history), now, only, :to_the_choice)
+  position = found.chosen else return :wait(found.candidates)
+  proof lemmas.free_by_its_own_ids(facts, position, now)
+  :show(catalog.prompts[position])
 }
 
 // Decides, and records the showing of the prompt that it names. Use this to show a prompt, and
@@ -176,40 +126,7 @@ pub fn explain(catalog: Catalog, history: History, now: Moment) -> List<Waiting>
       and promises.explains(waiting.reasons, facts.catalog, i, facts.history, now)
   }
 
-  known = Facts.of(catalog, history)
-  profile = Profile.of(known, now)
-  var all = List<Waiting>(), holders = List<Holder>(), chosen: Name? = none
-  for i, prompt in known.catalog.prompts {
-    invariant holds.are_holders(holders, i, profile, false)
-    invariant all.size == i and every j, waiting in all {
-      waiting.prompt == catalog.prompts[j].id
-        and promises.explains(waiting.reasons, facts.catalog, j, facts.history, now)
-    }
-
-    invariant match chosen {
-      some(id) => any j in 0..i {
-        facts.catalog.prompts[j].id == id
-          and promises.is_chosen(facts.catalog, j, facts.history, now, none)
-      }
-      none => every j in 0..i {
-        not promises.is_free_but_for_kept_points(facts.catalog, j, facts.history, now)
-      }
-    }
-
-    // Every prompt is asked for, so one that keeps its points is shown before any that it holds.
-    var reasons =
-      holds.reasons(known.catalog, i, profile, with_keepers: false, holders: edit holders)
-    prove reasons.is_empty()
-      == promises.is_free_but_for_kept_points(facts.catalog, i, facts.history, now)
-    if reasons.is_empty() {
-      if chosen is some(id) { reasons.push(:passed_over(id)) } else { chosen = prompt.id }
-    }
-
-    prove promises.explains(reasons, facts.catalog, i, facts.history, now)
-    all.push(Waiting { prompt: prompt.id, reasons })
-  }
-
-  all
+  walk(Facts.of(catalog, history), now, none, :to_the_end).candidates
 }
 
 // Returns the points that are left of the annoyance budget, which are negative if it's overdrawn.
@@ -219,4 +136,100 @@ pub fn tolerance(catalog: Catalog, history: History, now: Moment) -> Int {
       - promises.spent(catalog.budget, Facts.of(catalog, history).history, now)
 
   Profile.of(Facts.of(catalog, history), now).tolerance
+}
+
+// How far to go through the catalog.
+type Reach = to_the_choice | to_the_end
+
+data Walk {
+  // The position of the first candidate that's free.
+  chosen: Size?,
+  // Each candidate that was reached, with its reasons. Only the chosen one has none.
+  candidates: List<Waiting>,
+}
+
+// Goes through the prompts in order, since each can hold back those that follow it.
+fn walk(facts: Facts, now: Moment, only: Set<Name>?, reach: Reach) -> Walk {
+  spec size = facts.catalog.prompts.size
+  claim is_choice(result.chosen, size, facts, now, only)
+  claim if result.chosen is none {
+    lists_candidates(result.candidates, facts.given_catalog.prompts, only)
+      and every waiting in result.candidates {
+        has_its_reasons(waiting, facts.catalog, facts.history, now)
+      }
+  }
+
+  claim if only is none and reach is :to_the_end {
+    explains_each(result.candidates, size, facts, now)
+  }
+
+  // Kept points only matter if a prompt is left out. Otherwise the first that's free is chosen.
+  with_keepers = only is not none
+  catalog = facts.catalog
+  profile = Profile.of(facts, now)
+  var chosen: Size? = none, candidates = List<Waiting>(), holders = List<Holder>()
+  for i, prompt in catalog.prompts {
+    invariant holds.are_holders(holders, i, profile, with_keepers)
+    invariant is_choice(chosen, i, facts, now, only)
+    invariant if only is none { explains_each(candidates, i, facts, now) }
+    invariant if chosen is none {
+      lists_candidates(candidates, facts.given_catalog.prompts[..i], only)
+        and every waiting in candidates { has_its_reasons(waiting, catalog, facts.history, now) }
+    }
+
+    // This comes first, since a prompt that's left out still saves up, or keeps its points.
+    var reasons = holds.reasons(catalog, i, profile, with_keepers, edit holders)
+    prove prompt.id == facts.given_catalog.prompts[i].id
+    if only is some(ids) and not ids.has(prompt.id) { continue }
+
+    if reasons.is_empty() {
+      if chosen is some(first) {
+        reasons.push(:passed_over(catalog.prompts[first].id))
+      } else {
+        chosen = i
+      }
+    }
+
+    prove if only is none { promises.explains(reasons, catalog, i, facts.history, now) }
+    candidates.push(Waiting { prompt: prompt.id, reasons })
+    if chosen is not none and reach is :to_the_choice { break }
+  }
+
+  Walk { chosen, candidates }
+}
+
+// `chosen` is the first free candidate among the prompts before `end`. If every prompt is asked
+// for, kept points play no part in that.
+spec fn is_choice(chosen: Size?, end: Int, facts: Facts, now: Moment, only: Set<Name>?) -> Bool {
+  (if chosen is some(i) {
+    i < end and promises.is_free_candidate(facts.catalog, i, facts.history, now, only)
+  })
+    and every i in 0..(if chosen is some(first) { Int(first) } else { end }) {
+      not promises.is_free_candidate(facts.catalog, i, facts.history, now, only)
+        and if only is none {
+          not promises.is_free_but_for_kept_points(facts.catalog, i, facts.history, now)
+        }
+    }
+}
+
+spec fn explains_each(all: [Waiting], end: Int, facts: Facts, now: Moment) -> Bool {
+  all.size == end and end <= facts.catalog.prompts.size and every i, waiting in all {
+    waiting.prompt == facts.catalog.prompts[i].id
+      and promises.explains(waiting.reasons, facts.catalog, i, facts.history, now)
+  }
+}
+
+// Just the candidates are listed, in the catalog's order.
+spec fn lists_candidates(all: [Waiting], prompts: [Prompt], only: Set<Name>?) -> Bool {
+  all.map(waiting => waiting.prompt)
+    == prompts.filter(prompt => promises.is_candidate(prompt, only)).map(prompt => prompt.id)
+}
+
+spec fn has_its_reasons(waiting: Waiting, catalog: Catalog, history: History, now: Moment) -> Bool {
+  not waiting.reasons.is_empty() and any i in 0..catalog.prompts.size {
+    catalog.prompts[i].id == waiting.prompt
+      and promises.are_reasons(waiting.reasons, catalog, i, history, now)
+      and (promises.is_retired(catalog.prompts[i], history, now)
+        or promises.lists_keepers(waiting.reasons, catalog, i, history, now))
+  }
 }

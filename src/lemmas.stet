@@ -90,34 +90,30 @@ pub proof fn dismissals_have_no_copies(prompt: Prompt, events: [Event]) {
 }
 
 // A prompt that's free with its links is free without them, since each rule then sees less.
-pub proof fn free_by_its_own_ids(
-  own: Prompt,
-  linked: Prompt,
-  catalog: Catalog,
-  history: History,
-  whole: History,
-  now: Moment,
-) {
-  require identical(linked, Prompt { ..own, formerly: linked.formerly })
-  require every name in own.formerly { linked.formerly.has(name) }
-  require every event in history.events { whole.events.has(event) }
-  require promises.dismissals(own, whole) == promises.dismissals(own, history)
-  require promises.is_free_alone(catalog, linked, whole, now)
-  claim not promises.is_refused(own, history)
-  claim not promises.is_backing_off(own, history, now)
-  claim not promises.is_resting(own, history, now)
-  claim not promises.is_done(own, whole, now)
+pub proof fn free_by_its_own_ids(facts: Facts, position: Size, now: Moment) {
+  spec own = facts.given_catalog.prompts[position]
+  spec given = facts.given_history
 
-  prove promises.dismissals(own, whole) <= promises.dismissals(linked, whole)
-  prove promises.showings(own, whole, now) <= promises.showings(linked, whole, now)
+  require position < facts.catalog.prompts.size
+  require promises.dismissals(own, facts.history) == promises.dismissals(own, given)
+  require promises.is_free_alone(facts.catalog, facts.catalog.prompts[position], facts.history, now)
 
-  if promises.dismissals(own, history) > 0 {
+  claim not promises.is_refused(own, given)
+  claim not promises.is_backing_off(own, given, now)
+  claim not promises.is_resting(own, given, now)
+  claim not promises.is_done(own, facts.history, now)
+
+  linked = facts.catalog.prompts[position]
+  prove promises.dismissals(own, facts.history) <= promises.dismissals(linked, facts.history)
+  prove promises.showings(own, facts.history, now) <= promises.showings(linked, facts.history, now)
+
+  if promises.dismissals(own, given) > 0 {
     more_doublings(
       max(own.backoff.length.micros(), own.snooze.length.micros()),
-      promises.dismissals(own, history) - 1,
-      promises.dismissals(linked, whole) - 1,
+      promises.dismissals(own, given) - 1,
+      promises.dismissals(linked, facts.history) - 1,
     )
-    prove promises.backoff_micros(own, history) <= promises.backoff_micros(linked, whole)
+    prove promises.backoff_micros(own, given) <= promises.backoff_micros(linked, facts.history)
   }
 }
 

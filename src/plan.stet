@@ -63,7 +63,12 @@ pub fn Plan.of(
     if day == days { last_reasons = decision.explain(catalog, played, at) }
 
     :show(prompt) = decision.ask(catalog, edit played, browser, at) else continue
-    showings.push(Offer { day, at, prompt: prompt.id })
+    shown = Offer { day, at, prompt: prompt.id }
+
+    // These steps save the prover a long search.
+    prove not promises.is_refused(prompt, history)
+    prove is_fair(shown, catalog, history, days, start)
+    showings.push(shown)
     if response is some(given) {
       played.record(Event { at, browser, what: given.to(prompt.id) })
     }
