@@ -3,8 +3,9 @@
 import json
 import printf
 import ./catalog { Catalog }
-import ./decision { Decision }
+import ./decision
 import ./history as events { Activity, Event, Name }
+import ./outcome { Outcome }
 import ./plan { Days, Offer, Plan, Response }
 import ./promises
 
@@ -72,7 +73,7 @@ export fn History.decide(self, catalog_json: Str, now: Time, only: Ids? = none) 
   require has_only_own_ids(only, catalog_json), "each id has to be a prompt's own in the catalog"
 
   catalog = read_catalog(catalog_json)
-  @answer(decision.decide(catalog, @log, now, only.map(ids => Set.of(ids))), catalog, now)
+  answer_of(outcome.decide(catalog, @log, now, only.map(ids => Set.of(ids))))
 }
 
 // Decides, and records the showing. Save the history before you show the prompt.
@@ -87,8 +88,7 @@ export fn History.ask(
   claim if fails { identical(self, old self) }
 
   catalog = read_catalog(catalog_json)
-  outcome = decision.ask(catalog, edit @log, browser, now, only.map(ids => Set.of(ids)))
-  @answer(outcome, catalog, now)
+  answer_of(outcome.ask(catalog, edit @log, browser, now, only.map(ids => Set.of(ids))))
 }
 
 // Plays some days on a copy of this history, 24 hours apart. Each records a session, asks once, and
@@ -133,10 +133,9 @@ fn has_only_own_ids(only: Ids?, catalog_json: Str) -> Bool {
   catalog.first_unknown(ids) is none
 }
 
-fn History.answer(self, outcome: Decision, catalog: Catalog, now: Moment) -> Answer {
-  tolerance = decision.tolerance(catalog, @log, now)
-  budget = catalog.budget.points
-  match outcome {
+fn answer_of(given: Outcome) -> Answer {
+  Outcome { tolerance, budget, .. } = given
+  match given.decision {
     :show(prompt) => Answer { show: prompt.id, waiting: [], tolerance, budget }
     :wait(all) => Answer { show: none, waiting: all.map(each => in_words(each)), tolerance, budget }
   }

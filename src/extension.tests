@@ -91,7 +91,8 @@ test "any reason is worded as the command prints it, and dated as its words are"
 ) {
   waiting = decision.Waiting { prompt: "rate", reasons: [why] }
   [given] = in_words(waiting).reasons else panic("not one reason")
-  expect report.text(:wait([waiting]), 0, 0) == "wait\n  rate: {given.words}\ntolerance: 0 of 0\n"
+  expect report.text(Outcome { decision: :wait([waiting]), tolerance: 0, budget: 0 })
+    == "wait\n  rate: {given.words}\ntolerance: 0 of 0\n"
 
   // These are the reasons that quote a name, which could hold any words.
   if why is :opted_out(_)

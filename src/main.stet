@@ -3,8 +3,8 @@ import cli
 import io
 import json
 import ./catalog { Catalog }
-import ./decision { Decision }
 import ./history { Activity, Event, History, Name }
+import ./outcome
 import ./plan { Days, Plan, Response }
 import ./report
 
@@ -94,8 +94,7 @@ fn ask(catalog: Catalog, file: cli.File, options: Ask) {
   io.update(file.path(), saved => {
     var history = parse_history(file, saved else fail io.error(file.path(), :missing))
     now = options.at else Clock.now()
-    outcome = decision.ask(catalog, edit history, options.browser, now, only)
-    answer = report.text(outcome, decision.tolerance(catalog, history, now), catalog.budget.points)
+    answer = report.text(outcome.ask(catalog, edit history, options.browser, now, only))
     history.to_json().into_bytes()
   })
 
@@ -106,10 +105,7 @@ fn decide(catalog: Catalog, file: cli.File, options: Look) {
   only = candidates(catalog, options.only)
   history = read_history(file)
   now = options.at else Clock.now()
-  outcome = decision.decide(catalog, history, now, only)
-  io.write_stdout(
-    report.text(outcome, decision.tolerance(catalog, history, now), catalog.budget.points)
-  )
+  io.write_stdout(report.text(outcome.decide(catalog, history, now, only)))
 }
 
 fn print_plan(catalog: Catalog, history: History, preview: Preview) {

@@ -1,18 +1,18 @@
 // Decisions and plans, as the command prints them.
 import printf
-import ./decision { Decision, Waiting }
-import ./history { Points }
+import ./decision { Waiting }
+import ./outcome { Outcome }
 import ./plan { Days, Plan }
 
 // The first line is "show ID" or "wait".
-pub fn text(decision: Decision, tolerance: Int, budget: Points) -> Text {
+pub fn text(outcome: Outcome) -> Text {
   var lines = List<Text>()
-  match decision {
+  match outcome.decision {
     :show(prompt) => lines.push("show {prompt.id}")
     :wait(all) => lines += section("wait", all)
   }
 
-  lines.push("tolerance: {tolerance} of {budget}")
+  lines.push("tolerance: {outcome.tolerance} of {outcome.budget}")
   joined(lines)
 }
 

@@ -1,8 +1,8 @@
 import json
 import ./catalog { Catalog }
-import ./decision { decide }
 import ./examples { day }
 import ./history { Event, History, Name }
+import ./outcome { decide }
 import ./plan { Offer }
 import ./reason { Reason }
 
@@ -31,13 +31,14 @@ test "each reason is put in words" {
     (:passed_over("poll"), "passed over for poll"),
   )
 
-  expect text(:wait([Waiting { prompt: "rate", reasons: [reason] }]), -2, 10)
+  waiting = Waiting { prompt: "rate", reasons: [reason] }
+  expect text(Outcome { decision: :wait([waiting]), tolerance: -2, budget: 10 })
     == "wait\n  rate: {words}\ntolerance: -2 of 10\n"
 }
 
 test "a name can't add a line" {
   waiting = Waiting { prompt: "tip", reasons: [:discovered("a\nshow b")] }
-  expect text(:wait([waiting]), 1, 1).lines().size == 3
+  expect text(Outcome { decision: :wait([waiting]), tolerance: 1, budget: 1 }).lines().size == 3
   expect plan_text(Plan { showings: [], never_shown: [waiting] }, 1).lines().size == 3
 }
 
@@ -65,9 +66,9 @@ test "never again holds for the id that was printed, whatever the catalog calls 
     return
   }
 
-  line = text(decide(catalog, History.new(), day(0)), 1, 1).lines()[0]
+  line = text(decide(catalog, History.new(), day(0), none)).lines()[0]
   printed = line.strip_prefix("show ") else panic("nothing was offered")
   history =
     History.of([Event { at: day(0), browser: "laptop", what: :opted_out(:prompt(printed)) }])
-  expect decide(catalog, history, day(99)) is :wait(_)
+  expect decide(catalog, history, day(99), none).decision is :wait(_)
 }
