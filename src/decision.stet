@@ -112,7 +112,7 @@ pub fn ask(
 
   decision = decide(catalog, history, now, only)
   if decision is :show(prompt) {
-    history.add(Event { at: now, browser, what: :shown(prompt.showing()) })
+    history.record(Event { at: now, browser, what: :shown(prompt.showing()) })
   }
 
   decision

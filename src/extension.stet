@@ -39,7 +39,7 @@ pub type Ids = List<Name> where not it.is_empty(), "can't be empty"
 
 // A Date that was made from seconds falls before March 1973, where it would end every wait early.
 pub type Time = Moment
-  where it >= events.earliest_number,
+  where it >= events.earliest_time_in_ms,
     "is before 1973-03-03T09:46:40Z, but a Date counts milliseconds and not seconds"
 
 // What was refused, with where and why.

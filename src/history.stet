@@ -75,7 +75,9 @@ fn Event.bare(self) -> Event {
   Event { ..self, what: :shown(Showing { prompt: showing.prompt, cost: showing.cost }) }
 }
 
-// It keeps every copy of a showing, since each may have a kind or a former id that the others lack.
+// One showing can be told more than once, with more or less of its kind and former ids. Such copies
+// may lie side by side here, since each can say something that the others lack. `encounters` is the
+// one place that makes them count once.
 pub type History { pub readonly events: Set<Event> = Set() }
 
 pub fn History.new() -> History { History {} }
@@ -86,25 +88,7 @@ pub fn History.of(events: [Event]) -> History {
   History { events: Set.of(events) }
 }
 
-// Adds an event, unless the history already has it. That includes a showing that `ask` has saved,
-// and that's now told again without its kind and former ids.
-pub fn History.record(edit self, event: Event) {
-  claim @events.has(event) or event.what is :shown(_)
-  claim every other: Event {
-    @events.has(other)
-      == ((old @events).has(other)
-        or (other == event and not (old @events).any(saved => event.repeats(saved))))
-  }
-
-  if event.what is :shown(_) and @events.any(saved => event.repeats(saved)) { return }
-  @add(event)
-}
-
-fn Event.repeats(self, saved: Event) -> Bool {
-  saved.what is :shown(_) and saved.at == @at and self == saved.bare()
-}
-
-// For a showing that the library has made itself, which needs no search.
+// Keeps the event as it is, unless that very event is here. `record` and `merge` both end here.
 internal fn History.add(edit self, event: Event) {
   claim every other: Event {
     @events.has(other) == (other == event or (old @events).has(other))
@@ -113,7 +97,31 @@ internal fn History.add(edit self, event: Event) {
   @events.add(event)
 }
 
-// Adds the events of another history that this one lacks.
+// Adds an event that has just happened. A caller may report the showing that `ask` has saved, with
+// only its id and cost. Leaving that out keeps the saved history short, and no count relies on it.
+pub fn History.record(edit self, event: Event) {
+  claim @events.has(event) or event.what is :shown(_)
+  claim every other: Event {
+    @events.has(other)
+      == ((old @events).has(other)
+        or (other == event and not (old @events).any(saved => promises.counted_as(saved) == event)))
+  }
+
+  if not @is_bare_copy(event) { @add(event) }
+}
+
+// The event is a showing that's already here, told with neither a kind nor a former id.
+fn History.is_bare_copy(self, event: Event) -> Bool {
+  event.what is :shown(showing)
+    and showing.kind is none
+    and showing.formerly.is_empty()
+    and @events.any(
+      saved => saved.what is :shown(_) and saved.at == event.at and saved.bare() == event
+    )
+}
+
+// Adds the events of another history that this one lacks. That includes bare copies, so that two
+// browsers end up with the same events, whichever merges first.
 pub fn History.merge(edit self, other: History) {
   claim every event: Event {
     @events.has(event) == ((old @events).has(event) or other.events.has(event))
@@ -122,7 +130,7 @@ pub fn History.merge(edit self, other: History) {
   claim if (old @events).has_all(other.events) { identical(self, old self) }
 
   for event in other.events {
-    if not @events.has(event) { @events.add(event) }
+    if not @events.has(event) { @add(event) }
   }
 }
 
@@ -148,14 +156,15 @@ SavedHistory is Json { is_saved = true }
 
 pub fn History.to_json(self) -> Text { json.encode(SavedHistory { events: @events.keys() }) }
 
-// A time that's written as a number counts milliseconds. One that was meant as seconds then falls
-// before this, in March 1973, for any year up to 5138.
-pub const earliest_number = Moment.from_ms(100_000_000_000)
+// The earliest time that's taken as a count of milliseconds, whether it's a number in a history or
+// a Date that's given to the module. One that was meant as seconds falls before this, in March
+// 1973, for any year up to 5138.
+pub const earliest_time_in_ms = Moment.from_ms(100_000_000_000)
 
 fn refuse_seconds(source: [u8], events: [Event]) {
   document = json.parse(source)
   for index, event in events {
-    if event.at >= earliest_number { continue }
+    if event.at >= earliest_time_in_ms { continue }
     written = document.at("events").item(index).at("at")
     if written.value() is :number(_) {
       fail written.error("is before March 1973, since a number counts milliseconds and not seconds")
@@ -167,7 +176,7 @@ fn refuse_seconds(source: [u8], events: [Event]) {
 // lose a choice not to be asked. It also refuses times in seconds, which would end waits early.
 pub fn History.from_json(source: [u8]) -> History {
   events = json.decode_saved<SavedHistory>(source).events
-  if events.any(event => event.at < earliest_number) {
+  if events.any(event => event.at < earliest_time_in_ms) {
     // The strict reader takes no number for a time, so what it accepts needs no closer look.
     _ = json.decode_strict<SavedHistory>(source) catch _ { refuse_seconds(source, events) }
   }

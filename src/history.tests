@@ -20,6 +20,26 @@ test "the same activity counts again in another browser or at another time" {
   expect history.events.size == 3
 }
 
+test "record leaves out only a bare copy of a showing, and merge leaves out none" {
+  bare = Showing { prompt: "stars", cost: 2 }
+  saved = event("laptop", 1, :shown(Showing { ..bare, kind: :rating, formerly: ["rate"] }))
+  (showing, is_recorded): (Showing, Bool) = each(
+    (bare, false),
+    (Showing { ..bare, kind: :rating }, true),
+    (Showing { ..bare, formerly: ["rate"] }, true),
+  )
+
+  again = event("laptop", 1, :shown(showing))
+  var recorded = History.of([saved])
+  recorded.record(again)
+  expect recorded.events.has(again) == is_recorded
+
+  both = merged(History.of([saved]), History.of([again]))
+  expect both.events.keys() == [saved, again]
+  expect both.encounters() == [event("laptop", 1, :shown(bare))]
+  expect recorded.encounters() == both.encounters()
+}
+
 test "merges can be repeated, and made in any order" (
   common: List<Event>,
   a: List<Event>,

@@ -278,7 +278,9 @@ pub fn asking_never_overspends(
     promises.window_fits(catalog.budget, history, start)
   }
 
-  _ = ask(catalog, edit history, browser, now, only)
+  :show(shown) = ask(catalog, edit history, browser, now, only) else return
+  showing = Event { at: now, browser, what: :shown(shown.showing()) }
+  proof lemmas.affordable_showing_fits(catalog.budget, old history, history, showing, start)
 }
 
 // A place that asks for certain prompts adds nothing to the history but a showing of one of them.

@@ -1,5 +1,6 @@
 // The helper proofs, which say nothing that a user relies on. The general ones come first, and then
 // those for the rules, for `decide` and for src/laws.stet.
+import ./budget { Budget }
 import ./catalog { Catalog, Prompt }
 import ./facts { Facts }
 import ./history { Activity, Event, History, Name, Points }
@@ -542,4 +543,29 @@ proof fn order_moves_no_due_date(
 
   order_frees_nothing(left, one, a, b, now)
   same_ids_are_as_free(left, right, one, other, b, now)
+}
+
+// Whatever else is in a window with the showing was still unpaid when it was shown.
+pub proof fn affordable_showing_fits(
+  budget: Budget,
+  before: History,
+  after: History,
+  showing: Event,
+  start: Moment,
+) {
+  require after.events.keys() == before.events.keys() + [showing]
+  require showing.what is :shown(shown)
+    and promises.spent(budget, before, showing.at) + shown.cost <= budget.points
+  claim if promises.window_fits(budget, before, start) {
+    promises.window_fits(budget, after, start)
+  }
+
+  earlier = promises.encounters(before)
+  once = promises.counted_as(showing) else showing
+  prove after.events.keys()[..before.events.size] == before.events.keys()
+  prove promises.encounters(after) == earlier or promises.encounters(after) == earlier + [once]
+  if promises.cost_in_window(budget, once, start) > 0 {
+    prove earlier.sum(event => promises.cost_in_window(budget, event, start))
+      <= promises.spent(budget, before, showing.at)
+  }
 }

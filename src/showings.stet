@@ -47,6 +47,8 @@ pub fn with_showings(catalog: Catalog, history: History) -> History {
       promises.implies(answer, event, catalog, history) == (event == showing)
     }
 
+    // This has no copy, or the answer would follow it, so there's nothing for `record` to search
+    // for.
     whole.add(showing)
   }
 
