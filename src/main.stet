@@ -11,49 +11,49 @@ import ./report
 // Decides whether an extension may show a tip, a survey or a rating request.
 type Command =
   // name a prompt to show, or say why each must wait
-  | decide(catalog: cli.File, history: cli.File, Look)
-  | ask(catalog: cli.File, history: cli.File, Ask)  // decide, and record the showing
-  | plan(catalog: cli.File, history: cli.File, Preview)  // list what the coming days would show
-  | record(history: cli.File, Source, Activity)  // add an event to a history
+  | decide(catalog: cli.File, history: cli.File, DecideOptions)
+  | ask(catalog: cli.File, history: cli.File, AskOptions)  // decide, and record the showing
+  // list what the coming days would show
+  | plan(catalog: cli.File, history: cli.File, PlanOptions)
+  | record(history: cli.File, RecordOptions, Activity)  // add an event to a history
   | merge(history: cli.File, others: Files)  // add the events of other histories to the first
 
 type Files = List<cli.File> where it.size > 0
 
-data Look {
-  at: Moment?,       // the time, if it isn't now
+data DecideOptions {
+  at: AtOption,
   only: List<Name>,  // a prompt to choose from, if not all of them fit
 }
 
-data Ask {
-  browser: Name,     // the browser that this happens in
-  at: Moment?,       // the time, if it isn't now
-  only: List<Name>,  // a prompt to choose from, if not all of them fit
-}
+data AskOptions { browser: BrowserOption, decide: DecideOptions }
+data RecordOptions { browser: BrowserOption, at: AtOption }
 
-data Source {
-  browser: Name,  // the browser that this happens in
-  at: Moment?,    // the time, if it isn't now
-}
-
-data Preview {
+// A plan's --browser and --at mean something else, so they have their own help.
+data PlanOptions {
   browser: Name,      // the browser that has a session each day
   days: Days,         // how many days to play
   at: Moment?,        // the time of the first day, if it isn't now
   answer: Response?,  // what the user says to every prompt, if it isn't ignored
 }
 
-Command is cli.Cli
-Look is cli.Cli { at as "--at TIME", only as "--only ID" }
-
-Ask is cli.Cli {
-  browser as "--browser NAME", at as "--at TIME", only as "--only ID"
+data BrowserOption {
+  name: Name,  // the browser that this happens in
 }
 
-Source is cli.Cli { browser as "--browser NAME", at as "--at TIME" }
+data AtOption {
+  time: Moment?,  // the time, if it isn't now
+}
 
-Preview is cli.Cli {
+Command is cli.Cli
+DecideOptions is cli.Cli { only as "--only ID" }
+BrowserOption is cli.Cli { name as "--browser NAME" }
+AtOption is cli.Cli { time as "--at TIME" }
+
+PlanOptions is cli.Cli {
   browser as "--browser NAME", days as "--days N", at as "--at TIME", answer as "--answer"
 }
+
+fn AtOption.or_now(self) -> Moment { @time else Clock.now() }
 
 data Invalid { file: Text, problem: json.Error }
 
@@ -88,39 +88,39 @@ fn change_history(file: cli.File, change: pure fn(edit History)) {
 
 // Prints only after the showing is saved, so that no prompt is shown without being paid for. A
 // missing history is an error, since a mistyped name would ignore all that the user has chosen.
-fn ask(catalog: Catalog, file: cli.File, options: Ask) {
-  only = candidates(catalog, options.only)
+fn ask(catalog: Catalog, file: cli.File, options: AskOptions) {
+  only = candidates(catalog, options.decide.only)
   var answer = ""
   io.update(file.path(), saved => {
     var history = parse_history(file, saved else fail io.error(file.path(), :missing))
-    now = options.at else Clock.now()
-    answer = report.text(outcome.ask(catalog, edit history, options.browser, now, only))
+    now = options.decide.at.or_now()
+    answer = report.text(outcome.ask(catalog, edit history, options.browser.name, now, only))
     history.to_json().into_bytes()
   })
 
   io.write_stdout(answer)
 }
 
-fn decide(catalog: Catalog, file: cli.File, options: Look) {
+fn decide(catalog: Catalog, file: cli.File, options: DecideOptions) {
   only = candidates(catalog, options.only)
   history = read_history(file)
-  now = options.at else Clock.now()
+  now = options.at.or_now()
   io.write_stdout(report.text(outcome.decide(catalog, history, now, only)))
 }
 
-fn print_plan(catalog: Catalog, history: History, preview: Preview) {
-  start = preview.at else Clock.now()
-  plan = Plan.of(catalog, history, preview.browser, preview.days, start, preview.answer)
-  io.write_stdout(report.plan_text(plan, preview.days))
+fn print_plan(catalog: Catalog, history: History, options: PlanOptions) {
+  start = options.at else Clock.now()
+  plan = Plan.of(catalog, history, options.browser, options.days, start, options.answer)
+  io.write_stdout(report.plan_text(plan, options.days))
 }
 
 fn run(command: Command) {
   match command {
     :decide(catalog, file, options) => decide(read_catalog(catalog), file, options)
     :ask(catalog, file, options) => ask(read_catalog(catalog), file, options)
-    :plan(catalog, file, preview) => print_plan(read_catalog(catalog), read_history(file), preview)
-    :record(file, source, what) => {
-      event = Event { at: source.at else Clock.now(), browser: source.browser, what }
+    :plan(catalog, file, options) => print_plan(read_catalog(catalog), read_history(file), options)
+    :record(file, options, what) => {
+      event = Event { at: options.at.or_now(), browser: options.browser.name, what }
       change_history(file, (edit history) => history.record(event))
     }
     :merge(file, others) => {
