@@ -1,5 +1,5 @@
+import ./builders { catalog_of, day, history_of, prompt_of, shown }
 import ./catalog { Needs }
-import ./examples { catalog_of, day, history_of, prompt_of, shown }
 import ./history { Activity, Scope, Showing }
 import ./span { Span }
 

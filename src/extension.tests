@@ -1,4 +1,4 @@
-import ./examples
+import ./builders { day, history_of, shown }
 import ./reason
 import ./report
 
@@ -13,14 +13,8 @@ const prompts = `
   }
   `
 
-// The module takes no time in 1970, so day 0 is 1 January 2027 here.
-const first_day = 20_819
-
-fn day(number: Int) -> Moment { examples.day(first_day + number) }
-
-fn history_of(log: [(Int, Activity)], browser: Name = "laptop") -> events.History {
-  examples.history_of(log.map(((number, what)) => (first_day + number, what)), browser)
-}
+// The module takes no time in 1970, so these tests start on the day that's 1 January 2027.
+const jan_1 = 20_819
 
 const last_ms = (1 << 59) / 1000
 
@@ -29,53 +23,62 @@ fn raw(source: Str) -> json.RawJson { json.RawJson.read_json(source) else panic(
 test "decide only looks, and ask spends the budget" {
   var history = History.new()
   offer = Answer { show: "rate", waiting: [], tolerance: 5, budget: 5 }
-  expect history.decide(prompts, day(0)) == offer
+  expect history.decide(prompts, day(jan_1)) == offer
   expect history.to_json() == `{"events":[]}`
-  expect history.ask(prompts, "laptop", day(0)) == Answer { ..offer, tolerance: 2 }
-  expect history.log == history_of([(0, examples.shown("rate", 3, :rating))])
+  expect history.ask(prompts, "laptop", day(jan_1)) == Answer { ..offer, tolerance: 2 }
+  expect history.log == history_of([(jan_1, shown("rate", 3, :rating))])
 }
 
 test "decide and ask choose from just the ids that they're given" {
-  var history = History.from_json(history_of([(0, :used("a\tb"))]).to_json())
+  var history = History.from_json(history_of([(jan_1, :used("a\tb"))]).to_json())
   offer = Answer { show: "poll", waiting: [], tolerance: 5, budget: 5 }
-  expect history.decide(prompts, day(1), ["poll", "rate"]) == Answer { ..offer, show: "rate" }
-  expect history.decide(prompts, day(1), ["poll"]) == offer
-  expect history.ask(prompts, "laptop", day(1), ["poll"]) == Answer { ..offer, tolerance: 4 }
+  expect history.decide(prompts, day(jan_1 + 1), ["poll", "rate"])
+    == Answer { ..offer, show: "rate" }
+  expect history.decide(prompts, day(jan_1 + 1), ["poll"]) == offer
+  expect history.ask(prompts, "laptop", day(jan_1 + 1), ["poll"])
+    == Answer { ..offer, tolerance: 4 }
 
-  snoozed = Reason { words: "snoozed until 2027-01-09T00:00:00.000Z", until: day(8) }
-  expect history.ask(prompts, "laptop", day(2), ["poll", "poll"]) == Answer {
+  snoozed = Reason { words: "snoozed until 2027-01-09T00:00:00.000Z", until: day(jan_1 + 8) }
+  expect history.ask(prompts, "laptop", day(jan_1 + 2), ["poll", "poll"]) == Answer {
     show: none,
     waiting: [Waiting { prompt: "poll", reasons: [snoozed] }],
     tolerance: 4,
     budget: 5,
   }
 
-  expect history.log == history_of([(0, :used("a\tb")), (1, examples.shown("poll", 1, :survey))])
+  expect history.log == history_of([(jan_1, :used("a\tb")), (jan_1 + 1, shown("poll", 1, :survey))])
 }
 
 test "a plan is data, and leaves the history as it was" {
-  history = History.from_json(history_of([(0, :used("a\tb"))]).to_json())
-  first = Offer { day: 1, at: day(1), prompt: "rate" }
+  history = History.from_json(history_of([(jan_1, :used("a\tb"))]).to_json())
+  first = Offer { day: 1, at: day(jan_1 + 1), prompt: "rate" }
   passed_over = Reason { words: "passed over for rate", until: none }
-  expect history.plan(prompts, "laptop", 1, day(1)) == Preview {
+  expect history.plan(prompts, "laptop", 1, day(jan_1 + 1)) == Preview {
     showings: [first],
     never_shown: [Waiting { prompt: "poll", reasons: [passed_over] }],
   }
 
-  expect history.plan(prompts, "laptop", 99, day(1), :accepted)
-    == Preview { showings: [first, Offer { day: 2, at: day(2), prompt: "poll" }], never_shown: [] }
-  expect history.log == history_of([(0, :used("a\tb"))])
+  expect history.plan(prompts, "laptop", 99, day(jan_1 + 1), :accepted) == Preview {
+    showings: [first, Offer { day: 2, at: day(jan_1 + 2), prompt: "poll" }],
+    never_shown: [],
+  }
+
+  expect history.log == history_of([(jan_1, :used("a\tb"))])
 }
 
 test "each reason has the command's words, and its date" {
   var history = History.new()
-  history.record(raw(`{"used":"search"}`), "laptop", day(0))
-  history.merge(history_of([(1, :error)], "phone").to_json())
+  history.record(raw(`{"used":"search"}`), "laptop", day(jan_1))
+  history.merge(history_of([(jan_1 + 1, :error)], "phone").to_json())
   expect history.log.events.size == 2
 
-  quiet = Reason { words: "quiet after an error until 2027-01-04T00:00:00.000Z", until: day(3) }
+  quiet = Reason {
+    words: "quiet after an error until 2027-01-04T00:00:00.000Z",
+    until: day(jan_1 + 3),
+  }
+
   unearned = Reason { words: "not earned: 0 of 1 uses of a\u{FFFD}b", until: none }
-  expect History.from_json(history.to_json()).decide(prompts, day(2)) == Answer {
+  expect History.from_json(history.to_json()).decide(prompts, day(jan_1 + 2)) == Answer {
     show: none,
     waiting: [
       Waiting { prompt: "rate", reasons: [quiet] },
@@ -111,25 +114,25 @@ test "any reason is worded as the command prints it, and dated as its words are"
 }
 
 test "a wait that outlasts the calendar is dated at its last whole millisecond" {
-  history = History.from_json(history_of([(0, :error)]).to_json())
-  answer = history.decide(prompts.replace(`"2d"`, `"30000y"`), day(1))
+  history = History.from_json(history_of([(jan_1, :error)]).to_json())
+  answer = history.decide(prompts.replace(`"2d"`, `"30000y"`), day(jan_1 + 1))
   expect answer.waiting[0].reasons[0].until == Moment.from_ms(last_ms)
 }
 
 test "what's refused says what's wrong, and changes nothing" {
-  var history = History.from_json(history_of([(0, :session)]).to_json())
+  var history = History.from_json(history_of([(jan_1, :session)]).to_json())
   before = history.to_json()
   expect History.from_json("\{") fails Invalid.history("must be JSON, but ends too soon")
   expect history.merge("\{") fails Invalid.history(_)
-  expect history.decide("\{", day(0)) fails Invalid.catalog(_)
-  expect history.decide("\{", day(0), ["rate"]) fails Invalid.catalog(_)
-  expect history.plan("\{", "laptop", 1, day(0)) fails Invalid.catalog(_)
+  expect history.decide("\{", day(jan_1)) fails Invalid.catalog(_)
+  expect history.decide("\{", day(jan_1), ["rate"]) fails Invalid.catalog(_)
+  expect history.plan("\{", "laptop", 1, day(jan_1)) fails Invalid.catalog(_)
   expect history.ask(
     prompts.replace(`"cost": 3`, `"cost": 6`),
     "laptop",
-    day(0),
+    day(jan_1),
   ) fails Invalid.catalog("a prompt costs more than the whole budget")
-  expect history.record(raw(`{"used":""}`), "laptop", day(0)) fails Invalid.activity(
+  expect history.record(raw(`{"used":""}`), "laptop", day(jan_1)) fails Invalid.activity(
     `"used": can't be empty`
   )
   expect history.to_json() == before
@@ -147,13 +150,17 @@ test "a showing that's told again with less of what ask saved is paid for once" 
     `
 
   var history = History.new()
-  expect history.ask(catalog, "laptop", day(0)).show == "stars"
+  expect history.ask(catalog, "laptop", day(jan_1)).show == "stars"
   if each(false, true) {
-    history.merge(history_of([(0, examples.shown("stars", 4))]).to_json())
+    history.merge(history_of([(jan_1, shown("stars", 4))]).to_json())
   } else {
-    history.record(raw(`{"shown":{"prompt":"stars","cost":4,"kind":"rating"}}`), "laptop", day(0))
+    history.record(
+      raw(`{"shown":{"prompt":"stars","cost":4,"kind":"rating"}}`),
+      "laptop",
+      day(jan_1),
+    )
   }
 
-  expect history.decide(catalog, day(8))
+  expect history.decide(catalog, day(jan_1 + 8))
     == Answer { show: "stars", waiting: [], tolerance: 6, budget: 10 }
 }

@@ -2,9 +2,9 @@
 // rules.
 import sim
 import ./budget { Budget }
+import ./builders { day, shown }
 import ./catalog { Catalog, Needs, Prompt }
 import ./decision { Decision, Waiting, ask, decide, tolerance }
-import ./examples { day, shown }
 import ./history { Activity, Event, History, Kind, Name, Scope, Showing }
 import ./plan { Offer, Plan, Response }
 import ./reason { Reason }

@@ -1,5 +1,5 @@
+import ./builders { catalog_of, day, history_of, prompt_of, shown }
 import ./catalog { Needs, Prompt }
-import ./examples { catalog_of, day, history_of, prompt_of, shown }
 import ./span { Span }
 
 const rate = Prompt { ..prompt_of("rate", :rating), cost: 6 }

@@ -1,6 +1,6 @@
 import json
+import ./builders { day }
 import ./catalog { Catalog }
-import ./examples { day }
 import ./history { Event, History, Name }
 import ./outcome { decide }
 import ./plan { Offer }

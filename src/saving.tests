@@ -1,6 +1,6 @@
+import ./builders { catalog_of, day, history_of, prompt_of, shown }
 import ./catalog { Needs }
 import ./decision { Decision, Waiting, ask, decide, tolerance }
-import ./examples { catalog_of, day, history_of, prompt_of, shown }
 import ./history { Activity, Event, History, Showing }
 import ./span { Span }
 

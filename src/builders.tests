@@ -4,6 +4,7 @@ import ./catalog { Catalog, Prompt }
 import ./history { Activity, Event, History, Kind, Name, Points, Showing }
 import ./span { Span }
 
+// Day 0 is 1 January 1970.
 pub fn day(number: Int) -> Moment { Moment.epoch() + 24h * number }
 
 // A tip teaches the feature that has its id.
