@@ -1,10 +1,13 @@
-// Compares whole decisions with a slow model that counts in days, and shares no code with the
-// rules.
+// A slow model that counts in days, and shares no code with the rules, and then the tests that
+// check the library against it.
 import sim
 import ./budget { Budget }
 import ./builders { day, shown }
 import ./catalog { Catalog, Needs, Prompt }
 import ./decision { Decision, Waiting, ask, decide, tolerance }
+import ./drawing {
+  Length, any_answer, any_candidates, any_catalog, any_events, any_name, prompt_ids,
+}
 import ./history { Activity, Event, History, Kind, Name, Scope, Showing }
 import ./plan { Offer, Plan, Response }
 import ./reason { Reason }
@@ -15,8 +18,12 @@ data Entry { day: Int, browser: Name, what: Activity }
 
 fn days_in(span: Span) -> Int { span.length / 24h }
 
-fn entry_of(event: Event) -> Entry {
-  Entry { day: (event.at - day(0)) / 24h, browser: event.browser, what: event.what }
+fn log_of(events: [Event]) -> List<Entry> {
+  events.map(event => Entry {
+    day: (event.at - day(0)) / 24h,
+    browser: event.browser,
+    what: event.what,
+  })
 }
 
 fn days_of(log: [Entry], is_wanted: fn(Activity) -> Bool) -> List<Int> {
@@ -263,106 +270,10 @@ fn expected(catalog: Catalog, log: [Entry], today: Int, only: Set<Name>? = none)
   )
 }
 
-// Prompts, features and versions share a few names, so that events often concern each other.
-fn any_name() -> Name { ["a", "b", "c"][Sim.below(3)] }
-
-// In alphabetical order. No catalog has "d" or "e", and only some have "c".
-const prompt_ids: List<Name> = ["a", "b", "c", "d", "e", "f"]
-
-fn any_id() -> Name { prompt_ids[Sim.below(prompt_ids.size)] }
-
-fn any_showing() -> Showing {
-  Showing {
-    prompt: any_id(),
-    cost: u32(Sim.below(5)),
-    kind: if Sim.below(3) > 0 { any_kind() } else { none },
-    formerly: List.filled_by(Sim.below(3), _ => any_id()),
-  }
-}
-
-fn any_kind() -> Kind { Kind.all[Sim.below(3)] }
-
-fn any_activity() -> Activity {
-  match Sim.below(24) {
-    0..=3 => :session
-    4..=6 => :used(any_name())
-    7..=8 => :error
-    9..=12 => :updated(any_name())
-    13..=16 => :shown(any_showing())
-    17 => :accepted(any_id())
-    18..=19 => :snoozed(any_id())
-    20..=22 => :dismissed(any_id())
-    else => :opted_out([Scope.everything, :kind(any_kind()), :prompt(any_id())][Sim.below(3)])
-  }
-}
-
-fn any_prompt(id: Name) -> Prompt {
-  kind = any_kind()
-  Prompt {
-    id,
-    formerly: if Sim.below(3) == 0 { ["c"] } else { [] },
-    kind,
-    teaches: if kind is :tip { any_name() } else { none },
-    cost: u32(Sim.below(5)),
-    needs: Needs {
-      sessions: Sim.below(3),
-      age: if Sim.below(3) == 0 { Span.of_days(Sim.below(5)) } else { none },
-      uses: Map.of_pairs([(any_name(), Sim.below(3))]),
-      update: if Sim.below(4) == 0 { any_name() } else { none },
-    },
-    snooze: Span.of_days(1 + Sim.below(4)),
-    backoff: Span.of_days(1 + Sim.below(3)),
-    max_showings: 1 + Sim.below(3),
-    again_after_update: Sim.below(2) == 0,
-    save_up: Sim.below(2) == 0,
-  }
-}
-
-fn any_catalog() -> Catalog {
-  Catalog {
-    budget: Budget {
-      points: u32(4 + Sim.below(4)),
-      window: Span.of_days(1 + Sim.below(9)),
-      dismissal_cost: u32(Sim.below(3)),
-    },
-    quiet_after_error: Span.of_days(Sim.below(3)),
-    quiet_after_update: Span.of_days(Sim.below(2)),
-    gap: Span.of_days(Sim.below(3)),
-    prompts: [any_prompt("a"), any_prompt("b"), any_prompt("f")],
-  }
-}
-
-fn any_candidates(catalog: Catalog) -> Set<Name>? {
-  if Sim.below(2) == 0 { return none }
-  Set.of(
-    List.filled_by(1 + Sim.below(3), _ => copy catalog.prompts[Sim.below(catalog.prompts.size)].id)
-  )
-}
-
-type Length = Int where 0 <= it <= 30
-
-fn any_log(length: Length) -> List<Entry> {
-  var log = List<Entry>()
-  for _ in 0..length {
-    entry = Entry { day: Sim.below(12), browser: any_name(), what: any_activity() }
-    log.push_unique(entry)
-    if entry.what is :shown(showing) and Sim.below(3) == 0 {
-      again = Showing { ..any_showing(), prompt: showing.prompt, cost: showing.cost }
-      log.push_unique(Entry { ..entry, what: :shown(again) })
-    }
-  }
-
-  log
-}
-
-fn events_of(log: [Entry]) -> List<Event> {
-  log.map(entry => Event { at: day(entry.day), browser: entry.browser, what: entry.what })
-}
-
 test "every day's decision is the model's, in whichever order the events came" (length: Length) {
   catalog = any_catalog()
-  log = any_log(length)
-  events = events_of(log)
+  events = any_events(length)
+  log = log_of(events)
   history = History.of(events)
   backward = History.of(events.reversed() + events)
   whole = with_showings(with_links(catalog, log), log)
@@ -377,9 +288,10 @@ test "every day's decision is the model's, in whichever order the events came" (
 
 test "a plan is what the model shows, day by day" (length: Length, response: Response?) {
   catalog = any_catalog()
-  var log = any_log(length)
+  events = any_events(length)
+  var log = log_of(events)
   (browser, start, days) = (any_name(), Sim.below(12), 1 + Sim.below(20))
-  plan = Plan.of(catalog, History.of(events_of(log)), browser, days, day(start), response)
+  plan = Plan.of(catalog, History.of(events), browser, days, day(start), response)
 
   var showings = List<Offer>(), all = List<Waiting>()
   for today in start..start + days {
@@ -416,40 +328,6 @@ test "a plan is what the model shows, day by day" (length: Length, response: Res
   expect plan.never_shown == all.filter(each => showings.all(offer => offer.prompt != each.prompt))
 }
 
-fn any_answer(id: Name) -> Activity {
-  match Sim.below(8) {
-    0 => :accepted(id)
-    1 => :opted_out(:prompt(id))
-    2..=4 => :snoozed(id)
-    else => :dismissed(id)
-  }
-}
-
-test "a user who answers every prompt is treated the same, whether or not showings are recorded" (
-  length: Length,
-) {
-  catalog = any_catalog()
-  var with_showings = History.new(), without = History.new()
-  for today in 0..length {
-    at = day(today)
-    browser = any_name()
-    var happened: List<Activity> = [:session]
-    if Sim.below(2) == 0 {
-      happened.push(if Sim.below(2) == 0 { :used("a") } else { :updated(any_name()) })
-    }
-
-    expect tolerance(catalog, without, at) == tolerance(catalog, with_showings, at)
-    decision = ask(catalog, edit with_showings, browser, at)
-    expect decide(catalog, without, at) == decision
-    if decision is :show(prompt) { happened.push(any_answer(prompt.id)) }
-
-    for what in happened {
-      with_showings.record(Event { at, browser, what })
-      without.record(Event { at, browser, what })
-    }
-  }
-}
-
 test "whatever is shown and dismissed, a prompt that's saving up is free when it's due" (
   length: Length,
 ) {
@@ -461,7 +339,7 @@ test "whatever is shown and dismissed, a prompt that's saving up is free when it
       history.record(Event { at, browser: "laptop", what })
     }
 
-    log = history.events.keys().map(event => entry_of(event))
+    log = log_of(history.events.keys())
     :show(prompt) = ask(catalog, edit history, "laptop", at, any_candidates(catalog)) else continue
     history.record(Event { at, browser: "laptop", what: :dismissed(prompt.id) })
     for earlier in catalog.prompts {
@@ -472,81 +350,13 @@ test "whatever is shown and dismissed, a prompt that's saving up is free when it
   }
 }
 
-test "whichever place asks first, it leaves the points of an earlier prompt that has saved up" (
-  length: Length,
-) {
-  // Two drawn prompts are seldom free at once, unless they need nothing.
-  drawn = any_catalog()
-  eager = drawn.prompts.map(prompt => Prompt { ..prompt, needs: Needs {}, save_up: true })
-  catalog = each(drawn, Catalog { ..drawn, prompts: eager })
-  var history = History.new()
-  for today in 0..length {
-    at = day(today)
-    for what in [Activity.session, :used(any_name())] {
-      history.record(Event { at, browser: "laptop", what })
-    }
-
-    before = copy history
-    :show(prompt) = ask(catalog, edit history, "laptop", at, any_candidates(catalog)) else continue
-    history.record(Event { at, browser: "laptop", what: :dismissed(prompt.id) })
-    for earlier in catalog.prompts {
-      if earlier == prompt { break }
-      if earlier.save_up and decide(catalog, before, at, Set.of([earlier.id])) is :show(_) {
-        expect tolerance(catalog, history, at) >= earlier.cost
-      }
-    }
-  }
-}
-
-fn renamed(prompt: Prompt) -> Prompt {
-  Prompt { ..prompt, id: "new-{prompt.id}", formerly: [prompt.id] + prompt.formerly }
-}
-
-// Returns the position of the prompt that's offered, and each prompt's reasons if there's none.
-fn without_ids(catalog: Catalog, decision: Decision) -> (Int?, List<List<Reason>>) {
-  match decision {
-    :show(prompt) => (catalog.prompts.find(prompt), [])
-    :wait(all) =>
-      (none, all.map(waiting => waiting.reasons.map(each => by_position(catalog, each))))
-  }
-}
-
-fn by_position(catalog: Catalog, reason: Reason) -> Reason {
-  :saving_up(id, until) = reason else return reason
-  position = catalog.prompts.find_where(prompt => prompt.id == id) else panic("not in the catalog")
-  :saving_up("prompt {position}", until)
-}
-
-test "a browser with the old ids treats the user just as the one with the new ids does" (
-  length: Length,
-) {
-  older = any_catalog()
-  newer = Catalog { ..older, prompts: older.prompts.map(prompt => renamed(prompt)) }
-  var history = History.new()
-  for today in 0..length {
-    at = day(today)
-    history.record(Event { at, browser: "laptop", what: :session })
-    history.record(Event { at, browser: "laptop", what: :updated(any_name()) })
-
-    // The answer may come from another browser, where it stands for a showing.
-    if ask(newer, edit history, "laptop", at) is :show(prompt) and Sim.below(4) > 0 {
-      browser: Name = if Sim.below(3) == 0 { "tablet" } else { "laptop" }
-      history.record(Event { at, browser, what: any_answer(prompt.id) })
-    }
-
-    saved = History.from_json(history.to_json())
-    expect without_ids(older, decide(older, saved, at))
-      == without_ids(newer, decide(newer, history, at))
-    expect tolerance(older, saved, at) == tolerance(newer, history, at)
-  }
-}
-
 test "an answer costs no second showing, under whichever of the prompt's ids it's recorded" (
   length: Length,
 ) {
   catalog = any_catalog()
-  log = any_log(length)
-  history = History.of(events_of(log))
+  events = any_events(length)
+  log = log_of(events)
+  history = History.of(events)
   prompts = with_links(catalog, log).prompts
   for entry in log {
     :shown(showing) = entry.what else continue
@@ -564,67 +374,5 @@ test "an answer costs no second showing, under whichever of the prompt's ids it'
           == if is_charged { Int(catalog.budget.dismissal_cost) } else { 0 }
       }
     }
-  }
-}
-
-// Returns copies of a showing that each have only a part of what it says, and all of it between
-// them.
-fn in_parts(showing: Showing) -> List<Showing> {
-  bare = Showing { prompt: showing.prompt, cost: showing.cost }
-  [bare, Showing { ..bare, kind: showing.kind }]
-    + showing.formerly.map(former => Showing { ..bare, formerly: [former] })
-}
-
-test "a showing counts the same when it's told in parts, however they arrive" (length: Length) {
-  catalog = any_catalog()
-  events = events_of(any_log(length))
-  var parts = List<Event>()
-  for event in events {
-    activities = if event.what is :shown(showing) {
-      in_parts(showing).map(part => Activity.shown(part))
-    } else {
-      [event.what]
-    }
-
-    for what in activities {
-      parts.insert(Sim.below(parts.size + 1), Event { ..event, what })
-    }
-  }
-
-  var told = History.new()
-  for part in parts {
-    if Sim.below(2) == 0 { told.record(part) } else { told.merge(History.of([part])) }
-  }
-
-  once = History.of(events)
-  for history in [told, History.from_json(History.of(parts + events).to_json())] {
-    for today in 0..24 by 3 {
-      expect decide(catalog, history, day(today)) == decide(catalog, once, day(today))
-      expect tolerance(catalog, history, day(today)) == tolerance(catalog, once, day(today))
-    }
-  }
-}
-
-test "a prompt that was shown and refused stays refused, whatever another catalog makes of it" (
-  length: Length,
-) {
-  first = any_catalog()
-  versions = [first.prompts, first.prompts.map(prompt => renamed(prompt))]
-  catalog = Catalog { ..first, prompts: versions[Sim.below(2)] }
-  var history = History.new()
-  for today in 0..length {
-    at = day(today)
-    history.record(Event { at, browser: "laptop", what: :session })
-    :show(prompt) = ask(catalog, edit history, "laptop", at) else continue
-    position = catalog.prompts.find(prompt) else panic("not in the catalog")
-
-    scope = [Scope.everything, :kind(prompt.kind), :prompt(prompt.id)][Sim.below(3)]
-    var phone = History.of([Event { at, browser: "phone", what: :opted_out(scope) }])
-    phone.merge(History.from_json(history.to_json()))
-
-    same = versions[Sim.below(2)][position]
-    changed = Prompt { ..any_prompt(same.id), formerly: same.formerly }
-    expect decide(Catalog { ..any_catalog(), prompts: [changed] }, phone, day(Sim.below(99)))
-      == :wait([Waiting { prompt: same.id, reasons: [:opted_out(scope)] }])
   }
 }
