@@ -1,7 +1,9 @@
-// Small builders for the tests.
+// Small builders that the tests share.
 import ./budget { Budget }
 import ./catalog { Catalog, Prompt }
+import ./decision { decide }
 import ./history { Activity, Event, History, Kind, Name, Points, Showing }
+import ./reason { Reason }
 import ./span { Span }
 
 // Day 0 is 1 January 1970.
@@ -27,4 +29,12 @@ pub fn history_of(events: [(Int, Activity)], browser: Name = "laptop") -> Histor
 
 pub fn shown(prompt: Name, cost: Points = 0, kind: Kind? = none) -> Activity {
   :shown(Showing { prompt, cost, kind })
+}
+
+// Returns why a prompt that's alone in its catalog has to wait.
+pub fn reasons(prompt: Prompt, history: History, now: Moment) -> List<Reason> {
+  match decide(catalog_of([prompt]), history, now) {
+    :show(_) => []
+    :wait(all) => all[0].reasons
+  }
 }
