@@ -1,7 +1,8 @@
+// Decisions in which an earlier prompt holds a later one, by saving up or by keeping points.
 import ./builders { catalog_of, day, history_of, prompt_of, shown }
 import ./catalog { Needs }
 import ./decision { Decision, Waiting, ask, decide, tolerance }
-import ./history { Activity, Event, History, Showing }
+import ./history { Activity, Event, History, Name, Showing }
 import ./span { Span }
 
 const rate = Prompt { ..prompt_of("rate", :rating), cost: 6, save_up: true }
