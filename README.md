@@ -28,6 +28,13 @@ extension imports it as a JavaScript module, and a small command drives it too.
     tolerance: 2 of 10
 
     $ when-to-ask record tmp/history.json --browser laptop --at 2027-01-20T09:01:00Z dismissed rate-us
+    $ when-to-ask decide examples/prompts.json tmp/history.json --at 2027-02-10T09:00:00Z
+    wait
+      tags-tip: the user has already discovered tags
+      rate-us: backing off until 2027-02-19T09:01:00.000Z, after 1 dismissal
+      rate-us: over budget until 2027-02-19T09:00:00.000Z: it costs 6, and the tolerance is 2
+      release-survey: the user chose never to see a survey prompt
+    tolerance: 2 of 10
 
 **Use `ask` to show a prompt, and `decide` only to look.** `ask` records the showing, so that a prompt
 spends the budget even if it's ignored. Without `--at`, the time is now. The exit code is 0 for either answer, 1 for a

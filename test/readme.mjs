@@ -1,24 +1,26 @@
 #!/usr/bin/env node
-// Runs README.md's example of the module, and then its walk-through, through the module.
+// Runs README.md's example of the module, and then its command lines, through the built command and
+// through the module. Each has to print what README.md shows.
 import assert from "node:assert/strict";
 import { execFileSync } from "node:child_process";
 import fs from "node:fs";
 import { readme, root, runModule } from "./helpers/module.mjs";
 
+const run = (program, args) => execFileSync(program, args, { encoding: "utf8" });
+const runCommand = (args) => run(process.env.PROGRAM, args);
+
 // An extension's scripts aren't allowed to make code from strings.
 const [, example, printed] = readme.match(/```js\n(.*?)```.*?```text\n(.*?)```/s);
 fs.writeFileSync("example.mjs", example);
 const node = ["--disallow-code-generation-from-strings", "example.mjs"];
-assert.equal(execFileSync(process.execPath, node, { encoding: "utf8" }), printed);
+assert.equal(run(process.execPath, node), printed);
 
-fs.cpSync(`${root}/examples`, "examples", { recursive: true });
-fs.copyFileSync("examples/laptop.json", "tmp/history.json");
 const steps = [...readme.matchAll(/^ {4}\$ when-to-ask (.*)\n((?: {4}[^$].*\n)*)/gm)];
-assert.equal(steps.length, 10);
-for (const [, line, output] of steps) {
-  assert.equal(runModule(line.split(" ")), output.replace(/^ {4}/gm, ""), line);
+assert.equal(steps.length, 11);
+for (const runStep of [runCommand, runModule]) {
+  fs.cpSync(`${root}/examples`, "examples", { recursive: true });
+  fs.copyFileSync("examples/laptop.json", "tmp/history.json");
+  for (const [, line, output] of steps) {
+    assert.equal(runStep(line.split(" ")), output.replace(/^ {4}/gm, ""), `${runStep.name}: ${line}`);
+  }
 }
-
-// The last step prints nothing, so this shows that it was recorded.
-const later = "decide examples/prompts.json tmp/history.json --at 2027-02-10T09:00:00Z";
-assert.match(runModule(later.split(" ")), /rate-us: backing off until 2027-02-19T09:01:00.000Z/);
