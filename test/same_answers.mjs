@@ -5,6 +5,7 @@ import assert from "node:assert/strict";
 import { spawnSync } from "node:child_process";
 import fs from "node:fs";
 import { History, Invalid, InvalidArgument, read, runModule } from "./helpers/module.mjs";
+import { below } from "./helpers/random.mjs";
 
 const histories = ["laptop", "phone"];
 const write = (file, value) => fs.writeFileSync(file, JSON.stringify(value));
@@ -114,9 +115,7 @@ for (const only of [[], ["rate"], ["stars", "nope"], [""], [1], "stars"]) {
   assert.equal(history.toJson(), '{"events":[]}');
 }
 
-// Drawn users, whose browsers have different catalogs and clocks. The seed is fixed.
-let seed = 1;
-const below = (n) => (seed = (seed * 48271) % 2147483647) % n;
+// Drawn users, whose browsers have different catalogs and clocks.
 const oneOf = (...choices) => choices[below(choices.length)];
 const anyId = () => oneOf("a", "b", "é", "～", "😀");
 const anyKind = () => oneOf("tip", "survey", "rating");

@@ -2,6 +2,7 @@
 // Tries the times that go into the module, and those that come out.
 import assert from "node:assert/strict";
 import { History, InvalidArgument, read } from "./helpers/module.mjs";
+import { below } from "./helpers/random.mjs";
 
 const isEarly = (error) => error instanceof InvalidArgument && /milliseconds/.test(error.message);
 
@@ -25,9 +26,6 @@ const calls = {
 };
 const declared = read("tmp/js/index.d.ts").matchAll(/(\w+)\([^\n]*: Date\b/g);
 assert.deepEqual([...declared].map(([, name]) => name), Object.keys(calls));
-
-let seed = 1;
-const below = (n) => (seed = (seed * 48271) % 2147483647) % n;
 
 // Each takes just the times that a history takes as a number. So any real time is taken in
 // milliseconds, and refused in seconds.
