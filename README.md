@@ -1,19 +1,31 @@
 # When to Ask Users
 
-Decides from local usage history whether a browser extension may show a tip, a survey or a rating
-request. You describe your prompts in a *catalog*, and keep a *history* of what the user has done.
-The library names one prompt to show, or explains why each must wait. It's written in Stet. An
-extension imports it as a JavaScript module, and a small command drives it too.
+A browser extension that shows too many tips, surveys and rating requests drives its users away. This
+library decides whether one of those *prompts* may be shown now. You give it two things:
+
+- a *catalog*, which lists your prompts, what earns each one, and how many *points* of annoyance it costs
+- a *history*, which lists what one user has done, in any number of browsers.
+
+It names one prompt to show, or says why each has to wait. It backs off after a dismissal, keeps quiet
+after an error, and remembers a choice never to be asked again. It's written in Stet. An extension
+imports it as a JavaScript module, and a small command does the same jobs on JSON files.
 
 ## Try it
+
+Build the command at the top of this project, and make a copy of an example history:
 
     stet build -o tmp/when-to-ask
     PATH=$PWD/tmp:$PATH
     cp examples/laptop.json tmp/history.json
 
+`decide` says what to do at a given time. The *tolerance* is how many points are left of the user's
+budget. This user saw a tip that cost 2 points, and put it off. Twelve days later, it may be shown again:
+
     $ when-to-ask decide examples/prompts.json tmp/history.json --at 2027-01-16T09:00:00Z
     show tags-tip
     tolerance: 8 of 10
+
+`merge` adds what the same user did on a phone. Now each prompt has a reason to wait:
 
     $ when-to-ask merge tmp/history.json examples/phone.json
     $ when-to-ask decide examples/prompts.json tmp/history.json --at 2027-01-16T09:00:00Z
@@ -23,9 +35,13 @@ extension imports it as a JavaScript module, and a small command drives it too.
       release-survey: the user chose never to see a survey prompt
     tolerance: 8 of 10
 
+`ask` decides in the same way, and also saves the showing in the history, which spends its points:
+
     $ when-to-ask ask examples/prompts.json tmp/history.json --browser laptop --at 2027-01-20T09:00:00Z
     show rate-us
     tolerance: 2 of 10
+
+`record` saves anything else that happens. Here the user dismisses the request, so it stays away:
 
     $ when-to-ask record tmp/history.json --browser laptop --at 2027-01-20T09:01:00Z dismissed rate-us
     $ when-to-ask decide examples/prompts.json tmp/history.json --at 2027-02-10T09:00:00Z
@@ -36,13 +52,111 @@ extension imports it as a JavaScript module, and a small command drives it too.
       release-survey: the user chose never to see a survey prompt
     tolerance: 2 of 10
 
-**Use `ask` to show a prompt, and `decide` only to look.** `ask` records the showing, so that a prompt
-spends the budget even if it's ignored. Without `--at`, the time is now. The exit code is 0 for either answer, 1 for a
-file that can't be read or saved, and 2 for a wrong command line.
+**Use `ask` to show a prompt, and `decide` only to look,** so that a prompt spends its points even if
+the user ignores it. Without `--at`, the time is now. The exit code is 0 for either answer, 1 for a file
+that can't be read or saved, and 2 for a wrong command line.
+
+## The catalog
+
+A catalog is a JSON file, such as [examples/prompts.json](examples/prompts.json). It has the limits that
+all of the prompts share, and then the prompts. A prompt is *free* when no rule holds it back. It's
+*retired* once the user has opted out of it, accepted it, seen it often enough, or used the feature
+that it teaches. Write lengths of time as `90m`, `36h`, `14d` or `2w`.
+
+| Field | Meaning | Default |
+|-|-|-|
+| `budget.points`, `budget.window` | A showing spends points, which come back one window later. What's left is the tolerance. | required |
+| `budget.dismissal_cost` | What a dismissal spends on top of that | 0 |
+| `quiet_after_error` | How long nothing is shown after an error | required |
+| `quiet_after_update` | The same, after an update | `0s`, which is off |
+| `gap` | The least time between any two prompts | `0s` |
+| `prompts` | The prompts, with the most important first. The first one that's free is chosen. | required |
+
+| A prompt's field | Meaning | Default |
+|-|-|-|
+| `id`, `kind`, `cost` | Its name; `tip`, `survey` or `rating`; and the points that it spends | required |
+| `formerly` | Its ids in earlier versions, whose answers still apply (see [Renaming a prompt](#renaming-a-prompt)) | none |
+| `teaches` | A tip's feature. One use of that retires the tip. | required for a tip |
+| `needs` | What earns it: a number of `sessions`, an `age` since the first one, `uses` of each feature, and an `update` to a version | nothing |
+| `snooze` | How long it stays away after it's shown or put off | `7d` |
+| `backoff` | How long it stays away after a dismissal, unless `snooze` is longer. Each further one doubles that. | `14d` |
+| `max_showings` | It's retired after this many showings, or once it's accepted. | 3 |
+| `again_after_update` | A new version forgets those showings and that it was accepted. | `false` |
+| `save_up` | It holds back later prompts that would put it off (see [Saving up](#saving-up)). | `false` |
+
+## The history
+
+A history is a JSON file too, such as [examples/laptop.json](examples/laptop.json). It's a list of
+events. Each has a time, the name of its browser, and one of the activities below. Give each browser
+its own name.
+
+| For `record` | `what`, in JSON |
+|-|-|
+| `session`, `error` | `"session"`, `"error"` |
+| `used FEATURE`, `updated VERSION` | `{"used": "tags"}`, `{"updated": "2.0"}` |
+| `shown --prompt ID --cost N` | `{"shown": {"prompt": "rate-us", "cost": 6}}` |
+| `accepted ID`, `snoozed ID`, `dismissed ID` | `{"accepted": "rate-us"}`, and so on |
+| `opted-out everything` | `{"opted_out": "everything"}` |
+| `opted-out kind KIND`, `opted-out prompt ID` | `{"opted_out": {"kind": "survey"}}`, `{"opted_out": {"prompt": "rate-us"}}` |
+
+To *snooze* a prompt is to put it off, and to *opt out* is to choose never to be asked again.
+
+A time is text with a zone, such as `"2027-01-01T00:00:00Z"`. In JSON it can also be a number of
+milliseconds since 1970, as `Date.now()` gives, which is saved back as text. A number of seconds is
+refused, since it would be read as a day in 1970.
+
+A history doesn't have to have showings. An answer to a prompt (`accepted`, `snoozed`, `dismissed` or
+`opted-out prompt`) then counts as a showing too, at the cost that the catalog gives. That stops once
+the same browser has recorded a showing of that id, or of another id of the same prompt. So from then
+on, record every showing, as `ask` does.
+
+Showings with the same time, browser, id and cost count once in every rule, whether they were
+recorded, merged or already saved.
+
+**Update each browser before it merges a newer history.** An older build of this library refuses a
+history that has anything it doesn't know.
+
+## Limits to know about
+
+- In a length of time, `m` is minutes, and there's no unit for months. Write six months as `180d`.
+- `record` checks no id against a catalog, and it creates a history file that's missing. So a "never
+  again" with a mistyped id or file name succeeds, and doesn't stop the prompt.
+- If you retry a `record`, give it the same time. With another time it's another event, so a
+  dismissal counts again.
+- Turning off unseen prompts one by one, as on a settings page, spends their points, since each of
+  those answers counts as a showing. Opting out of a kind, or of everything, costs nothing.
+- With `again_after_update`, any version that's new to the history counts, even an older one. And a
+  browser that hasn't updated can use up the showing that was meant for the new version.
+- An event from a wrong clock can't be undone. An error that's dated a year ahead silences every
+  prompt for that year, in each browser that merges it.
+
+[NOTES.md](NOTES.md) has the rules that must always hold, and the finer ones that this page leaves out.
+
+## Renaming a prompt
+
+If you give a prompt a new id, list all of its earlier ids under `formerly`, and never give an id to a
+different prompt. What the user said under those ids then still applies.
+
+A browser that hasn't updated still has the older catalog. So `ask` saves the prompt's kind with each
+showing, and its former ids if the catalog gives any:
+`{"shown": {"prompt": "stars", "cost": 2, "kind": "rating", "formerly": ["rate"]}}`. Both fields are
+optional. They carry the user's answers to other catalogs, in two ways:
+
+- A showing's id is *linked* to a prompt if the showing lists that prompt's own id as former, and the
+  catalog in use doesn't have the showing's id, even under `formerly`. Every rule then treats it as
+  one of the prompt's former ids. Links aren't chained.
+- An opt-out by kind covers the prompts of that kind, and any prompt that has a showing of that kind,
+  under any of its ids and at any date.
+
+If a history has several copies of a showing, each kind and former id on any of them applies.
+
+**Without such a showing, nothing links the ids or the kinds.** So a choice that was made on a
+settings page, or after a showing that was saved without those fields, only covers a prompt by the
+ids and the kind in the catalog that's in use.
 
 ## Saving up
 
-Cheap tips spend each point as it comes back, so a dear prompt can wait for months, even if it's first
+Cheap tips spend each point as it comes back, so a costly prompt can wait for months, even if it's first
 in the catalog. Give it `"save_up": true`, as [examples/saving.json](examples/saving.json) does:
 
     $ when-to-ask decide examples/saving.json examples/laptop.json --at 2027-01-10T09:00:00Z
@@ -65,9 +179,9 @@ the 8 points, and `rate` needs 6. Earlier prompts are never held, and saving up 
 
 ## Asking for certain prompts
 
-Not every prompt fits every place. Keep one catalog, and give `decide` or `ask` the option `--only ID`
-for each prompt that the place can show. The first of them in the catalog that's free is named, even
-if one that's left out comes earlier, as `tags-tip` does here:
+Not every prompt fits every place in an extension. Keep one catalog, and give `decide` or `ask` the
+option `--only ID` for each prompt that the place can show. The first of them in the catalog that's
+free is named, even if one that's left out comes earlier, as `tags-tip` does here:
 
     $ when-to-ask decide examples/prompts.json examples/laptop.json --only release-survey --only rate-us --at 2027-01-16T09:00:00Z
     show rate-us
@@ -99,9 +213,11 @@ own id in the catalog. Any other, even a former id, is a wrong command line, and
 
 ## Previewing a catalog
 
+`plan` lists what a catalog would show to a user who comes back every day:
+
     when-to-ask plan CATALOG HISTORY --browser NAME --days N [--at TIME] [--answer ANSWER]
 
-This plays from 1 to 3650 days on a copy of the history, and writes no file. Day 1 is at TIME, or now,
+It plays from 1 to 3650 days on a copy of the history, and writes no file. Day 1 is at TIME, or now,
 and each further day is 24 hours later. On each it records a session, asks once, and answers any
 prompt that's shown with `accepted`, `snoozed` or `dismissed`. Without `--answer`, they're all ignored.
 
@@ -122,7 +238,8 @@ and 10 s with 200. On a history of half a million events, each day takes 0.15 s.
 
 ## In an extension
 
-This builds one ES module with TypeScript types and no dependencies. It reads no clock and no file.
+This command builds one ES module with TypeScript types and no dependencies. The module reads no
+clock and no file.
 
     stet build src/extension.stet --lib js -o tmp/js
 
@@ -173,7 +290,7 @@ history: must be JSON, but ends too soon
 ```
 
 - Catalogs and histories are JSON text, as the command reads it, and a time is a `Date`. `record`
-  takes a value from the table of `what`, below.
+  takes a value from the table of `what`, in [The history](#the-history).
 - `decide(catalog, now, only)` and `ask(catalog, browser, now, only)` take the ids of `--only` as a
   list, which can be left out.
 - They return `{ show, waiting, tolerance, budget }`. `show` is the prompt's id, or null if `waiting`
@@ -218,82 +335,14 @@ There are also `decision.decide`, `decision.tolerance`, `History.merge` and `Pla
 `decide` take an optional Set of ids last. There, an id that isn't a prompt's own just matches
 nothing, and `Catalog.first_unknown` finds one.
 
-## The catalog
-
-See [examples/prompts.json](examples/prompts.json). Write lengths of time as `90m`, `36h`, `14d` or `2w`.
-
-| Field | Meaning | Default |
-|-|-|-|
-| `budget.points`, `budget.window` | A showing spends points, which come back one window later. What's left is the user's *tolerance*. | required |
-| `budget.dismissal_cost` | What a dismissal spends on top of that | 0 |
-| `quiet_after_error` | How long nothing is shown after an error | required |
-| `quiet_after_update` | The same, after an update | `0s`, which is off |
-| `gap` | The least time between any two prompts | `0s` |
-| `prompts` | The most important first. The first one that's free is chosen. | required |
-
-| A prompt's field | Meaning | Default |
-|-|-|-|
-| `id`, `kind`, `cost` | Its name; `tip`, `survey` or `rating`; and the points that it spends | required |
-| `formerly` | Its ids in earlier versions, whose answers still apply | none |
-| `teaches` | A tip's feature. One use of that retires the tip. | required for a tip |
-| `needs` | What earns it: a number of `sessions`, an `age` since the first one, `uses` of each feature, and an `update` to a version | nothing |
-| `snooze` | How long it stays away after it's shown or put off | `7d` |
-| `backoff` | How long it stays away after a dismissal, unless `snooze` is longer. Each further one doubles that. | `14d` |
-| `max_showings` | It's retired after this many showings, or once it's accepted. | 3 |
-| `again_after_update` | A new version forgets those showings and that it was accepted. | `false` |
-| `save_up` | It holds back later prompts that would put it off (see [Saving up](#saving-up)). | `false` |
-
-## The history
-
-See [examples/laptop.json](examples/laptop.json). Each event has a time, a browser and one of these:
-
-| For `record` | `what`, in JSON |
-|-|-|
-| `session`, `error` | `"session"`, `"error"` |
-| `used FEATURE`, `updated VERSION` | `{"used": "tags"}`, `{"updated": "2.0"}` |
-| `shown --prompt ID --cost N` | `{"shown": {"prompt": "rate-us", "cost": 6}}` |
-| `accepted ID`, `snoozed ID`, `dismissed ID` | `{"accepted": "rate-us"}`, and so on |
-| `opted-out everything` | `{"opted_out": "everything"}` |
-| `opted-out kind KIND`, `opted-out prompt ID` | `{"opted_out": {"kind": "survey"}}`, `{"opted_out": {"prompt": "rate-us"}}` |
-
-Showings can be left out. An answer to a prompt (`accepted`, `snoozed`, `dismissed` or
-`opted-out prompt`) then counts as a showing too, at the cost that the catalog gives. That stops once
-the same browser has recorded a showing of that id, or of another id of the same prompt: its own, a
-former one or a linked one. So from then on record them all, as `ask` does.
-
-`ask` also saves the prompt's kind with each showing, and its former ids if the catalog gives any:
-`{"shown": {"prompt": "stars", "cost": 2, "kind": "rating", "formerly": ["rate"]}}`. Both are
-optional. They carry the user's answers to other catalogs:
-
-- **A later id.** A showing's id is *linked* to a prompt if the showing lists that prompt's own id as
-  former, and the catalog in use doesn't have the showing's id, even under `formerly`. Every rule
-  then treats it as one of the prompt's former ids.
-- **Another kind.** An opt-out by kind covers the prompts of that kind, and any prompt that has a
-  showing of that kind, under any of its ids and at any date.
-
-**Without such a showing, nothing links the ids or the kinds.** So a choice that was made on a
-settings page, or after a showing that was saved without those fields, only covers a prompt by the
-ids and the kind in the catalog that's in use. Links aren't chained, so list all of a prompt's
-earlier ids under `formerly`, and never give an id to a different prompt.
-
-Showings with the same time, browser, id and cost count once in every rule, whether they were
-recorded, merged or already saved. Each kind and former id on any of the copies applies.
-
-A time is text with a zone, such as `"2027-01-01T00:00:00Z"`. In JSON it can also be a number of
-milliseconds since 1970, as `Date.now()` gives, which is saved back as text. A number of seconds is
-refused, since it would be read as a day in 1970.
-
-**Update each browser before it merges a newer history.** An older build of this library refuses a
-history that has anything it doesn't know, such as a showing's kind.
-
-Give each browser its own name. [NOTES.md](NOTES.md) has the finer rules and the open questions.
-
 ## What's proved, and what's tested
 
-These are proved of the library, for every catalog, history, time and choice of prompts. Their terms
-are defined on the raw events in [src/promises.stet](src/promises.stet).
+Stet's compiler proves the rules below of the library, for every catalog, history, time and choice of
+prompts. What's only tested is listed after them. The terms of the proofs are defined on the raw
+events in [src/promises.stet](src/promises.stet).
 
-The rules go by the history and the catalog that they're given (see [The history](#the-history)):
+The rules go by the history and the catalog that they're given (see [The history](#the-history) and
+[Renaming a prompt](#renaming-a-prompt)):
 - A showing counts only if it's recorded, or an answer stands for it. An answer does that only if its
   browser has no recorded showing by then of that id, or of another id of the same prompt. So adding
   an old showing can lower the count.
@@ -359,7 +408,9 @@ The rules go by the history and the catalog that they're given (see [The history
 - Writing a history as JSON and reading it back keeps exactly its events.
 - A call of the module that fails with `Invalid` leaves its history as it was.
 
-**The proofs stop at the library's values.** These are only tested:
+**What's only tested**
+
+The proofs stop at the library's values, so these jobs are only tested:
 - Reading a catalog, with its defaults, and reading a history that something else wrote, including
   its times. What NOTES.md says is refused is checked at run time, as each file is read.
 - The order of a prompt's reasons, that none is repeated, and which one is given for a prompt that's
@@ -378,3 +429,22 @@ The rules go by the history and the catalog that they're given (see [The history
   and also a time in seconds. The generated JavaScript is tested in Node, and hasn't been run in a
   browser. Timed by hand, half a million events take about a second to read, and another to decide.
   That's if few of them are showings or answers. Deciding on 300,000 answers takes about 12 s.
+
+## Working on the code
+
+`stet test --scripts` runs the tests and the scripts in test/, and `stet prove` checks the proofs. The
+commands after a `$` on this page, and its JavaScript, are among those tests. In src/, start at
+decision.stet:
+
+| Files | What they hold |
+|-|-|
+| catalog, history, budget, span | The two inputs, and how they're read and saved |
+| facts, links, showings | What the rules look at: the catalog with its links, and the history with the showings that its answers stand for |
+| profile, rules, reason | What's known of the user at one moment, and the rules that hold back a prompt by itself |
+| holds, saving, keeping | How an earlier prompt holds back a later one |
+| decision, outcome, plan | The library's calls |
+| main, report, extension | The command and the JavaScript module |
+| promises, laws, lemmas | The terms of the claims, the laws that span several calls, and their helper proofs |
+
+The definitions in promises.stet and the slow model in model.tests check the code, so they stay
+separate from it, however alike they look.
