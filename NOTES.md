@@ -36,13 +36,13 @@
 - If several prompts share an id, a showing of any of them is enough for an answer under that id to
   stand for none. A showing of one doesn't do that for an answer under an id that only another has.
 - For `again_after_update`, a version is new only the first time that it reaches any browser.
-  Versions have no order. The quiet after an update follows every update, in every browser.
+  The quiet after an update follows every update, in every browser.
 
 ### Time
 - A wait is over at the very moment that its reason names.
 - An event that's dated after now holds prompts back at once, and its wait runs from its own date.
-  It earns a prompt only when that date has come. So an error that's dated a year ahead silences
-  every prompt for that year, and one from a clock that's behind ends its quiet that much early.
+  It earns a prompt only when that date has come. An error from a clock that's behind ends its quiet
+  that much early.
 - A backoff runs beside the gap and the budget. So with the default backoff, a prompt that takes most
   of a `30d` budget is back 30 days after both its first and its second dismissal.
 - Seconds are told from milliseconds by their date: in a history, a time before
@@ -53,7 +53,7 @@
 ### Points
 - A recorded showing costs what the prompt cost then, even if it has since left the catalog. One that
   an answer stands for costs what the dearest prompt with that id or former id costs now, or nothing
-  if there's none. Opting out of a kind or of everything names no prompt, and costs nothing.
+  if there's none.
 - The tolerance is negative if a dismissal or a merge has overdrawn the budget. Even a prompt that
   costs nothing then waits.
 - Each prompt saves up by itself: two that are due together don't add up their costs. One that only
@@ -78,8 +78,7 @@
   character or a direction mark, a prompt that costs more than the whole budget, or a window, a
   snooze or a backoff of `0s`. Any id can be listed under `formerly`.
 - A history that's refused is left as it is.
-- The command's `record` and `merge` create the history that they write to. For `decide`, `ask` and
-  `plan`, a missing one is an error.
-- `record` doesn't check ids against a catalog, since a history outlives any one of them.
+- For `decide`, `ask` and `plan`, a missing history is an error. `merge` creates the one that it
+  writes to.
 - The ids of `--only` are checked after the catalog is read, and before the history is. So a catalog
   that's refused is reported first. Of several wrong ids, the command names the first.
