@@ -169,9 +169,9 @@ fn walk(facts: Facts, now: Moment, only: Set<Name>?, reach: Reach) -> Walk {
   profile = Profile.of(facts, now)
   var chosen: Size? = none, candidates = List<Waiting>(), holders = List<Holder>()
   for i, prompt in catalog.prompts {
+    // Every earlier prompt that can hold this one is known, whether or not it was asked for.
     invariant holds.are_holders(holders, i, profile, with_keepers)
     invariant is_choice(chosen, i, facts, now, only)
-    invariant if only is none { explains_each(candidates, i, facts, now) }
     invariant if chosen is none {
       lists_candidates(candidates, facts.given_catalog.prompts[..i], only)
         and every waiting in candidates { has_its_reasons(waiting, catalog, facts.history, now) }

@@ -152,7 +152,6 @@ pub fn saved_points_are_there_when_due(
   dismissal = Event { at: now, browser, what: :dismissed(shown.id) }
   history.record(dismissal)
   after = Facts.of(catalog, history)
-  prove promises.is_known(shown.id, catalog)
   proof lemmas.dismissed_showing_adds_no_other(before, after, showing, dismissal)
   proof lemmas.two_more_events(catalog, before.history, after.history, showing, dismissal, due)
   prove if promises.is_due(

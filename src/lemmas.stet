@@ -191,13 +191,6 @@ proof fn only_given_events_are_new(before: Facts, after: Facts) {
 
   same_renames_link_the_same(before, after)
   same_ids_name_the_same(before.catalog.prompts, after.catalog.prompts)
-  prove every answer: Event {
-    every name: Name {
-      if promises.follows_showing(answer, name, before.catalog.prompts, before.given_history) {
-        promises.follows_showing(answer, name, after.catalog.prompts, after.given_history)
-      }
-    }
-  }
 
   prove every answer: Event {
     every event: Event {
@@ -410,13 +403,9 @@ pub proof fn same_events_free_the_same(a: Facts, b: Facts, now: Moment) {
     promises.is_free(a.catalog, i, a.history, now) == promises.is_free(b.catalog, i, b.history, now)
   }
 
-  prove tell_of_same_renames(a, b)
-
-  same_renames_link_the_same(a, b)
   only_given_events_are_new(a, b)
   only_given_events_are_new(b, a)
   prove every event: Event { a.history.events.has(event) == b.history.events.has(event) }
-  prove a.history.events == b.history.events
   same_facts_free_the_same(a.catalog, b.catalog, a.history, b.history, now)
 }
 
@@ -562,7 +551,6 @@ pub proof fn affordable_showing_fits(
 
   earlier = promises.encounters(before)
   once = promises.counted_as(showing) else showing
-  prove after.events.keys()[..before.events.size] == before.events.keys()
   prove promises.encounters(after) == earlier or promises.encounters(after) == earlier + [once]
   if promises.cost_in_window(budget, once, start) > 0 {
     prove earlier.sum(event => promises.cost_in_window(budget, event, start))
